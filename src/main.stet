@@ -1,12 +1,14 @@
 // rate-board --listen HOST:PORT [--data DIR]
 //
-// A broker for a jeweler's rates. README.md describes its protocol.
+// A broker for a jeweler's rates. README.md describes its protocol. OFFICE_TOKENS, FEED_TOKENS and
+// COUNTER_TOKENS each hold `name:token` pairs, with commas between them.
 import cli
 import net
 import system
 import tasks
 import server/listener
 import server/saved_state
+import ./access { Keyring }
 import ./catalog { database }
 import ./talk
 
@@ -15,13 +17,13 @@ data Options is cli.Cli {
   data: cli.File?,      // the folder that holds the definitions (data by default)
 }
 
-fn serve(address: net.Address) {
+fn serve(address: net.Address, keyring: Keyring) {
   has_listened = listener.serve(
     address.host,
     address.port,
     talk.options,
     port => Console.line("listening on {address.line_with_port(port)}"),
-    connection => talk.handle_connection(edit connection),
+    connection => talk.handle_connection(edit connection, keyring),
     talk.send_goodbye,
   )
   if not has_listened { tasks.quit(1) }
@@ -32,8 +34,9 @@ fn serve(address: net.Address) {
 fn main() {
   system.private_file_modes()  // so that this machine's other users can't read the margins
   options = cli.read<Options>("rate-board")
+  keyring = access.keyring_from_env()
   data: Path = options.data?.path() else "data"
   with saved_state.Store = database.open_in(data) {
-    database.upkeep().run(() => serve(options.listen))
+    database.upkeep().run(() => serve(options.listen, keyring))
   }
 }

@@ -1,10 +1,23 @@
 // These tests run the real main on a simulated network, disk and clock.
-import server/scenarios { checkpoint, power_loss, send_sigterm, set_disk_fault, start, write_bytes }
+import server/scenarios {
+  checkpoint, power_loss, send_sigterm, set_disk_fault, start, wait, write_bytes,
+}
 
 with scenarios
 
+// Starts the server, and signs in the connection "office".
 fn with_server(scenario: fn()) {
-  scenarios.run(main, settings: ["--listen", "127.0.0.1:8090"], scenario)
+  settings = [
+    "--listen",
+    "127.0.0.1:8090",
+    "OFFICE_TOKENS=meera:secret-token-of-office",
+    "FEED_TOKENS=metals:secret-token-of-metals,forex:secret-token-of-forex",
+    "COUNTER_TOKENS=shops:secret-token-of-counter",
+  ]
+  scenarios.run(main, settings: settings, () => {
+    sign_in_office("office")
+    scenario()
+  })
 }
 
 // Sends a request on the named connection, which stays open, and returns what arrives.
@@ -12,16 +25,71 @@ fn send(connection: Str, request: Str) -> Text {
   write_bytes(connection, "{request}\n", 10s).bytes().utf8_lossy().trim_end()
 }
 
+fn expect_ok(connection: Str, requests: [Str]) {
+  for request in requests { expect send(connection, request) == "OK" }
+}
+
+fn sign_in_office(connection: Str) {
+  expect_ok(connection, ["HELLO office secret-token-of-office"])
+}
+
+fn sign_in_counter(connection: Str) {
+  expect_ok(connection, ["HELLO counter secret-token-of-counter"])
+}
+
+// The connection has the feed's name.
+fn sign_in_feed(name: Str) { expect_ok(name, ["HELLO feed secret-token-of-{name}"]) }
+
+// ## Signing in
+
+test "a client that doesn't sign in properly is closed, and its later lines aren't run" {
+  with_server(() => {
+    for (first_line, error) in [
+      ("LIST", "sign_in_first"),
+      ("HELLO owner secret-token-of-office", "sign_in_first"),
+      ("HELLO office a-guess", "bad_token"),
+      ("HELLO office secret-token-of-counter", "bad_token"),
+      ("HELLO feed secret-token-of-counter", "bad_token"),
+    ] {
+      reply = write_bytes(first_line, "{first_line}\nSET margin 0\n", 1s)
+      expect reply.bytes() == "ERR {error}\n" and reply.is_closed()
+    }
+
+    expect send("office", "LIST") == "OK 0"
+  })
+}
+
+test "only the office changes or lists definitions" {
+  with_server(() => {
+    sign_in_counter("counter")
+    sign_in_feed("metals")
+    for connection in ["counter", "metals"] {
+      for request in ["SET margin 0", "LIST"] {
+        expect send(connection, request) == "ERR forbidden"
+      }
+    }
+
+    expect send("office", "LIST") == "OK 0"
+  })
+}
+
+test "a silent client keeps its connection only if it has signed in" {
+  with_server(() => {
+    expect not write_bytes("stranger", "", 1s).is_closed()
+    wait(2m)
+    expect write_bytes("stranger", "", 1s).is_closed()
+    expect send("office", "LIST") == "OK 0"
+  })
+}
+
 // ## Definitions
 
 test "definitions survive a power failure" {
   with_server(() => {
-    for request in ["SET margin 0.04", "SET duty 0.06", "SET margin 0.035"] {
-      expect send("office", request) == "OK"
-    }
-
+    expect_ok("office", ["SET margin 0.04", "SET duty 0.06", "SET margin 0.035"])
     power_loss()
     start([])
+    sign_in_office("office-2")
     expect send("office-2", "LIST") == "OK 2\nSET duty 0.06\nSET margin 0.035"
   })
 }
@@ -52,6 +120,7 @@ test "a line that isn't a command closes the connection, and the lines after it 
   with_server(() => {
     reply = write_bytes("office", "HELP\nSET margin 1\n", 1s)
     expect reply.bytes() == "ERR unknown_command\n" and reply.is_closed()
+    sign_in_office("office-2")
     expect send("office-2", "LIST") == "OK 0"
   })
 }

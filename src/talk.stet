@@ -3,24 +3,42 @@ import error
 import net
 import server/listener
 import server/rules
+import ./access { Client, Keyring }
 import ./catalog { database }
 import ./protocol { Request }
 import ./rejection { Rejection }
 
+const max_hello_size = 1 << 10
 const max_line_size = 16 << 10
 
 pub const options: listener.Options = listener.Options {
+  idle_timeout: 30s,  // This is only until the client has signed in.
+  read_timeout: 30s,
   request_read_timeout: 30s,
   shutdown_timeout: 4s,
   files_per_connection: 0,
   memory_per_connection: 64 << 10,
 }
 
-pub fn handle_connection(edit connection: listener.Connection) {
+pub fn handle_connection(edit connection: listener.Connection, keyring: Keyring) {
+  connection.mark_idle()  // A shutdown doesn't wait for a connection that is between requests.
+  hello = connection.read_line(max_hello_size)
+  client = access.sign_in(keyring, connection.socket, hello) catch reason {
+    return connection.send("{reason.reply()}\n")
+  }
+
+  connection.send("OK\n")
+
+  // A counter only listens, and a feed may publish once a day.
+  connection.idle_timeout = forever
+  serve_client(edit connection, client)
+}
+
+fn serve_client(edit connection: listener.Connection, client: Client) {
   loop {
-    connection.mark_idle()  // A shutdown doesn't wait for a connection that is between requests.
+    connection.mark_idle()
     line = connection.read_line(max_line_size)
-    reply = respond(protocol.parse(line)) catch e {
+    reply = respond(client, protocol.parse(line)) catch e {
       match e {
         // The client may be speaking another protocol, so its later lines mustn't run as commands.
         Rejection(:unknown_command) => return connection.send("ERR unknown_command\n")
@@ -36,7 +54,8 @@ pub fn handle_connection(edit connection: listener.Connection) {
   }
 }
 
-fn respond(request: Request) -> Text {
+fn respond(client: Client, request: Request) -> Text {
+  if not client.may(request) { fail Rejection.forbidden }
   match request {
     :define(name, definition) => {
       database.change(rules.no_caller(), (saved, _) => saved.define(name, definition))

@@ -1,0 +1,50 @@
+// Who a client is, and what it may ask for.
+import net
+import server/auth_throttle
+import server/config
+import ./protocol { Request }
+import ./rejection { Rejection }
+
+pub type Role = office | feed | counter
+
+// Only `sign_in` makes one. `name` is the name that goes with the client's token.
+pub type Client { pub readonly role: Role, pub readonly name: Text }
+
+pub type Keyring { office: config.Tokens, feeds: config.Tokens, counters: config.Tokens }
+
+pub fn keyring_from_env() -> Keyring {
+  office = config.tokens_from_env("OFFICE_TOKENS")
+  feeds = config.tokens_from_env("FEED_TOKENS")
+  counters = config.tokens_from_env("COUNTER_TOKENS")
+  if office.overlaps(feeds) or office.overlaps(counters) or feeds.overlaps(counters) {
+    fail config.exit_error(2, "the office, the feeds and the counters can't share a token")
+  }
+
+  Keyring { office, feeds, counters }
+}
+
+fn Keyring.tokens(self, role: Role) -> read config.Tokens {
+  match role {
+    :office => @office
+    :feed => @feeds
+    :counter => @counters
+  }
+}
+
+// Checks a connection's first line.
+pub fn sign_in(keyring: Keyring, socket: net.Conn, line: [u8]) -> Client {
+  text = line.utf8() else fail Rejection.sign_in_first
+  ["HELLO", role_name, token] = text.words().list() else fail Rejection.sign_in_first
+  role = Role.from_name(role_name) else fail Rejection.sign_in_first
+  match auth_throttle.verify_token_text(socket, token, keyring.tokens(role)) {
+    :valid(name) => Client { role, name }
+    :invalid => fail Rejection.bad_token
+    :try_later => fail Rejection.try_later
+  }
+}
+
+pub fn Client.may(self, request: Request) -> Bool {
+  match request {
+    :define(_, _) | :list => @role is :office
+  }
+}
