@@ -23,6 +23,8 @@ pub fn keyring_from_env() -> Keyring {
   Keyring { office, feeds, counters }
 }
 
+pub fn Keyring.has_feed(self, name: Str) -> Bool { @feeds.has(name) }
+
 fn Keyring.tokens(self, role: Role) -> read config.Tokens {
   match role {
     :office => @office
@@ -45,6 +47,6 @@ pub fn sign_in(keyring: Keyring, socket: net.Conn, line: [u8]) -> Client {
 
 pub fn Client.may(self, request: Request) -> Bool {
   match request {
-    :define(_, _) | :list => @role is :office
+    :define(_, _) | :drop(_) | :list => @role is :office
   }
 }

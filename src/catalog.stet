@@ -1,6 +1,7 @@
 // The back office's definitions, which are all that the broker saves.
 import server/saved_state
 import server/store
+import ./books { Book }
 import ./definitions { Definition }
 import ./names { Name }
 import ./rejection { Rejection }
@@ -17,10 +18,26 @@ pub Catalog is saved_state.Stored {
 
 pub const database = saved_state.Database<Catalog>.new()
 
-pub fn Catalog.all(self) -> Map<Name, Definition> { @definitions.all().to_map() }
+fn Catalog.all(self) -> Map<Name, Definition> { @definitions.all().to_map() }
+
+pub fn Catalog.book(self) -> Book {
+  Book.of(@all()) catch _ { panic("definitions are saved only if they make a book") }
+}
 
 // Adds a topic, or replaces its definition.
-pub fn Catalog.define(edit self, name: Name, take definition: Definition) {
+pub fn Catalog.define(edit self, name: Name, definition: Definition) {
+  var all = @all()
+  all[name] = definition
+  if all.size > max_topics { fail Rejection.too_many_topics }
+  _ = Book.of(all)
   @definitions.put(name, definition)
-  if @definitions.size() > max_topics { fail Rejection.too_many_topics }
+}
+
+pub fn Catalog.drop(edit self, name: Name) {
+  if not @definitions.has(name) { fail Rejection.unknown_topic(name) }
+  for user, definition in @all() {
+    if definition.inputs().has(name) { fail Rejection.in_use(user) }
+  }
+
+  @definitions.remove(name)
 }

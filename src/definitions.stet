@@ -1,5 +1,17 @@
 // What the back office says that a topic is.
 import ./amounts { Amount }
+import ./formulas { Formula }
+import ./names { Name }
+
+pub type Seconds = Int where it >= 1
 
 pub type Definition =
-  | fixed(amount: Amount)  // A figure that holds until the office changes it, such as a margin.
+  // A figure that `feed` publishes, and that's withdrawn when it's `quiet_after` seconds old.
+  | base(feed: Text, quiet_after: Seconds)
+  // A figure that holds until the office changes it, such as a margin.
+  | fixed(amount: Amount)
+  | derived(formula: Frozen<Formula>)
+
+pub fn Definition.inputs(self) -> [Name] {
+  if self is :derived(formula) { formula.inputs } else { [] }
+}

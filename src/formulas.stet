@@ -14,6 +14,15 @@ pub type Formula {
   rounding: Rounding,
 }
 
+// A formula is saved as its text, so that its parsed form is free to change.
+pub Formula is StandIn {
+  fn stand_in(self) -> Text { @text }
+
+  fn from_stand_in(take text: Text) -> Formula? {
+    parse(text) catch _ { none }
+  }
+}
+
 type Expression =
   | number(Amount)
   | input(index: Size)  // An index in the formula's `inputs`.

@@ -1,4 +1,5 @@
 // These tests run the real main on a simulated network, disk and clock.
+import tasks
 import server/scenarios {
   checkpoint, power_loss, send_sigterm, set_disk_fault, start, wait, write_bytes,
 }
@@ -64,7 +65,7 @@ test "only the office changes or lists definitions" {
     sign_in_counter("counter")
     sign_in_feed("metals")
     for connection in ["counter", "metals"] {
-      for request in ["SET margin 0", "LIST"] {
+      for request in ["SET x 0", "BASE x FROM metals QUIET 9s", "DROP x", "LIST"] {
         expect send(connection, request) == "ERR forbidden"
       }
     }
@@ -86,11 +87,60 @@ test "a silent client keeps its connection only if it has signed in" {
 
 test "definitions survive a power failure" {
   with_server(() => {
-    expect_ok("office", ["SET margin 0.04", "SET duty 0.06", "SET margin 0.035"])
+    expect_ok("office", [
+      "SET margin 0.04",
+      "SET duty 0.06",
+      "BASE spot FROM metals QUIET 30s",
+      "DEFINE gold =  spot *\t(1+margin) ROUND half_up TO 0.01",
+      "SET margin 0.035",
+      "DROP duty",
+    ])
     power_loss()
     start([])
     sign_in_office("office-2")
-    expect send("office-2", "LIST") == "OK 2\nSET duty 0.06\nSET margin 0.035"
+    expect send("office-2", "LIST") == """
+      OK 3
+      BASE spot FROM metals QUIET 30s
+      SET margin 0.035
+      DEFINE gold = spot * (1+margin) ROUND half_up TO 0.01
+      """
+  })
+}
+
+test "a formula that depends on itself is refused, and the old definition stays" {
+  with_server(() => {
+    expect_ok("office", ["SET a 1", "DEFINE b = a ROUND up TO 1", "DEFINE c = b ROUND up TO 1"])
+    before = send("office", "LIST")
+    expect send("office", "DEFINE d = d + 1 ROUND up TO 1") == "ERR cycle d"
+    expect send("office", "DEFINE a = a + 1 ROUND up TO 1") == "ERR cycle a"
+    expect send("office", "DEFINE a = 0 * c ROUND up TO 1") == "ERR cycle a c b"
+    expect send("office", "LIST") == before
+  })
+}
+
+test "when two halves of a cycle are defined at once, one is refused" {
+  with_server(() => {
+    sign_in_office("office-2")
+    expect_ok("office", ["SET a 1", "SET b 1"])
+    replies = simulate(
+      only: [],
+      () => tasks.map(
+        [("office", "DEFINE a = b ROUND up TO 1"), ("office-2", "DEFINE b = a ROUND up TO 1")],
+        ((connection, request)) => send(connection, request),
+      ),
+    )
+    expect replies.sorted() == ["ERR cycle a b", "OK"]
+  })
+}
+
+test "a definition can't refer to what isn't there" {
+  with_server(() => {
+    expect_ok("office", ["SET a 1", "DEFINE b = a ROUND up TO 1"])
+    expect send("office", "DEFINE c = a * typo ROUND up TO 1") == "ERR unknown_topic typo"
+    expect send("office", "BASE c FROM typo QUIET 5s") == "ERR unknown_feed"
+    expect send("office", "DROP typo") == "ERR unknown_topic typo"
+    expect send("office", "DROP a") == "ERR in_use b"
+    expect_ok("office", ["DROP b", "DROP a"])
   })
 }
 
@@ -112,6 +162,10 @@ test "a mistake in a command is explained, and the connection stays open" {
     expect send("office", "SET margin") == "ERR syntax expected SET topic amount"
     expect send("office", "SET Margin 1") == "ERR syntax expected a topic's name"
     expect send("office", "SET margin 4%") == "ERR syntax expected an amount"
+    expect send("office", "BASE spot FROM metals QUIET 0s")
+      == "ERR syntax expected a number of seconds, such as 30s"
+    expect send("office", "DEFINE gold = 1 / 3")
+      == "ERR syntax expected `ROUND`, at column 6 of the formula"
     expect send("office", "LIST") == "OK 0"
   })
 }

@@ -1,26 +1,35 @@
 // Reads requests and writes replies. README.md describes the protocol.
 import ./amounts { Amount }
-import ./definitions { Definition }
+import ./books { Book }
+import ./definitions { Definition, Seconds }
+import ./formulas
 import ./names { Name }
 import ./rejection { Rejection }
 
-pub type Request = define(name: Name, definition: Definition) | list
+pub type Request = define(name: Name, definition: Definition) | drop(name: Name) | list
 
 pub fn parse(line: [u8]) -> Request {
   text = line.utf8() else fail Rejection.unknown_command
-  match text.words().list() {
+  words = text.words().list()
+  match words {
+    ["BASE", name, "FROM", feed, "QUIET", time] =>
+      :define(parse_name(name), :base(feed, parse_seconds(time)))
     ["SET", name, amount] => :define(parse_name(name), :fixed(parse_amount(amount)))
+    ["DEFINE", name, "=", ..] => :define(parse_name(name), parse_formula(words[3..].join(" ")))
+    ["DROP", name] => :drop(parse_name(name))
     ["LIST"] => :list
-    [command, ..] =>
-      fail Rejection.syntax("expected {usage(command) else fail Rejection.unknown_command}")
-    [] => fail Rejection.unknown_command
+    [command, ..] if usage(command) is some(form) => fail Rejection.syntax("expected {form}")
+    else => fail Rejection.unknown_command
   }
 }
 
 table usage(command: Str) -> Str? {
-  "SET"  => "SET topic amount"
-  "LIST" => "LIST"
-  else   => none
+  "BASE"   => "BASE topic FROM feed QUIET seconds"
+  "SET"    => "SET topic amount"
+  "DEFINE" => "DEFINE topic = expression ROUND mode TO step"
+  "DROP"   => "DROP topic"
+  "LIST"   => "LIST"
+  else     => none
 }
 
 fn parse_name(word: Str) -> Name {
@@ -31,15 +40,33 @@ fn parse_amount(word: Str) -> Amount {
   amounts.parse(word) else fail Rejection.syntax("expected an amount")
 }
 
-// Lists each definition as the request that would make it again.
-pub fn listing(all: Map<Name, Definition>) -> Text {
-  var text = "OK {all.size}"
-  for name, definition in all { text.add("\n{request_to_define(name, definition)}") }
+fn parse_seconds(word: Str) -> Seconds {
+  if word.strip_suffix("s")?.parse_digits(10) is some(count) and count >= 1 { return count }
+  fail Rejection.syntax("expected a number of seconds, such as 30s")
+}
+
+fn parse_formula(text: Str) -> Definition {
+  formula = formulas.parse(text) catch e {
+    fail Rejection.syntax("{e.message}, at column {e.column} of the formula")
+  }
+
+  :derived(Frozen.of(formula))
+}
+
+// Lists each definition as the request that makes it, in an order in which they can be sent again.
+pub fn listing(book: Book) -> Text {
+  var text = "OK {book.topics.size}"
+  for topic in book.topics {
+    text.add("\n{request_to_define(topic.name, topic.definition)}")
+  }
+
   text
 }
 
 fn request_to_define(name: Name, definition: Definition) -> Text {
   match definition {
+    :base(feed, quiet_after) => "BASE {name} FROM {feed} QUIET {quiet_after}s"
     :fixed(amount) => "SET {name} {amounts.format(amount)}"
+    :derived(formula) => "DEFINE {name} = {formula.text}"
   }
 }

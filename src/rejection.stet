@@ -1,4 +1,5 @@
 // Why a request was refused. A refused request changes nothing.
+import ./names { Name }
 
 pub type Rejection =
   | sign_in_first
@@ -7,6 +8,10 @@ pub type Rejection =
   | forbidden
   | unknown_command
   | syntax(problem: Text)
+  | unknown_feed
+  | unknown_topic(name: Name)
+  | cycle(members: List<Name>)  // Each depends on the next, and the last on the first.
+  | in_use(by: Name)
   | too_many_topics
 
 pub fn Rejection.reply(self) -> Text {
@@ -17,6 +22,10 @@ pub fn Rejection.reply(self) -> Text {
     :forbidden => "ERR forbidden"
     :unknown_command => "ERR unknown_command"
     :syntax(problem) => "ERR syntax {problem}"
+    :unknown_feed => "ERR unknown_feed"
+    :unknown_topic(name) => "ERR unknown_topic {name}"
+    :cycle(members) => "ERR cycle {members.join(" ")}"
+    :in_use(by) => "ERR in_use {by}"
     :too_many_topics => "ERR too_many_topics"
   }
 }

@@ -31,14 +31,14 @@ pub fn handle_connection(edit connection: listener.Connection, keyring: Keyring)
 
   // A counter only listens, and a feed may publish once a day.
   connection.idle_timeout = forever
-  serve_client(edit connection, client)
+  serve_client(edit connection, client, keyring)
 }
 
-fn serve_client(edit connection: listener.Connection, client: Client) {
+fn serve_client(edit connection: listener.Connection, client: Client, keyring: Keyring) {
   loop {
     connection.mark_idle()
     line = connection.read_line(max_line_size)
-    reply = respond(client, protocol.parse(line)) catch e {
+    reply = respond(client, protocol.parse(line), keyring) catch e {
       match e {
         // The client may be speaking another protocol, so its later lines mustn't run as commands.
         Rejection(:unknown_command) => return connection.send("ERR unknown_command\n")
@@ -54,14 +54,19 @@ fn serve_client(edit connection: listener.Connection, client: Client) {
   }
 }
 
-fn respond(client: Client, request: Request) -> Text {
+fn respond(client: Client, request: Request, keyring: Keyring) -> Text {
   if not client.may(request) { fail Rejection.forbidden }
   match request {
     :define(name, definition) => {
+      if definition is :base(feed, _) and not keyring.has_feed(feed) { fail Rejection.unknown_feed }
       database.change(rules.no_caller(), (saved, _) => saved.define(name, definition))
       "OK"
     }
-    :list => protocol.listing(database.state().all())
+    :drop(name) => {
+      database.change(rules.no_caller(), (saved, _) => saved.drop(name))
+      "OK"
+    }
+    :list => protocol.listing(database.state().book())
   }
 }
 

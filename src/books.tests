@@ -1,0 +1,43 @@
+import ./formulas
+
+fn derived(expression: Str) -> Definition {
+  :derived(Frozen.of(formulas.parse("{expression} ROUND up TO 1")))
+}
+
+test "topics are put in dependency order, whatever order they come in" {
+  book = Book.of(Map.of_pairs([("a", derived("b + c")), ("b", derived("c")), ("c", :fixed(1))]))
+  expect book.topics.map(topic => topic.name) == ["c", "b", "a"]
+  expect book.topics[2].inputs == [1, 0]
+  expect book.position("b") == 1 and book.position("d") is none
+}
+
+test "a formula that names an undefined topic is refused" {
+  expect Book.of(Map.of_pairs([("a", derived("b"))])) fails :unknown_topic("b")
+}
+
+// Each bit of `links` says whether one of three topics names another, or itself.
+test "a set of definitions is refused exactly when one depends on itself" {
+  links = each(0..512)
+  topics: List<Name> = ["a", "b", "c"]
+  var all = Map<Name, Definition>(), reaches = List.filled_by(9, bit => ((links >> bit) & 1) == 1)
+  for from, name in topics {
+    var expression = "1"
+    for to in 0..3 {
+      if reaches[3 * from + to] { expression.add(" + {topics[to]}") }
+    }
+
+    all[name] = derived(expression)
+  }
+
+  for via in 0..3 {
+    for pair in 0..9 {
+      if reaches[pair / 3 * 3 + via] and reaches[3 * via + pair % 3] { reaches[pair] = true }
+    }
+  }
+
+  if reaches[0] or reaches[4] or reaches[8] {
+    expect Book.of(all) fails :cycle(_)
+  } else {
+    expect Book.of(all).topics.size == 3
+  }
+}
