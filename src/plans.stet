@@ -1,0 +1,48 @@
+// Which topics have to be calculated, given those that someone is watching.
+import ./books { Book }
+import ./names { Name }
+
+// `watched` may have names that aren't in the book, since the office can drop a watched topic.
+pub type Plan {
+  pub readonly book: Frozen<Book>,
+  pub readonly watched: Set<Name>,
+  pub readonly is_needed: List<Bool>,  // By position in the book.
+}
+  claim @is_needed.size == @book.topics.size
+
+  // What's watched is needed, and so is all that it's built on.
+  claim every at, topic in @book.topics {
+    if @watched.has(topic.name) { @is_needed[at] }
+  }
+  claim every at, topic in @book.topics {
+    if @is_needed[at] {
+      every input in topic.inputs { @is_needed[input] }
+    }
+  }
+
+  // Nothing else is.
+  claim every at, topic in @book.topics {
+    if @is_needed[at] {
+      @watched.has(topic.name) or has_needed_user(@book, @is_needed, at)
+    }
+  }
+
+spec fn has_needed_user(book: Book, is_needed: [Bool], at: Int) -> Bool {
+  any user, topic in book.topics {
+    user > at and is_needed.get(user) == true and any input in topic.inputs { input == at }
+  }
+}
+
+pub fn Plan.new(take book: Frozen<Book>, take watched: Set<Name>) -> Plan {
+  claim identical(result.book, book) and identical(result.watched, watched)
+
+  // A topic's users all come after it, so going backward settles them first.
+  var is_needed = book.topics.map(topic => watched.has(topic.name))
+  for at, topic in reverse book.topics {
+    if is_needed[at] {
+      for input in topic.inputs { is_needed[input] = true }
+    }
+  }
+
+  Plan { book, watched, is_needed }
+}
