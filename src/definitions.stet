@@ -15,3 +15,7 @@ pub type Definition =
 pub fn Definition.inputs(self) -> [Name] {
   if self is :derived(formula) { formula.inputs } else { [] }
 }
+
+pub fn Definition.feed(self) -> Str? {
+  if self is :base(feed, _) { feed } else { none }
+}

@@ -35,6 +35,9 @@ spec fn has_needed_user(book: Book, is_needed: [Bool], at: Int) -> Bool {
 
 pub fn Plan.new(take book: Frozen<Book>, take watched: Set<Name>) -> Plan {
   claim identical(result.book, book) and identical(result.watched, watched)
+  claim if watched.is_empty() {
+    every is_needed in result.is_needed { not is_needed }
+  }
 
   // A topic's users all come after it, so going backward settles them first.
   var is_needed = book.topics.map(topic => watched.has(topic.name))

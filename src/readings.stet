@@ -4,5 +4,8 @@ import ./amounts { Amount }
 pub type Reading = rate(amount: Amount) | withdrawn(reason: Reason)
 
 pub type Reason =
+  | quiet  // A figure that it's built on hasn't arrived.
   | division_by_zero
   | out_of_range  // The result is too large for an Amount.
+  | undefined     // The office has dropped the topic.
+  | not_watched   // So it isn't calculated. No counter sees this.

@@ -12,6 +12,7 @@ pub type Rejection =
   | unknown_topic(name: Name)
   | cycle(members: List<Name>)  // Each depends on the next, and the last on the first.
   | in_use(by: Name)
+  | not_yours(name: Name)  // The topic isn't one of this feed's base figures.
   | too_many_topics
 
 pub fn Rejection.reply(self) -> Text {
@@ -26,6 +27,7 @@ pub fn Rejection.reply(self) -> Text {
     :unknown_topic(name) => "ERR unknown_topic {name}"
     :cycle(members) => "ERR cycle {members.join(" ")}"
     :in_use(by) => "ERR in_use {by}"
+    :not_yours(name) => "ERR not_yours {name}"
     :too_many_topics => "ERR too_many_topics"
   }
 }

@@ -1,0 +1,178 @@
+// The board holds the feeds' latest figures, and the readings that follow from them. Every method
+// leaves it fully recalculated, so there's no moment at which it can be read half updated.
+import ./amounts { Amount }
+import ./books { Book, Topic }
+import ./names { Name }
+import ./plans { Plan }
+import ./readings { Reading }
+import ./rejection { Rejection }
+
+pub data Figure { amount: Amount }
+
+// Both lists go by position in the book.
+pub type Board {
+  pub readonly plan: Frozen<Plan>,
+  pub readonly figures: List<Figure?>,
+  pub readonly readings: List<Reading>,
+  pub readonly calculations: Int = 0,  // How many times a formula has been worked out.
+}
+  claim @figures.size == @plan.book.topics.size and @readings.size == @figures.size
+
+  // **One consistent set.** Each reading that's needed follows from the present readings of its
+  // inputs, and so in the end from one value of each figure.
+  claim every at, topic in @plan.book.topics {
+    if @plan.is_needed[at] {
+      is_right(topic, @figures[at], @readings, @readings[at])
+    } else {
+      @readings[at] is :withdrawn(:not_watched)
+    }
+  }
+
+pub fn Board.new(take book: Frozen<Book>) -> Board {
+  size = book.topics.size
+  Board {
+    plan: Frozen.of(Plan(book, Set())),
+    figures: List.filled(size, none),
+    readings: List.filled(size, :withdrawn(:not_watched)),
+  }
+}
+
+pub fn Board.reading(self, name: Name) -> Reading {
+  claim every at, topic in @plan.book.topics {
+    if topic.name == name { result == @readings[at] }
+  }
+
+  @readings[@plan.book.position(name) else return :withdrawn(:undefined)]
+}
+
+// ## Changes
+
+// Applies one tick, either whole or not at all.
+pub fn Board.publish(edit self, feed: Str, tick: Map<Name, Amount>) fails Rejection {
+  // A tick sets the figures that it names, which are all its feed's own, and no others.
+  claim identical(@plan, old @plan)
+  claim if fails { identical(self, old self) }
+  claim if succeeds {
+    every at, topic in @plan.book.topics {
+      if tick.get(topic.name) is some(amount) {
+        topic.definition.feed() == feed and @figures[at] == Figure { amount }
+      } else {
+        @figures[at] == (old @figures)[at]
+      }
+    }
+  }
+
+  var figures = copy @figures
+  for name, amount in tick {
+    invariant figures.size == @figures.size
+    invariant every at, topic in @plan.book.topics {
+      if tick.get(topic.name) is some(sent) and not _rest.has(topic.name) {
+        topic.definition.feed() == feed and figures[at] == Figure { amount: sent }
+      } else {
+        figures[at] == @figures[at]
+      }
+    }
+
+    at = @plan.book.position(name) else fail Rejection.unknown_topic(name)
+    if @plan.book.topics[at].definition.feed() != feed { fail Rejection.not_yours(name) }
+    figures[at] = Figure { amount }
+  }
+
+  @update(@plan, figures)
+}
+
+// `watched` is all that anyone is watching.
+pub fn Board.watch(edit self, take watched: Set<Name>) {
+  claim identical(@plan.watched, old watched) and identical(@plan.book, old @plan.book)
+  claim @figures == old @figures
+
+  @update(Frozen.of(Plan(@plan.book, watched)), @figures)
+}
+
+// Switches to new definitions. A figure is kept if its topic still belongs to the same feed.
+pub fn Board.adopt(edit self, take book: Frozen<Book>) {
+  claim identical(@plan.book, old book) and identical(@plan.watched, old @plan.watched)
+
+  figures = book.topics.map(topic => @figure_for(topic))
+  plan = Frozen.of(Plan(book, @plan.watched))
+  self = Board { ..Board(book), calculations: @calculations }
+  @update(plan, figures)
+}
+
+fn Board.figure_for(self, topic: Topic) -> Figure? {
+  at = try @plan.book.position(topic.name)
+  if @plan.book.topics[at].definition.feed() == topic.definition.feed() {
+    @figures[at]
+  } else {
+    none
+  }
+}
+
+// ## Recalculating
+
+// Goes through the book in dependency order, and works out each needed formula whose inputs have
+// changed. The old readings stay as they are until all of the new ones are ready.
+fn Board.update(edit self, take plan: Frozen<Plan>, take figures: List<Figure?>) {
+  proved require identical(plan.book, @plan.book), figures.size == @figures.size
+  claim identical(@plan, old plan) and @figures == old figures
+
+  var readings = List<Reading>(), calculations = @calculations
+  for at, topic in plan.book.topics {
+    invariant readings.size == at
+    invariant every done in 0..at {
+      if plan.is_needed[done] {
+        is_right(plan.book.topics[done], figures[done], readings, readings[done])
+      } else {
+        readings[done] is :withdrawn(:not_watched)
+      }
+    }
+
+    reading: Reading = match topic.definition {
+      _ if not plan.is_needed[at] => :withdrawn(:not_watched)
+      :base(_, _) => if figures[at] is some(figure) {
+        :rate(figure.amount)
+      } else {
+        :withdrawn(:quiet)
+      }
+      :fixed(amount) => :rate(amount)
+      :derived(_)
+        if @plan.is_needed[at] and topic.inputs.all(input => readings[input] == @readings[input]) =>
+          @readings[at]
+      :derived(formula) => {
+        calculations += 1
+        formula.calculate(topic.inputs.map(input => readings[input]))
+      }
+    }
+
+    prove if topic.inputs.all(input => readings[input] == @readings[input]) {
+      readings_at(topic.inputs, readings) == readings_at(topic.inputs, @readings)
+    }
+
+    prove topic.inputs.map(input => readings[input]) == readings_at(topic.inputs, readings)
+    prove if plan.is_needed[at] { is_right(topic, figures[at], readings, reading) }
+    spec before = readings
+    readings.push(reading)
+    prove every done in 0..=at {
+      readings_at(plan.book.topics[done].inputs, readings)
+        == readings_at(plan.book.topics[done].inputs, before)
+    }
+  }
+
+  self = Board { plan, figures, readings, calculations }
+}
+
+// Whether `reading` is what the topic's definition gives, from its figure or the other readings.
+pub spec fn is_right(topic: Topic, figure: Figure?, readings: [Reading], reading: Reading) -> Bool {
+  match topic.definition {
+    :base(_, _) => match figure {
+      some(latest) => reading is :rate(amount) and amount == latest.amount
+      none => reading is :withdrawn(:quiet)
+    }
+    :fixed(fixed) => reading is :rate(amount) and amount == fixed
+    :derived(formula) => formula.gives(readings_at(topic.inputs, readings), reading)
+  }
+}
+
+pub spec fn readings_at(positions: [Size], readings: [Reading]) -> [Reading] {
+  positions.map(at => readings.get(at) else :withdrawn(:undefined))
+}

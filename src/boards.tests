@@ -1,0 +1,95 @@
+import ./protocol
+
+fn book_of(requests: [Str]) -> Frozen<Book> {
+  pairs = requests.map(request => {
+    :define(name, definition) = protocol.parse(request) else panic("not a definition")
+    (name, definition)
+  })
+
+  Frozen.of(Book.of(Map.of_pairs(pairs)))
+}
+
+// `spread` is built on `spot` by two routes, and is zero only if both use the same value of it.
+const shop = [
+  "BASE spot FROM metals QUIET 30s",
+  "BASE silver FROM metals QUIET 30s",
+  "BASE inr FROM forex QUIET 60s",
+  "SET margin 0.1",
+  "DEFINE cost = spot * inr ROUND half_up TO 0.01",
+  "DEFINE ring = cost * (1 + margin) ROUND ceiling TO 10",
+  "DEFINE spread = cost - spot * inr ROUND down TO 1",
+  "DEFINE anklet = silver * inr ROUND half_up TO 0.01",
+]
+
+fn Board.tick(edit self, feed: Str, figures: [(Name, Amount)]) {
+  @publish(feed, Map.of_pairs(figures))
+}
+
+fn open_shop(watched: [Name]) -> Board {
+  var board = Board(book_of(shop))
+  board.watch(Set.of(watched))
+  board.tick("metals", [("spot", 90), ("silver", 1)])
+  board.tick("forex", [("inr", 80)])
+  board
+}
+
+test "a rate is withdrawn until all of its figures have arrived" {
+  var board = Board(book_of(shop))
+  board.watch(Set.of<Name>(["ring"]))
+  board.tick("metals", [("spot", 90)])
+  expect board.reading("ring") == :withdrawn(:quiet)
+  board.tick("forex", [("inr", 80)])
+  expect board.reading("ring") == :rate(7920)
+}
+
+test "a formula that reaches a figure by two routes sees one value of it" {
+  var board = open_shop(["spread"])
+  board.tick("metals", [("spot", 95)])
+  expect board.reading("cost") == :rate(7600) and board.reading("spread") == :rate(0)
+}
+
+test "a tick recalculates only the watched formulas that it affects, once each" {
+  var board = open_shop(["ring", "spread"])
+  before = board.calculations
+  board.tick("metals", [("silver", 2)])
+  board.tick("metals", [("spot", 90)])
+  expect board.calculations == before
+
+  board.tick("forex", [("inr", 81)])
+  expect board.calculations == before + 3
+
+  // This is too little to move `cost`, so `ring` isn't looked at.
+  board.tick("forex", [("inr", 81.000001)])
+  expect board.calculations == before + 5
+}
+
+test "a topic that's watched again catches up on the ticks that it missed" {
+  var board = open_shop(["ring"])
+  board.watch(Set())
+  before = board.calculations
+  board.tick("metals", [("spot", 100)])
+  expect board.calculations == before
+
+  board.watch(Set.of<Name>(["ring"]))
+  expect board.reading("ring") == :rate(8800)
+}
+
+test "a tick with a figure that isn't its feed's is refused whole" {
+  var board = open_shop(["spot"])
+  expect board.tick("metals", [("spot", 1), ("tin", 1)]) fails :unknown_topic("tin")
+  expect board.tick("metals", [("spot", 1), (each("inr", "margin", "ring"), 1)]) fails :not_yours(_)
+  expect board.reading("spot") == :rate(90)
+}
+
+test "new definitions apply at once, to the figures that have already arrived" {
+  var board = open_shop(["ring", "anklet"])
+  board.adopt(book_of(shop[..7] + ["SET margin 0.2"]))
+  expect board.reading("ring") == :rate(8640)
+  expect board.reading("anklet") == :withdrawn(:undefined)
+}
+
+test "a topic that's moved to another feed waits for that feed" {
+  var board = open_shop(["ring"])
+  board.adopt(book_of(shop[..] + ["BASE inr FROM bank QUIET 60s"]))
+  expect board.reading("ring") == :withdrawn(:quiet)
+}
