@@ -8,7 +8,10 @@ import ./rejection { Rejection }
 
 const max_topics = 10_000
 
-pub type Catalog { definitions: store.Table<Name, Definition> = store.Table() }
+pub type Catalog {
+  definitions: store.Table<Name, Definition> = store.Table(),
+  pub readonly revision: Int = 0,  // How many changes there have been.
+}
 
 pub Catalog is store.Tables
 
@@ -31,6 +34,7 @@ pub fn Catalog.define(edit self, name: Name, definition: Definition) {
   if all.size > max_topics { fail Rejection.too_many_topics }
   _ = Book.of(all)
   @definitions.put(name, definition)
+  @revision += 1
 }
 
 pub fn Catalog.drop(edit self, name: Name) {
@@ -40,4 +44,5 @@ pub fn Catalog.drop(edit self, name: Name) {
   }
 
   @definitions.remove(name)
+  @revision += 1
 }

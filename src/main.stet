@@ -10,6 +10,7 @@ import server/listener
 import server/saved_state
 import ./access { Keyring }
 import ./catalog { database }
+import ./hub { Hub }
 import ./talk
 
 data Options is cli.Cli {
@@ -25,6 +26,7 @@ fn serve(address: net.Address, keyring: Keyring) {
     port => Console.line("listening on {address.line_with_port(port)}"),
     connection => talk.handle_connection(edit connection, keyring),
     talk.send_goodbye,
+    background: hub.follow_catalog,
   )
   if not has_listened { tasks.quit(1) }
 }
@@ -37,6 +39,6 @@ fn main() {
   keyring = access.keyring_from_env()
   data: Path = options.data?.path() else "data"
   with saved_state.Store = database.open_in(data) {
-    database.upkeep().run(() => serve(options.listen, keyring))
+    with Hub = hub.new() { database.upkeep().run(() => serve(options.listen, keyring)) }
   }
 }

@@ -155,6 +155,57 @@ test "a definition that can't be saved doesn't take effect" {
   })
 }
 
+// ## Ticks
+
+// Defines a small shop's rates, and signs in its feeds.
+fn with_shop(scenario: fn()) {
+  with_server(() => {
+    expect_ok("office", [
+      "BASE spot FROM metals QUIET 30s",
+      "BASE silver FROM metals QUIET 30s",
+      "BASE inr FROM forex QUIET 60s",
+      "SET margin 0.1",
+      "DEFINE cost = spot * inr ROUND half_up TO 0.01",
+      "DEFINE ring = cost * (1 + margin) ROUND ceiling TO 10",
+      "DEFINE anklet = silver * inr ROUND half_up TO 0.01",
+    ])
+    sign_in_feed("metals")
+    sign_in_feed("forex")
+    scenario()
+  })
+}
+
+test "only a figure's own feed publishes it" {
+  with_shop(() => {
+    sign_in_counter("counter")
+    expect send("metals", "TICK spot=90 silver=1") == "OK"
+    expect send("forex", "TICK spot=90") == "ERR not_yours spot"
+    expect send("metals", "TICK margin=0") == "ERR not_yours margin"
+    expect send("metals", "TICK ring=0") == "ERR not_yours ring"
+    expect send("counter", "TICK spot=90") == "ERR forbidden"
+    expect send("office", "TICK spot=90") == "ERR forbidden"
+  })
+}
+
+test "a feed can publish a topic from when it's defined until it's dropped" {
+  with_shop(() => {
+    expect send("metals", "TICK tin=3") == "ERR unknown_topic tin"
+    expect_ok("office", ["BASE tin FROM metals QUIET 5s"])
+    expect send("metals", "TICK tin=3") == "OK"
+    expect_ok("office", ["DROP tin"])
+    expect send("metals", "TICK tin=3") == "ERR unknown_topic tin"
+  })
+}
+
+test "a malformed tick is refused" {
+  with_shop(() => {
+    expect send("metals", "TICK") == "ERR syntax expected TICK topic=amount ..."
+    expect send("metals", "TICK spot") == "ERR syntax expected topic=amount"
+    expect send("metals", "TICK spot=NaN") == "ERR syntax expected an amount"
+    expect send("metals", "TICK spot=1 spot=2") == "ERR syntax spot is given twice"
+  })
+}
+
 // ## Connections
 
 test "a mistake in a command is explained, and the connection stays open" {

@@ -6,7 +6,11 @@ import ./formulas
 import ./names { Name }
 import ./rejection { Rejection }
 
-pub type Request = define(name: Name, definition: Definition) | drop(name: Name) | list
+pub type Request =
+  | define(name: Name, definition: Definition)
+  | drop(name: Name)
+  | list
+  | tick(figures: Map<Name, Amount>)
 
 pub fn parse(line: [u8]) -> Request {
   text = line.utf8() else fail Rejection.unknown_command
@@ -18,6 +22,7 @@ pub fn parse(line: [u8]) -> Request {
     ["DEFINE", name, "=", ..] => :define(parse_name(name), parse_formula(words[3..].join(" ")))
     ["DROP", name] => :drop(parse_name(name))
     ["LIST"] => :list
+    ["TICK", _, ..] => :tick(parse_figures(words[1..]))
     [command, ..] if usage(command) is some(form) => fail Rejection.syntax("expected {form}")
     else => fail Rejection.unknown_command
   }
@@ -29,6 +34,7 @@ table usage(command: Str) -> Str? {
   "DEFINE" => "DEFINE topic = expression ROUND mode TO step"
   "DROP"   => "DROP topic"
   "LIST"   => "LIST"
+  "TICK"   => "TICK topic=amount ..."
   else     => none
 }
 
@@ -38,6 +44,18 @@ fn parse_name(word: Str) -> Name {
 
 fn parse_amount(word: Str) -> Amount {
   amounts.parse(word) else fail Rejection.syntax("expected an amount")
+}
+
+fn parse_figures(words: [Str]) -> Map<Name, Amount> {
+  var figures = Map<Name, Amount>()
+  for word in words {
+    (topic, amount) = word.cut('=')
+    name = parse_name(topic)
+    if figures.has(name) { fail Rejection.syntax("{name} is given twice") }
+    figures[name] = parse_amount(amount else fail Rejection.syntax("expected topic=amount"))
+  }
+
+  figures
 }
 
 fn parse_seconds(word: Str) -> Seconds {

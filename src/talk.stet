@@ -5,6 +5,7 @@ import server/listener
 import server/rules
 import ./access { Client, Keyring }
 import ./catalog { database }
+import ./hub
 import ./protocol { Request }
 import ./rejection { Rejection }
 
@@ -60,13 +61,19 @@ fn respond(client: Client, request: Request, keyring: Keyring) -> Text {
     :define(name, definition) => {
       if definition is :base(feed, _) and not keyring.has_feed(feed) { fail Rejection.unknown_feed }
       database.change(rules.no_caller(), (saved, _) => saved.define(name, definition))
+      hub.wait_for_catalog()
       "OK"
     }
     :drop(name) => {
       database.change(rules.no_caller(), (saved, _) => saved.drop(name))
+      hub.wait_for_catalog()
       "OK"
     }
     :list => protocol.listing(database.state().book())
+    :tick(figures) => {
+      hub.publish(client.name, figures)
+      "OK"
+    }
   }
 }
 
