@@ -3,23 +3,30 @@
 import shared_state { SharedState, Table, Tx, Visitor }
 import tasks
 import ./amounts { Amount }
+import ./audience { Audience, WatcherId }
 import ./boards { Board }
 import ./catalog { database }
 import ./names { Name }
+import ./readings { Reading }
+import ./rejection { Rejection }
 
 pub const changed = tasks.Notify.new()
 
 pub shared port Hub = SharedState<Live>
 
 pub type Live {
-  pub readonly board: Board,
-  pub readonly revision: Int,     // The revision of the catalog that the board follows.
-  pub readonly version: Int = 0,  // This goes up whenever a reading may have changed.
+  board: Board,
+  audience: Audience = Audience(),
+  revision: Int,     // The revision of the catalog that the board follows.
+  version: Int = 0,  // This goes up whenever a watched reading may have changed.
 }
+
+fn Live.visit_tables(edit self, edit visitor: Visitor) { @audience.visit_tables(edit visitor) }
 
 pub fn new() -> SharedState<Live> {
   saved = database.state()
-  shared_state.new(Live { board: Board(Frozen.of(saved.book())), revision: saved.revision })
+  live = Live { board: Board(Frozen.of(saved.book())), revision: saved.revision }
+  shared_state.new(live, Live.visit_tables)
 }
 
 fn Live.announce(edit self, edit tx: Tx) {
@@ -31,6 +38,50 @@ pub fn publish(feed: Str, tick: Map<Name, Amount>) {
   shared_state.change(Hub, (live, tx) => {
     live.board.publish(feed, tick)
     live.announce(edit tx)
+  })
+}
+
+// ## Watchers
+
+pub fn join() -> WatcherId {
+  shared_state.change(Hub, (live, _) => live.audience.new_id())
+}
+
+pub fn watch(id: WatcherId, names: [Name]) {
+  shared_state.change(Hub, (live, _) => {
+    for name in names {
+      if live.board.plan.book.position(name) is none { fail Rejection.unknown_topic(name) }
+    }
+
+    live.set_list(id, names)
+  })
+}
+
+pub fn leave(id: WatcherId) { shared_state.change(Hub, (live, _) => live.set_list(id, [])) }
+
+fn Live.set_list(edit self, id: WatcherId, names: [Name]) {
+  if @audience.set_list(id, names) { @board.watch(@audience.watched()) }
+}
+
+pub fn version() -> Int { shared_state.read(Hub, live => live.version) }
+
+// Only `batch` makes one, so all of its rows come from the board at one moment.
+pub type Batch { pub readonly version: Int, pub readonly rows: List<(Name, Reading)> }
+
+pub fn batch(names: [Name]) -> Batch {
+  shared_state.read(Hub, live => Batch {
+    version: live.version,
+    rows: names.map(name => (name, live.board.reading(name))),
+  })
+}
+
+pub data Status { topics: Size, watched: Size, calculations: Int }
+
+pub fn status() -> Status {
+  shared_state.read(Hub, live => Status {
+    topics: live.board.plan.book.topics.size,
+    watched: live.board.plan.watched.size,
+    calculations: live.board.calculations,
   })
 }
 

@@ -1,7 +1,7 @@
 // These tests run the real main on a simulated network, disk and clock.
 import tasks
 import server/scenarios {
-  checkpoint, power_loss, send_sigterm, set_disk_fault, start, wait, write_bytes,
+  checkpoint, close, power_loss, send_sigterm, set_disk_fault, start, wait, write_bytes,
 }
 
 with scenarios
@@ -65,7 +65,7 @@ test "only the office changes or lists definitions" {
     sign_in_counter("counter")
     sign_in_feed("metals")
     for connection in ["counter", "metals"] {
-      for request in ["SET x 0", "BASE x FROM metals QUIET 9s", "DROP x", "LIST"] {
+      for request in ["SET x 0", "BASE x FROM metals QUIET 9s", "DROP x", "LIST", "STATUS"] {
         expect send(connection, request) == "ERR forbidden"
       }
     }
@@ -203,6 +203,125 @@ test "a malformed tick is refused" {
     expect send("metals", "TICK spot") == "ERR syntax expected topic=amount"
     expect send("metals", "TICK spot=NaN") == "ERR syntax expected an amount"
     expect send("metals", "TICK spot=1 spot=2") == "ERR syntax spot is given twice"
+  })
+}
+
+// ## Watching
+
+// Returns the batches that have arrived, each as its rows on one line. They all have to be whole.
+fn batches_in(text: Str) -> List<Text> {
+  var batches = List<Text>(), rows: List<Str>? = none
+  for line in text.lines() {
+    if line.starts_with("BATCH ") {
+      expect rows is none
+      rows = []
+    } else if line == "END" {
+      batches.push((rows.take() else panic("no batch has begun")).join(", "))
+    } else if edit rows is some(so_far) {
+      so_far.push(line)
+    } else {
+      expect line == "OK"
+    }
+  }
+
+  expect rows is none
+  batches
+}
+
+fn receive(connection: Str) -> List<Text> {
+  batches_in(write_bytes(connection, "", 200ms).bytes().utf8_lossy())
+}
+
+// Signs in a counter, and returns its first batches.
+fn open_counter(connection: Str, topics: Str) -> List<Text> {
+  sign_in_counter(connection)
+  batches_in(send(connection, "WATCH {topics}"))
+}
+
+fn publish_all() {
+  expect_ok("metals", ["TICK spot=90 silver=1"])
+  expect_ok("forex", ["TICK inr=80"])
+}
+
+test "a counter gets its whole set at once, and again with each tick that changes it" {
+  with_shop(() => {
+    sign_in_counter("bandra")
+    expect send("bandra", "WATCH ring margin")
+      == "OK\nBATCH 7\nWITHDRAWN ring quiet\nRATE margin 0.10\nEND"
+    _ = open_counter("dadar", "anklet cost")
+    publish_all()
+    expect receive("bandra") == ["RATE ring 7920.00, RATE margin 0.10"]
+    expect receive("dadar") == ["RATE anklet 80.00, RATE cost 7200.00"]
+
+    expect_ok("metals", ["TICK silver=1.2345"])
+    expect receive("bandra").is_empty()
+    expect receive("dadar") == ["RATE anklet 98.76, RATE cost 7200.00"]
+  })
+}
+
+test "each tick of a burst is one batch" {
+  with_shop(() => {
+    publish_all()
+    _ = open_counter("bandra", "cost anklet")
+    prices = List.filled_by(50, i => i + 2)
+    _ = send("metals", prices.map(price => "TICK spot={price} silver={price}").join("\n"))
+    expect receive("bandra") == prices.map(p => "RATE cost {p * 80}.00, RATE anklet {p * 80}.00")
+  })
+}
+
+test "a counter sees the office's changes to what it's watching" {
+  with_shop(() => {
+    publish_all()
+    _ = open_counter("bandra", "ring")
+    expect_ok("office", [
+      "SET margin 0.2",
+      "DEFINE ring = cost / (margin - 0.2) ROUND up TO 1",
+      "DROP ring",
+      "SET ring 9000",
+    ])
+    expect receive("bandra") == [
+      "RATE ring 8640.00",
+      "WITHDRAWN ring division_by_zero",
+      "WITHDRAWN ring undefined",
+      "RATE ring 9000.00",
+    ]
+  })
+}
+
+test "a new watch list replaces the old one, unless it's refused" {
+  with_shop(() => {
+    publish_all()
+    _ = open_counter("bandra", "silver")
+    expect batches_in(send("bandra", "WATCH spot")) == ["RATE spot 90.00"]
+    expect send("bandra", "WATCH cost typo") == "ERR unknown_topic typo"
+    expect send("bandra", "WATCH cost cost") == "ERR syntax cost is given twice"
+    expect send("bandra", "WATCH{" a".repeat(201)}") == "ERR too_many_topics"
+    expect send("metals", "WATCH margin") == "ERR forbidden"
+    expect_ok("metals", ["TICK silver=2", "TICK spot=91"])
+    expect receive("bandra") == ["RATE spot 91.00"]
+
+    expect_ok("bandra", ["WATCH"])
+    expect_ok("metals", ["TICK spot=92"])
+    expect receive("bandra").is_empty()
+  })
+}
+
+test "a topic is calculated once for all of its counters, and not after the last has gone" {
+  with_shop(() => {
+    publish_all()
+    expect send("office", "STATUS") == "OK topics=7 watched=0 calculations=0"
+    for counter in ["bandra", "dadar"] { _ = open_counter(counter, "ring") }
+    expect_ok("metals", ["TICK spot=91 silver=2"])
+    expect send("office", "STATUS") == "OK topics=7 watched=1 calculations=4"
+
+    close("bandra")
+    expect_ok("metals", ["TICK spot=100"])
+    expect receive("dadar").last() == "RATE ring 8800.00"
+
+    close("dadar")
+    wait(1s)
+    expect_ok("metals", ["TICK spot=93"])
+    expect send("office", "STATUS") == "OK topics=7 watched=0 calculations=6"
   })
 }
 

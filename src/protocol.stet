@@ -3,14 +3,21 @@ import ./amounts { Amount }
 import ./books { Book }
 import ./definitions { Definition, Seconds }
 import ./formulas
+import ./hub { Batch, Status }
 import ./names { Name }
 import ./rejection { Rejection }
+
+const max_watched = 200
 
 pub type Request =
   | define(name: Name, definition: Definition)
   | drop(name: Name)
   | list
+  | status
   | tick(figures: Map<Name, Amount>)
+  | watch(names: List<Name>)
+
+// ## Requests
 
 pub fn parse(line: [u8]) -> Request {
   text = line.utf8() else fail Rejection.unknown_command
@@ -22,6 +29,8 @@ pub fn parse(line: [u8]) -> Request {
     ["DEFINE", name, "=", ..] => :define(parse_name(name), parse_formula(words[3..].join(" ")))
     ["DROP", name] => :drop(parse_name(name))
     ["LIST"] => :list
+    ["STATUS"] => :status
+    ["WATCH", ..] => :watch(parse_watch_list(words[1..]))
     ["TICK", _, ..] => :tick(parse_figures(words[1..]))
     [command, ..] if usage(command) is some(form) => fail Rejection.syntax("expected {form}")
     else => fail Rejection.unknown_command
@@ -34,6 +43,7 @@ table usage(command: Str) -> Str? {
   "DEFINE" => "DEFINE topic = expression ROUND mode TO step"
   "DROP"   => "DROP topic"
   "LIST"   => "LIST"
+  "STATUS" => "STATUS"
   "TICK"   => "TICK topic=amount ..."
   else     => none
 }
@@ -58,6 +68,18 @@ fn parse_figures(words: [Str]) -> Map<Name, Amount> {
   figures
 }
 
+fn parse_watch_list(words: [Str]) -> List<Name> {
+  if words.size > max_watched { fail Rejection.too_many_topics }
+  var list = List<Name>()
+  for word in words {
+    name = parse_name(word)
+    if list.has(name) { fail Rejection.syntax("{name} is given twice") }
+    list.push(name)
+  }
+
+  list
+}
+
 fn parse_seconds(word: Str) -> Seconds {
   if word.strip_suffix("s")?.parse_digits(10) is some(count) and count >= 1 { return count }
   fail Rejection.syntax("expected a number of seconds, such as 30s")
@@ -69,6 +91,24 @@ fn parse_formula(text: Str) -> Definition {
   }
 
   :derived(Frozen.of(formula))
+}
+
+// ## Replies
+
+pub fn batch_lines(batch: Batch) -> Text {
+  var text = "BATCH {batch.version}\n"
+  for (name, reading) in batch.rows {
+    text.add(match reading {
+      :rate(amount) => "RATE {name} {amounts.format(amount)}\n"
+      :withdrawn(reason) => "WITHDRAWN {name} {reason.name}\n"
+    })
+  }
+
+  text + "END\n"
+}
+
+pub fn status_reply(status: Status) -> Text {
+  "OK topics={status.topics} watched={status.watched} calculations={status.calculations}"
 }
 
 // Lists each definition as the request that makes it, in an order in which they can be sent again.

@@ -1,4 +1,5 @@
 // Handles one connection: it reads each line, carries out the request, and sends the reply.
+// Between requests, it sends the batches that the client is watching for.
 import error
 import net
 import server/listener
@@ -8,6 +9,7 @@ import ./catalog { database }
 import ./hub
 import ./protocol { Request }
 import ./rejection { Rejection }
+import ./watchers { Watcher }
 
 const max_hello_size = 1 << 10
 const max_line_size = 16 << 10
@@ -36,10 +38,14 @@ pub fn handle_connection(edit connection: listener.Connection, keyring: Keyring)
 }
 
 fn serve_client(edit connection: listener.Connection, client: Client, keyring: Keyring) {
+  var watcher = Watcher()
   loop {
+    if watcher.next_batch() is some(batch) { connection.send(protocol.batch_lines(batch)) }
+
     connection.mark_idle()
-    line = connection.read_line(max_line_size)
-    reply = respond(client, protocol.parse(line), keyring) catch e {
+    line =
+      connection.read_line_or(max_line_size, hub.changed, () => watcher.has_news()) else continue
+    reply = respond(client, protocol.parse(line), edit watcher, keyring) catch e {
       match e {
         // The client may be speaking another protocol, so its later lines mustn't run as commands.
         Rejection(:unknown_command) => return connection.send("ERR unknown_command\n")
@@ -55,7 +61,7 @@ fn serve_client(edit connection: listener.Connection, client: Client, keyring: K
   }
 }
 
-fn respond(client: Client, request: Request, keyring: Keyring) -> Text {
+fn respond(client: Client, request: Request, edit watcher: Watcher, keyring: Keyring) -> Text {
   if not client.may(request) { fail Rejection.forbidden }
   match request {
     :define(name, definition) => {
@@ -70,6 +76,11 @@ fn respond(client: Client, request: Request, keyring: Keyring) -> Text {
       "OK"
     }
     :list => protocol.listing(database.state().book())
+    :status => protocol.status_reply(hub.status())
+    :watch(names) => {
+      watcher.watch(names)
+      "OK"
+    }
     :tick(figures) => {
       hub.publish(client.name, figures)
       "OK"
