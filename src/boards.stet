@@ -7,16 +7,28 @@ import ./plans { Plan }
 import ./readings { Reading }
 import ./rejection { Rejection }
 
-pub data Figure { amount: Amount }
+pub data Figure { amount: Amount, arrived_at: MonotonicTime }
+
+// How long the figure can still be used for this topic. It's too old once that's zero.
+fn Figure.time_left(self, topic: Topic, now: MonotonicTime) -> Duration {
+  :base(_, quiet_after) = topic.definition else panic("only a base topic has a figure")
+  Duration.from_seconds(quiet_after) - (now - @arrived_at)
+}
 
 // Both lists go by position in the book.
 pub type Board {
   pub readonly plan: Frozen<Plan>,
+  pub readonly now: MonotonicTime,
   pub readonly figures: List<Figure?>,
   pub readonly readings: List<Reading>,
   pub readonly calculations: Int = 0,  // How many times a formula has been worked out.
 }
   claim @figures.size == @plan.book.topics.size and @readings.size == @figures.size
+
+  // **No old figures.**
+  claim every at, topic in @plan.book.topics {
+    if @figures[at] is some(figure) { is_fresh(figure, topic, @now) }
+  }
 
   // **One consistent set.** Each reading that's needed follows from the present readings of its
   // inputs, and so in the end from one value of each figure.
@@ -28,10 +40,11 @@ pub type Board {
     }
   }
 
-pub fn Board.new(take book: Frozen<Book>) -> Board {
+pub fn Board.new(take book: Frozen<Book>, now: MonotonicTime) -> Board {
   size = book.topics.size
   Board {
     plan: Frozen.of(Plan(book, Set())),
+    now,
     figures: List.filled(size, none),
     readings: List.filled(size, :withdrawn(:not_watched)),
   }
@@ -45,17 +58,55 @@ pub fn Board.reading(self, name: Name) -> Reading {
   @readings[@plan.book.position(name) else return :withdrawn(:undefined)]
 }
 
+// When `advance` will next have a figure to withdraw.
+pub fn Board.next_expiry(self) -> MonotonicTime {
+  var earliest = MonotonicTime.distant_future()
+  for at, topic in @plan.book.topics {
+    if @figures[at] is some(figure) {
+      earliest = min(earliest, @now + figure.time_left(topic, @now))
+    }
+  }
+
+  earliest
+}
+
 // ## Changes
+
+// Moves the board's time on, and returns the topics whose figures that made too old.
+pub fn Board.advance(edit self, now: MonotonicTime) -> List<Name> {
+  claim @now == now and identical(@plan, old @plan)
+
+  // It keeps exactly the figures that are still fresh.
+  claim every at, topic in @plan.book.topics {
+    if (old @figures)[at] is some(figure) and is_fresh(figure, topic, now) {
+      @figures[at] == figure
+    } else {
+      @figures[at] is none
+    }
+  }
+
+  var figures = copy @figures, expired = List<Name>()
+  for at, topic in @plan.book.topics {
+    if figures[at] is some(figure) and figure.time_left(topic, now) <= 0s {
+      figures[at] = none
+      expired.push(topic.name)
+    }
+  }
+
+  if not expired.is_empty() { @update(@plan, figures) }
+  @now = now
+  expired
+}
 
 // Applies one tick, either whole or not at all.
 pub fn Board.publish(edit self, feed: Str, tick: Map<Name, Amount>) fails Rejection {
   // A tick sets the figures that it names, which are all its feed's own, and no others.
-  claim identical(@plan, old @plan)
+  claim identical(@plan, old @plan) and @now == old @now
   claim if fails { identical(self, old self) }
   claim if succeeds {
     every at, topic in @plan.book.topics {
       if tick.get(topic.name) is some(amount) {
-        topic.definition.feed() == feed and @figures[at] == Figure { amount }
+        topic.definition.feed() == feed and @figures[at] == Figure { amount, arrived_at: @now }
       } else {
         @figures[at] == (old @figures)[at]
       }
@@ -67,7 +118,7 @@ pub fn Board.publish(edit self, feed: Str, tick: Map<Name, Amount>) fails Reject
     invariant figures.size == @figures.size
     invariant every at, topic in @plan.book.topics {
       if tick.get(topic.name) is some(sent) and not _rest.has(topic.name) {
-        topic.definition.feed() == feed and figures[at] == Figure { amount: sent }
+        topic.definition.feed() == feed and figures[at] == Figure { amount: sent, arrived_at: @now }
       } else {
         figures[at] == @figures[at]
       }
@@ -75,7 +126,7 @@ pub fn Board.publish(edit self, feed: Str, tick: Map<Name, Amount>) fails Reject
 
     at = @plan.book.position(name) else fail Rejection.unknown_topic(name)
     if @plan.book.topics[at].definition.feed() != feed { fail Rejection.not_yours(name) }
-    figures[at] = Figure { amount }
+    figures[at] = Figure { amount, arrived_at: @now }
   }
 
   @update(@plan, figures)
@@ -89,23 +140,22 @@ pub fn Board.watch(edit self, take watched: Set<Name>) {
   @update(Frozen.of(Plan(@plan.book, watched)), @figures)
 }
 
-// Switches to new definitions. A figure is kept if its topic still belongs to the same feed.
+// Switches to new definitions. A figure is kept if its topic still belongs to the same feed, and
+// the new definition allows its age.
 pub fn Board.adopt(edit self, take book: Frozen<Book>) {
   claim identical(@plan.book, old book) and identical(@plan.watched, old @plan.watched)
 
   figures = book.topics.map(topic => @figure_for(topic))
   plan = Frozen.of(Plan(book, @plan.watched))
-  self = Board { ..Board(book), calculations: @calculations }
+  self = Board { ..Board(book, @now), calculations: @calculations }
   @update(plan, figures)
 }
 
 fn Board.figure_for(self, topic: Topic) -> Figure? {
   at = try @plan.book.position(topic.name)
-  if @plan.book.topics[at].definition.feed() == topic.definition.feed() {
-    @figures[at]
-  } else {
-    none
-  }
+  figure = try @figures[at]
+  has_same_feed = @plan.book.topics[at].definition.feed() == topic.definition.feed()
+  if has_same_feed and figure.time_left(topic, @now) > 0s { figure } else { none }
 }
 
 // ## Recalculating
@@ -114,7 +164,11 @@ fn Board.figure_for(self, topic: Topic) -> Figure? {
 // changed. The old readings stay as they are until all of the new ones are ready.
 fn Board.update(edit self, take plan: Frozen<Plan>, take figures: List<Figure?>) {
   proved require identical(plan.book, @plan.book), figures.size == @figures.size
-  claim identical(@plan, old plan) and @figures == old figures
+  proved require every at, topic in plan.book.topics {
+    if figures[at] is some(figure) { is_fresh(figure, topic, @now) }
+  }
+
+  claim identical(@plan, old plan) and @figures == old figures and @now == old @now
 
   var readings = List<Reading>(), calculations = @calculations
   for at, topic in plan.book.topics {
@@ -158,7 +212,14 @@ fn Board.update(edit self, take plan: Frozen<Plan>, take figures: List<Figure?>)
     }
   }
 
-  self = Board { plan, figures, readings, calculations }
+  self = Board { plan, now: @now, figures, readings, calculations }
+}
+
+// ## What the claims mean
+
+pub spec fn is_fresh(figure: Figure, topic: Topic, now: MonotonicTime) -> Bool {
+  topic.definition is :base(_, quiet_after)
+    and (now - figure.arrived_at).micros() < quiet_after * 1_000_000
 }
 
 // Whether `reading` is what the topic's definition gives, from its figure or the other readings.

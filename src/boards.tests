@@ -26,7 +26,7 @@ fn Board.tick(edit self, feed: Str, figures: [(Name, Amount)]) {
 }
 
 fn open_shop(watched: [Name]) -> Board {
-  var board = Board(book_of(shop))
+  var board = Board(book_of(shop), Clock.monotonic())
   board.watch(Set.of(watched))
   board.tick("metals", [("spot", 90), ("silver", 1)])
   board.tick("forex", [("inr", 80)])
@@ -34,7 +34,7 @@ fn open_shop(watched: [Name]) -> Board {
 }
 
 test "a rate is withdrawn until all of its figures have arrived" {
-  var board = Board(book_of(shop))
+  var board = Board(book_of(shop), Clock.monotonic())
   board.watch(Set.of<Name>(["ring"]))
   board.tick("metals", [("spot", 90)])
   expect board.reading("ring") == :withdrawn(:quiet)
@@ -91,5 +91,29 @@ test "new definitions apply at once, to the figures that have already arrived" {
 test "a topic that's moved to another feed waits for that feed" {
   var board = open_shop(["ring"])
   board.adopt(book_of(shop[..] + ["BASE inr FROM bank QUIET 60s"]))
+  expect board.reading("ring") == :withdrawn(:quiet)
+}
+
+test "a figure is withdrawn at the very moment that its time is up, with all that's built on it" {
+  var board = open_shop(["ring", "anklet", "inr", "margin"])
+  start = board.now
+  expect board.advance(start + 10s).is_empty()
+  board.tick("metals", [("silver", 1)])
+  expect board.next_expiry() == start + 30s
+  expect board.advance(start + 30s - 1us).is_empty()
+  expect board.reading("ring") == :rate(7920)
+
+  expect board.advance(start + 30s) == ["spot"]
+  expect board.reading("ring") == :withdrawn(:quiet)
+  expect board.reading("anklet") == :rate(80) and board.reading("margin") == :rate(0.1)
+  expect board.next_expiry() == start + 40s
+}
+
+test "a shorter time applies to a figure that has arrived, and a longer one doesn't revive it" {
+  var board = open_shop(["ring"])
+  _ = board.advance(board.now + 10s)
+  board.adopt(book_of(shop[..] + ["BASE spot FROM metals QUIET 10s"]))
+  expect board.reading("ring") == :withdrawn(:quiet)
+  board.adopt(book_of(shop))
   expect board.reading("ring") == :withdrawn(:quiet)
 }

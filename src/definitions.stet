@@ -3,7 +3,7 @@ import ./amounts { Amount }
 import ./formulas { Formula }
 import ./names { Name }
 
-pub type Seconds = Int where it >= 1
+pub type Seconds = Int where 1 <= it <= 366 * 24 * 60 * 60
 
 pub type Definition =
   // A figure that `feed` publishes, and that's withdrawn when it's `quiet_after` seconds old.

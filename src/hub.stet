@@ -25,7 +25,7 @@ fn Live.visit_tables(edit self, edit visitor: Visitor) { @audience.visit_tables(
 
 pub fn new() -> SharedState<Live> {
   saved = database.state()
-  live = Live { board: Board(Frozen.of(saved.book())), revision: saved.revision }
+  live = Live { board: Board(Frozen.of(saved.book()), Clock.monotonic()), revision: saved.revision }
   shared_state.new(live, Live.visit_tables)
 }
 
@@ -36,10 +36,32 @@ fn Live.announce(edit self, edit tx: Tx) {
 
 pub fn publish(feed: Str, tick: Map<Name, Amount>) {
   shared_state.change(Hub, (live, tx) => {
+    live.catch_up(edit tx)
     live.board.publish(feed, tick)
     live.announce(edit tx)
   })
 }
+
+// ## Time
+
+// Withdraws what's too old. Each change that can bring a counter a rate begins with this, so that
+// it doesn't matter if the timer is late.
+fn Live.catch_up(edit self, edit tx: Tx) {
+  expired = @board.advance(Clock.monotonic())
+  for name in expired { tx.log_after_commit("{name} has gone quiet") }
+  if not expired.is_empty() { @announce(edit tx) }
+}
+
+// Withdraws each figure when its time is up, until it's canceled.
+pub fn expire_figures() {
+  while not tasks.is_canceled() {
+    due = next_expiry()
+    _ = changed.wait_until(due - Clock.monotonic(), () => next_expiry() < due)
+    shared_state.change(Hub, (live, tx) => live.catch_up(edit tx))
+  }
+}
+
+fn next_expiry() -> MonotonicTime { shared_state.read(Hub, live => live.board.next_expiry()) }
 
 // ## Watchers
 
@@ -48,7 +70,8 @@ pub fn join() -> WatcherId {
 }
 
 pub fn watch(id: WatcherId, names: [Name]) {
-  shared_state.change(Hub, (live, _) => {
+  shared_state.change(Hub, (live, tx) => {
+    live.catch_up(edit tx)
     for name in names {
       if live.board.plan.book.position(name) is none { fail Rejection.unknown_topic(name) }
     }
@@ -103,6 +126,7 @@ pub fn follow_catalog() {
     book = Frozen.of(latest.book())
     revision = latest.revision
     shared_state.change(Hub, (live, tx) => {
+      live.catch_up(edit tx)
       live.board.adopt(book)
       live.revision = revision
       live.announce(edit tx)

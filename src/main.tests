@@ -1,7 +1,8 @@
 // These tests run the real main on a simulated network, disk and clock.
 import tasks
 import server/scenarios {
-  checkpoint, close, power_loss, send_sigterm, set_disk_fault, start, wait, write_bytes,
+  checkpoint, close, kill, move_clock, power_loss, send_sigterm, set_disk_fault, start, wait,
+  write_bytes,
 }
 
 with scenarios
@@ -325,6 +326,69 @@ test "a topic is calculated once for all of its counters, and not after the last
   })
 }
 
+// ## Quiet feeds
+
+test "when a feed goes quiet, its rates are withdrawn together until fresh figures arrive" {
+  with_shop(() => {
+    publish_all()
+    _ = open_counter("bandra", "ring anklet inr")
+    wait(29s)
+    expect receive("bandra").is_empty()
+    wait(1s)
+    expect receive("bandra") == ["WITHDRAWN ring quiet, WITHDRAWN anklet quiet, RATE inr 80.00"]
+
+    expect_ok("metals", ["TICK spot=90"])
+    expect receive("bandra") == ["RATE ring 7920.00, WITHDRAWN anklet quiet, RATE inr 80.00"]
+  })
+}
+
+test "a feed that repeats its figure keeps it fresh, even across a reconnection" {
+  with_shop(() => {
+    publish_all()
+    _ = open_counter("bandra", "spot")
+    for _ in 0..3 {
+      close("metals")
+      wait(20s)
+      sign_in_feed("metals")
+      expect_ok("metals", ["TICK spot=90"])
+    }
+
+    expect receive("bandra").is_empty()
+  })
+}
+
+test "neither a refused tick nor a change of date affects a figure's age" {
+  with_shop(() => {
+    publish_all()
+    move_clock(each(-1h, 1h))
+    wait(20s)
+    expect open_counter("bandra", "spot") == ["RATE spot 90.00"]
+    expect send("metals", "TICK spot=90 tin=1") == "ERR unknown_topic tin"
+    wait(10s)
+    expect receive("bandra") == ["WITHDRAWN spot quiet"]
+  })
+}
+
+test "a figure with a short time is withdrawn while one with a longer time is waiting" {
+  with_shop(() => {
+    expect_ok("forex", ["TICK inr=80"])
+    expect_ok("metals", ["TICK spot=90"])
+    _ = open_counter("bandra", "spot")
+    expect_ok("office", ["BASE spot FROM metals QUIET 2s"])
+    wait(2s)
+    expect receive("bandra") == ["WITHDRAWN spot quiet"]
+  })
+}
+
+test "after a restart, rates wait for fresh figures" {
+  with_shop(() => {
+    publish_all()
+    kill()
+    start([])
+    expect open_counter("bandra", "ring margin") == ["WITHDRAWN ring quiet, RATE margin 0.10"]
+  })
+}
+
 // ## Connections
 
 test "a mistake in a command is explained, and the connection stays open" {
@@ -332,8 +396,8 @@ test "a mistake in a command is explained, and the connection stays open" {
     expect send("office", "SET margin") == "ERR syntax expected SET topic amount"
     expect send("office", "SET Margin 1") == "ERR syntax expected a topic's name"
     expect send("office", "SET margin 4%") == "ERR syntax expected an amount"
-    expect send("office", "BASE spot FROM metals QUIET 0s")
-      == "ERR syntax expected a number of seconds, such as 30s"
+    expect send("office", "BASE spot FROM metals QUIET {each("0s", "30", "5m", "31622401s")}")
+      == "ERR syntax expected seconds, such as 30s, up to a year"
     expect send("office", "DEFINE gold = 1 / 3")
       == "ERR syntax expected `ROUND`, at column 6 of the formula"
     expect send("office", "LIST") == "OK 0"

@@ -81,8 +81,12 @@ fn parse_watch_list(words: [Str]) -> List<Name> {
 }
 
 fn parse_seconds(word: Str) -> Seconds {
-  if word.strip_suffix("s")?.parse_digits(10) is some(count) and count >= 1 { return count }
-  fail Rejection.syntax("expected a number of seconds, such as 30s")
+  if word.strip_suffix("s")?.parse_digits(10) is some(count)
+      and Seconds.of(count) is some(seconds) {
+    return seconds
+  }
+
+  fail Rejection.syntax("expected seconds, such as 30s, up to a year")
 }
 
 fn parse_formula(text: Str) -> Definition {

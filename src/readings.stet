@@ -4,7 +4,7 @@ import ./amounts { Amount }
 pub type Reading = rate(amount: Amount) | withdrawn(reason: Reason)
 
 pub type Reason =
-  | quiet  // A figure that it's built on hasn't arrived.
+  | quiet  // A figure that it's built on is too old, or hasn't arrived.
   | division_by_zero
   | out_of_range  // The result is too large for an Amount.
   | undefined     // The office has dropped the topic.
