@@ -10,6 +10,8 @@ import ./names { Name }
 import ./readings { Reading }
 import ./rejection { Rejection }
 
+const beat_interval = 5s
+
 pub const changed = tasks.Notify.new()
 
 pub shared port Hub = SharedState<Live>
@@ -19,6 +21,7 @@ pub type Live {
   audience: Audience = Audience(),
   revision: Int,     // The revision of the catalog that the board follows.
   version: Int = 0,  // This goes up whenever a watched reading may have changed.
+  beats: Int = 0,
 }
 
 fn Live.visit_tables(edit self, edit visitor: Visitor) { @audience.visit_tables(edit visitor) }
@@ -62,6 +65,19 @@ pub fn expire_figures() {
 }
 
 fn next_expiry() -> MonotonicTime { shared_state.read(Hub, live => live.board.next_expiry()) }
+
+// A counter can't tell steady rates from a dead broker or a cut cable, so it's sent a heartbeat.
+// This runs until it's canceled.
+pub fn send_beats() {
+  while tasks.sleep(beat_interval) is :woke {
+    shared_state.change(Hub, (live, tx) => {
+      live.beats += 1
+      tx.wake_all(changed)
+    })
+  }
+}
+
+pub fn beats() -> Int { shared_state.read(Hub, live => live.beats) }
 
 // ## Watchers
 

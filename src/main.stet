@@ -26,7 +26,7 @@ fn serve(address: net.Address, keyring: Keyring) {
     port => Console.line("listening on {address.line_with_port(port)}"),
     connection => talk.handle_connection(edit connection, keyring),
     talk.send_goodbye,
-    background: () => _ = tasks.all(hub.follow_catalog, hub.expire_figures),
+    background: () => _ = tasks.all(hub.follow_catalog, hub.expire_figures, hub.send_beats),
   )
   if not has_listened { tasks.quit(1) }
 }

@@ -2,7 +2,7 @@
 import tasks
 import server/scenarios {
   checkpoint, close, kill, move_clock, power_loss, send_sigterm, set_disk_fault, start, wait,
-  write_bytes,
+  write_bytes, write_bytes_until,
 }
 
 with scenarios
@@ -221,7 +221,7 @@ fn batches_in(text: Str) -> List<Text> {
     } else if edit rows is some(so_far) {
       so_far.push(line)
     } else {
-      expect line == "OK"
+      expect line is "OK" | "ALIVE"
     }
   }
 
@@ -386,6 +386,14 @@ test "after a restart, rates wait for fresh figures" {
     kill()
     start([])
     expect open_counter("bandra", "ring margin") == ["WITHDRAWN ring quiet, RATE margin 0.10"]
+  })
+}
+
+test "a counter whose rates are steady gets a heartbeat every five seconds, and others don't" {
+  with_shop(() => {
+    _ = open_counter("bandra", "margin")
+    expect write_bytes_until("bandra", "", 20s, _ => false).bytes() == "ALIVE\n".repeat(4)
+    expect write_bytes("metals", "", 1s).bytes().is_empty()
   })
 }
 

@@ -6,6 +6,7 @@ import ./formulas
 import ./hub { Batch, Status }
 import ./names { Name }
 import ./rejection { Rejection }
+import ./watchers { Push }
 
 const max_watched = 200
 
@@ -99,7 +100,14 @@ fn parse_formula(text: Str) -> Definition {
 
 // ## Replies
 
-pub fn batch_lines(batch: Batch) -> Text {
+pub fn push_lines(push: Push) -> Text {
+  match push {
+    :batch(batch) => batch_lines(batch)
+    :heartbeat => "ALIVE\n"
+  }
+}
+
+fn batch_lines(batch: Batch) -> Text {
   var text = "BATCH {batch.version}\n"
   for (name, reading) in batch.rows {
     text.add(match reading {

@@ -18,6 +18,7 @@ pub const options: listener.Options = listener.Options {
   idle_timeout: 30s,  // This is only until the client has signed in.
   read_timeout: 30s,
   request_read_timeout: 30s,
+  write_timeout: 15s,  // A counter that has stopped reading is showing old rates.
   shutdown_timeout: 4s,
   files_per_connection: 0,
   memory_per_connection: 64 << 10,
@@ -40,7 +41,7 @@ pub fn handle_connection(edit connection: listener.Connection, keyring: Keyring)
 fn serve_client(edit connection: listener.Connection, client: Client, keyring: Keyring) {
   var watcher = Watcher()
   loop {
-    if watcher.next_batch() is some(batch) { connection.send(protocol.batch_lines(batch)) }
+    if watcher.next_push() is some(push) { connection.send(protocol.push_lines(push)) }
 
     connection.mark_idle()
     line =

@@ -11,10 +11,13 @@ import ./readings { Reading }
 // However the connection ends, its topics stop being calculated for it.
 unique type Seat { id: WatcherId } cleanup hub.leave(id)
 
+pub type Push = batch(Batch) | heartbeat
+
 pub unique type Watcher {
   seat: Seat,
   names: List<Name> = [],
   seen_version: Int? = none,
+  seen_beats: Int = 0,
   sent: List<(Name, Reading)> = [],
 }
 
@@ -28,14 +31,22 @@ pub fn Watcher.watch(edit self, take names: List<Name>) {
   @sent = []
 }
 
-pub fn Watcher.has_news(self) -> Bool { not @names.is_empty() and @seen_version != hub.version() }
+pub fn Watcher.has_news(self) -> Bool {
+  not @names.is_empty() and (@seen_version != hub.version() or @seen_beats != hub.beats())
+}
 
-// Returns none if the client already has the board's readings of its topics.
-pub fn Watcher.next_batch(edit self) -> Batch? {
+// A heartbeat is sent only when the client already has the board's readings of its topics, so it
+// never vouches for an old batch.
+pub fn Watcher.next_push(edit self) -> Push? {
   if not @has_news() { return none }
   batch = hub.batch(@names)
+  has_beat = @seen_beats != hub.beats()
+  @seen_beats = hub.beats()
   @seen_version = batch.version
-  if batch.rows == @sent { return none }
-  @sent = batch.rows
-  batch
+  if batch.rows != @sent {
+    @sent = batch.rows
+    return :batch(batch)
+  }
+
+  if has_beat { :heartbeat } else { none }
 }
