@@ -1,7 +1,10 @@
 // The board holds the feeds' latest figures, and the readings that follow from them. Every method
 // leaves it fully recalculated, so there's no moment at which it can be read half updated.
+part board_promises
+
 import ./amounts { Amount }
 import ./books { Book, Topic }
+import ./formulas
 import ./names { Name }
 import ./plans { Plan }
 import ./readings { Reading }
@@ -103,6 +106,10 @@ pub fn Board.publish(edit self, feed: Str, tick: Map<Name, Amount>) fails Reject
   // A tick sets the figures that it names, which are all its feed's own, and no others.
   claim identical(@plan, old @plan) and @now == old @now
   claim if fails { identical(self, old self) }
+  claim succeeds == every name, _ in tick {
+    @plan.book.position(name) is some(at) and @plan.book.topics[at].definition.feed() == feed
+  }
+
   claim if succeeds {
     every at, topic in @plan.book.topics {
       if tick.get(topic.name) is some(amount) {
@@ -144,6 +151,16 @@ pub fn Board.watch(edit self, take watched: Set<Name>) {
 // the new definition allows its age.
 pub fn Board.adopt(edit self, take book: Frozen<Book>) {
   claim identical(@plan.book, old book) and identical(@plan.watched, old @plan.watched)
+  claim @now == old @now
+
+  // No topic gets a figure that was sent for another, or by a feed that no longer owns it.
+  claim every at, topic in @plan.book.topics {
+    @figures[at] is none or any was_at, was in (old @plan).book.topics {
+      was.name == topic.name
+        and was.definition.feed() == topic.definition.feed()
+        and (old @figures)[was_at] == @figures[at]
+    }
+  }
 
   figures = book.topics.map(topic => @figure_for(topic))
   plan = Frozen.of(Plan(book, @plan.watched))

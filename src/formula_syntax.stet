@@ -26,6 +26,7 @@ pub fn parse(text: Str) -> Formula fails scan.ParseError {
   Formula { text, inputs: parser.inputs, expression, rounding }
 }
 
+// allow(may-not-terminate): Each level consumes a "(" or a "-", from at most `max_size` bytes.
 fn Parser.sum(edit self) -> Expression fails scan.ParseError {
   var sum = @product()
   while @operator([("+", :add), ("-", :subtract)]) is some(operator) {

@@ -88,3 +88,14 @@ spec fn exact_value(expression: Expression, inputs: [Reading]) -> Ratio? {
     )
   }
 }
+
+pub proof fn has_one_rate(formula: Formula, inputs: [Reading], first: Reading, second: Reading) {
+  require formula.gives(inputs, first), formula.gives(inputs, second), first is :rate(_)
+  claim second == first
+
+  if exact_value(formula.expression, inputs) is some(exact)
+      and first is :rate(one)
+      and second is :rate(other) {
+    fractions.rounds_to_one_amount(formula.rounding, exact, one, other)
+  }
+}

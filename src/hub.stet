@@ -104,14 +104,16 @@ fn Live.set_list(edit self, id: WatcherId, names: [Name]) {
 
 pub fn version() -> Int { shared_state.read(Hub, live => live.version) }
 
-// Only `batch` makes one, so all of its rows come from the board at one moment.
+// Only `Live.batch` makes one, so all of its rows come from the board at one moment.
 pub type Batch { pub readonly version: Int, pub readonly rows: List<(Name, Reading)> }
 
-pub fn batch(names: [Name]) -> Batch {
-  shared_state.read(Hub, live => Batch {
-    version: live.version,
-    rows: names.map(name => (name, live.board.reading(name))),
-  })
+pub fn batch(names: [Name]) -> Batch { shared_state.read(Hub, live => live.batch(names)) }
+
+fn Live.batch(self, names: [Name]) -> Batch {
+  claim result.rows.size == names.size
+  claim every i, row in result.rows { row.0 == names[i] and row.1 == @board.reading(names[i]) }
+
+  Batch { version: @version, rows: names.map(name => (name, @board.reading(name))) }
 }
 
 pub data Status { topics: Size, watched: Size, calculations: Int }

@@ -4,6 +4,7 @@ import error
 import net
 import server/listener
 import server/rules
+import server/saved_state
 import ./access { Client, Keyring }
 import ./catalog { database }
 import ./hub
@@ -63,6 +64,10 @@ fn serve_client(edit connection: listener.Connection, client: Client, keyring: K
 }
 
 fn respond(client: Client, request: Request, edit watcher: Watcher, keyring: Keyring) -> Text {
+  // Only the office changes a definition, and only a feed publishes, under its own name.
+  claim if client.role is not :office { saved_state.Database.change never called }
+  claim before hub.publish(feed, _) { client.role is :feed and feed == client.name }
+
   if not client.may(request) { fail Rejection.forbidden }
   match request {
     :define(name, definition) => {
