@@ -397,6 +397,89 @@ test "a counter whose rates are steady gets a heartbeat every five seconds, and 
   })
 }
 
+// ## Races and failures
+
+type Hundredths = Decimal(2)
+
+test "however feeds, the office and counters interleave, every batch is consistent" {
+  with_shop(() => {
+    publish_all()
+    _ = open_counter("bandra", "spot inr margin cost ring")
+    sign_in_counter("dadar")
+    replies = simulate(
+      only: [],
+      () => tasks.map(
+        [
+          ("metals", "TICK spot=91\nTICK spot=92\nTICK spot=93"),
+          ("forex", "TICK inr=81\nTICK inr=82\nTICK inr=83"),
+          ("office", "SET margin 0.2\nSET margin 0.3"),
+          ("dadar", "WATCH anklet\nWATCH spot inr margin cost ring"),
+        ],
+        ((connection, requests)) => write_bytes(connection, "{requests}\n", 1s)
+          .bytes()
+          .utf8_lossy(),
+      ),
+    )
+
+    wait(1s)
+    for batches in [receive("bandra"), batches_in(replies[3]) + receive("dadar")] {
+      for batch in batches.filter(batch => not batch.contains("anklet")) {
+        rates = batch.split(',').filter_map(row => Hundredths.read(try row.words().get(2)))
+        [spot, inr, margin, cost, ring] = rates.map(rate => rate.units) else panic("{batch}")
+        expect cost * 100 == spot * inr
+        expect ring == (cost * (100 + margin)).ceil_div(100_000) * 1000
+      }
+
+      expect batches.last()
+        == "RATE spot 93.00, RATE inr 83.00, RATE margin 0.30, RATE cost 7719.00, RATE ring 10040.00"
+    }
+  })
+}
+
+test "a counter that stops reading holds nobody up, and then skips to the newest set" {
+  with_shop(() => {
+    publish_all()
+    copies = List.filled_by(100, i => "copy.{i}.{"x".repeat(50)}")
+    _ = send("office", copies.map(name => "DEFINE {name} = spot ROUND up TO 1").join("\n"))
+    wait(1s)
+    _ = open_counter("slow", copies.join(" "))
+    _ = open_counter("bandra", "spot")
+    for price in 1..=40 { expect_ok("metals", ["TICK spot={price}"]) }
+    expect receive("bandra").size == 40
+
+    batches = receive("slow")
+    expect batches.size < 40
+    expect batches.last() == copies.map(name => "RATE {name} 40.00").join(", ")
+  })
+}
+
+test "ticks and withdrawals go on while the disk is stuck" {
+  with_shop(() => {
+    publish_all()
+    _ = open_counter("bandra", "ring")
+    set_disk_fault(:slow(50s))
+    expect send("office", "SET margin 0.2") == ""
+    expect_ok("metals", ["TICK spot=100"])
+    wait(31s)
+    expect receive("bandra") == ["RATE ring 8800.00", "WITHDRAWN ring quiet"]
+  })
+}
+
+// This runs many times, with a crash, a power loss, a full disk or a failed sync at each write.
+test "whatever fails, a confirmed definition is kept, and counters see what's saved" {
+  with_server(() => {
+    expect_ok("office", ["SET margin 0.1"])
+    reply = simulate(() => send("office", "SET margin 0.2"))
+
+    sign_in_office("office-2")
+    [_, _, _, _, saved] = send("office-2", "LIST").words().map(word => Text(word))
+      else panic("one definition is listed")
+    expect saved == "0.20" or (saved == "0.10" and reply != "OK")
+    expect reply != "ERR not_saved" or saved == "0.10"
+    expect open_counter("bandra", "margin") == ["RATE margin {saved}"]
+  })
+}
+
 // ## Connections
 
 test "a mistake in a command is explained, and the connection stays open" {
@@ -428,9 +511,10 @@ test "a line that's too long closes the connection" {
   })
 }
 
-test "a shutdown doesn't wait for an idle client" {
-  with_server(() => {
-    expect send("office", "LIST") == "OK 0"
+test "a shutdown doesn't wait for idle clients or watching counters" {
+  with_shop(() => {
+    publish_all()
+    _ = open_counter("bandra", "ring")
     since = checkpoint()
     send_sigterm()
     expect since.exit_codes() == [0]
