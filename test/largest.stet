@@ -1,0 +1,121 @@
+// Runs the built broker with a full book: one chain of the longest formulas, all of which every
+// tick recalculates, and many counters that each have the longest watch list.
+import exec
+import net
+import settings
+import server/listener
+
+const topic_count = 10_000
+const counter_count = 200
+const watch_count = 200
+const tick_count = 10
+
+// The Conn closes the socket when it's dropped.
+unique type Client { socket: net.Conn, connection: listener.Connection }
+
+fn Client.new(port: net.Port, role: Str) -> Client {
+  socket = net.connect("127.0.0.1", port)
+  connection = listener.wrap_outgoing(socket.id(), 60s)
+  var client = Client { socket, connection }
+  client.ask("HELLO {role} secret-token-of-{role}", "OK")
+  client
+}
+
+fn Client.line(edit self) -> Text {
+  loop {
+    line = @connection.read_line(2_000).utf8_lossy()
+    if line != "ALIVE" { return line }
+  }
+}
+
+fn Client.expect_line(edit self, expected: Str) {
+  line = @line()
+  if line != expected { panic("expected {expected}, but got {line}") }
+}
+
+fn Client.ask(edit self, request: Str, reply: Str) {
+  @connection.send("{request}\n")
+  @expect_line(reply)
+}
+
+// Topic 0 is the base figure, and each of the others is a paisa more than the one before.
+fn topic(number: Int) -> Text { "t{number}" }
+
+fn watch_list(counter: Int) -> List<Int> {
+  List.filled_by(watch_count, i => topic_count - 1 - (counter + 49 * i))
+}
+
+fn define_topics(edit office: Client) {
+  office.ask("BASE t0 FROM market QUIET 3600s", "OK")
+  for number in 1..topic_count {
+    before = topic(number - 1)
+    expression = "{before}{" * {before} / {before}".repeat(24)} + 0.01"
+    office.ask("DEFINE {topic(number)} = {expression} ROUND half_up TO 0.01", "OK")
+  }
+
+  office.ask("SET one_more 1", "ERR too_many_topics")
+}
+
+fn expect_batch(edit client: Client, counter: Int, rupees: Int) {
+  if not client.line().starts_with("BATCH ") { panic("expected a batch") }
+  for number in watch_list(counter) {
+    client.expect_line("RATE {topic(number)} {rupees + number / 100}.{(number % 100).zero_pad(2)}")
+  }
+
+  client.expect_line("END")
+}
+
+fn timed<E>(label: Str, work: fn() fails E) {
+  start = Clock.monotonic()
+  work()
+  Console.print("{label}: {(Clock.monotonic() - start).ms()} ms")
+}
+
+fn exercise(port: net.Port) {
+  var office = Client(port, "office"), feed = Client(port, "feed"), counters = List<Client>()
+  timed("defining", () => define_topics(edit office))
+
+  // The longest line that's allowed, with spaces to fill it.
+  feed.ask("TICK t0=7000".pad_end(16 << 10), "OK")
+  timed("watching", () => {
+    for counter in 0..counter_count {
+      var client = Client(port, "counter")
+      client.ask("WATCH {watch_list(counter).map(number => topic(number)).join(" ")}", "OK")
+      expect_batch(edit client, counter, 7000)
+      counters.push(client)
+    }
+  })
+
+  timed("{tick_count} ticks", () => {
+    for rupees in 7001..=7000 + tick_count {
+      feed.ask("TICK t0={rupees}", "OK")
+      for counter in 0..counter_count { expect_batch(edit counters[counter], counter, rupees) }
+    }
+  })
+
+  timed("listing", () => {
+    office.ask("LIST", "OK {topic_count}")
+    for _ in 0..topic_count { _ = office.line() }
+  })
+}
+
+fn main() {
+  program = Env.get("PROGRAM") else panic("PROGRAM isn't set")
+  port = settings.port("PORT") else panic("PORT isn't set")
+  command = exec.any_program(program, ["--listen", "127.0.0.1:{port}"])
+  tokens: List<exec.EnvVar> = [
+    exec.EnvVar { name: "OFFICE_TOKENS", value: "meera:secret-token-of-office" },
+    exec.EnvVar { name: "FEED_TOKENS", value: "market:secret-token-of-feed" },
+    exec.EnvVar { name: "COUNTER_TOKENS", value: "shops:secret-token-of-counter" },
+  ]
+  :started(broker) = exec.start(command, exec.Start {
+    output: :pipe,
+    error: :inherit,
+    settings: tokens,
+  }) else panic("the broker didn't start")
+
+  if Exec.stream(broker, :output)?.next() is none { panic("the broker didn't start") }
+
+  exercise(port)
+  if exec.stop(broker, :term, 10s) is not :exited(0) { panic("the broker didn't stop cleanly") }
+}
