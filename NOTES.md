@@ -3,7 +3,7 @@
 ## Open questions about the spec
 - **What counts as a feed going quiet?** The spec gives no time. The back office gives one for each base figure, and each figure is timed by itself. So a feed that keeps sending gold but stops sending silver has its silver rates withdrawn.
 - **May a topic be rounded more finely than a paisa?** It may, down to eight places, since a cross rate or a price per gram that other formulas use would otherwise lose accuracy. Every formula has to state its step.
-- **Does a counter get a batch for every tick?** Only if one of its rates changed. One that falls behind skips to the newest set, since an old price is no use to it.
+- **Does a counter get a batch for every tick?** Only if one of its rates changed. One that falls behind skips to the newest set, since an old price is no use to it. For the same reason, two feeds' ticks that arrive together may share a batch.
 - **Who may do what?** The spec names feeds, the back office and counters, but no sign-in. Each signs in with a token, so that a counter can't set a price. Any counter may watch any topic, including margins.
 
 ## Rules that must always hold
@@ -14,3 +14,16 @@
 5. Only what someone is watching, and what that is built on, is recalculated.
 6. Only the back office changes a definition, and only a figure's own feed publishes it.
 7. A definition that got `OK` survives a crash.
+
+## Other rules
+- A figure's age counts from when the broker reads its tick, by a clock that a change of date doesn't move. Sending the same value again makes it fresh.
+- A feed that disconnects keeps its figures until their time is up, so a quick reconnection doesn't blank the counters.
+- A tick that names a dropped topic is refused whole, so the feed's other figures go quiet unless it stops sending that one.
+- Zero and negative figures are accepted, since a premium or a discount can be either.
+- A `QUIET` time is from one second to 366 days. Changing it applies to the figure that has already arrived, but never brings back one that was withdrawn.
+- A topic that's moved to another feed is withdrawn until that feed publishes it.
+- A formula can name only topics that are already defined, and so can `WATCH`. A counter keeps watching a dropped topic, and gets its rate again if it's defined again.
+- A formula is withdrawn whenever an input is, even one that's multiplied by zero. It gives the reason of the first such input.
+- Definitions change one at a time, so counters may get a batch between two changes. The office gets `OK` once a change is saved and on the board.
+- A client has 30 seconds to sign in, and can then stay silent for as long as it likes. One is disconnected if the broker's writes to it are stuck for 15 seconds.
+- The broker doesn't start unless all three sets of tokens are given, with no token in two of them.

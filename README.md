@@ -1,2 +1,88 @@
 # Derived gold rate board
-A broker where a jeweler's counters subscribe to rates that are calculated from other rates, and never see a half-updated set. SPEC.md has the brief.
+A broker where a jeweler's counters subscribe to rates that are calculated from other rates, and never see a half-updated set. Feeds publish base figures over TCP, and the back office defines formulas on them. On each tick the broker recalculates what's being watched, in dependency order, and sends each counter one consistent batch. When a feed goes quiet, the rates built on it are withdrawn.
+
+## Running it
+Build it with `stet build`. Then give each role its `name:token` pairs, with commas between them. These tokens are only for trying it, so make real ones from 16 random bytes.
+
+    export OFFICE_TOKENS=meera:office-demo-token
+    export FEED_TOKENS=metals:metals-demo-token,forex:forex-demo-token
+    export COUNTER_TOKENS=bandra:bandra-demo-token
+    tmp/main --listen 127.0.0.1:7000 --data data
+
+Connect with any line-based client, such as `nc 127.0.0.1 7000`. The back office sends these lines, and each gets `OK`:
+
+    HELLO office office-demo-token
+    BASE gold.usd FROM metals QUIET 60s
+    BASE usd.inr FROM forex QUIET 120s
+    SET duty 0.06
+    SET margin 0.035
+    DEFINE gold.24k = gold.usd * usd.inr / 31.1034768 * (1 + duty) ROUND half_up TO 0.01
+    DEFINE gold.22k = gold.24k * 22 / 24 * (1 + margin) ROUND ceiling TO 1
+
+The two feeds publish, each on its own connection:
+
+    HELLO feed metals-demo-token
+    TICK gold.usd=2650.25
+
+    HELLO feed forex-demo-token
+    TICK usd.inr=83.4125
+
+A counter subscribes:
+
+    HELLO counter bandra-demo-token
+    WATCH gold.24k gold.22k usd.inr
+
+It gets the first of these batches at once, and the second a minute after the last gold price:
+
+    BATCH 8
+    RATE gold.24k 7533.81
+    RATE gold.22k 7148.00
+    RATE usd.inr 83.4125
+    END
+
+    BATCH 9
+    WITHDRAWN gold.24k quiet
+    WITHDRAWN gold.22k quiet
+    RATE usd.inr 83.4125
+    END
+
+Definitions are saved in the data folder. Figures aren't, so after a restart the rates wait for fresh ones. The connection isn't encrypted, so keep it on a private network or in a tunnel.
+
+## The protocol
+A request is one line of up to 16 KB. Its reply is `OK …` or `ERR word …`.
+
+| Who | Request | Meaning |
+|-|-|-|
+| all | `HELLO role token` | Has to come first. The role is `office`, `feed` or `counter`. |
+| office | `BASE topic FROM feed QUIET 30s` | A figure that this feed publishes, and that's withdrawn when it's this many seconds old. |
+| office | `SET topic amount` | A figure that holds until it's changed, such as a margin. |
+| office | `DEFINE topic = expression ROUND mode TO step` | A formula. This, `BASE` and `SET` replace any earlier definition. |
+| office | `DROP topic` | Removes a topic that no formula names. |
+| office | `LIST` | `OK n`, and then n definitions, in an order in which they can be sent again. |
+| office | `STATUS` | Counts the topics, those being watched, and the calculations since the start. |
+| feed | `TICK topic=amount …` | Publishes these figures together, or none of them. |
+| counter, office | `WATCH topic …` | Replaces this connection's list of up to 200 topics. An empty list stops the batches. |
+
+- A **topic** is up to 64 of `a-z`, `0-9`, `.` and `_`, and begins with a letter. There can be 10,000.
+- An **amount** has up to eight decimal places, and lies within 92 billion of zero. It's shown with at least two places.
+- An **expression** has topics, amounts, `+ - * /` and parentheses. It may have 50 terms, counting each leading minus as one, in 1,000 bytes. It's worked out exactly and then rounded once, to a multiple of the **step**: 0.01 for the paisa, or 10 for ten rupees. A formula that names another topic uses that topic's rounded rate.
+- A **mode** is `half_up`, `half_down`, `half_even`, `up` (away from zero), `down` (toward zero), `ceiling` or `floor`.
+- A **batch** has every topic on the list, and replaces the batch before it, so show it when `END` arrives. Its number only goes up, until the broker restarts. A topic is withdrawn as `quiet`, `division_by_zero`, `out_of_range`, or `undefined` if it has been dropped.
+- A watching client also gets **`ALIVE`** every five seconds, unless a batch takes its place. A counter should blank its rates if the connection closes, or if it hears nothing for 15 seconds.
+
+src/rejection.stet lists the errors, such as `ERR cycle a c b`. A refused request changes nothing. If the disk fails, a definition gets `ERR not_saved`, or `ERR maybe_saved`, after which it's safe to send it again. The broker closes the connection after a failed `HELLO`, `ERR unknown_command`, `ERR too_long` and `ERR full`.
+
+## What's proved
+- **A batch never mixes old and new values.** Its rows come from one board, on which every calculated rate follows from the present values of its inputs. The same definitions and figures give the same rate, whatever came before.
+- **Rates are exact.** A rate is its parsed formula's exact value, rounded once in the stated way, and so is less than one step from it. A formula whose inputs all have rates is withdrawn only if it divides by zero or its result doesn't fit.
+- **No rate outlives its figures.** The board has no figure that's too old at the board's time, and a rate that's built on a missing figure, by any chain of formulas, is withdrawn. Moving that time on promptly is only tested.
+- **No formula on the board depends on itself,** by any chain. That the office's request gets `ERR cycle`, and isn't saved, is only tested.
+- **The topics that the board calculates** are exactly those that it's told are watched, and all that they're built on. Keeping track of who watches what is only tested, and so is skipping a formula whose inputs haven't changed.
+- **Only the office's requests change a definition.** A tick is applied only under its own feed's name, and the board accepts it exactly when all of its figures are that feed's. Checking tokens is only tested.
+
+The rest is only tested. That includes reading requests and formulas, writing batches and when they're sent, that the board follows the saved definitions, and that confirmed definitions survive a crash. The tests run the whole server on a simulated network, disk and clock. test/exact_rates.py checks the built program's batches against Python's fractions, and test/largest.stet runs it with 10,000 of the longest formulas.
+
+## How it's built
+- **fractions**, **formulas**, **books**, **plans** and **boards** are the core, in that order, and nothing in them waits.
+- **catalog** saves the definitions. **hub** holds the live board and its timers, with **audience** for who is watching.
+- **talk** handles a connection, with **protocol** for its lines, **access** for its role and **watchers** for its batches.
