@@ -142,7 +142,7 @@ pub fn Board.publish(edit self, feed: Str, tick: Map<Name, Amount>) fails Reject
 // `watched` is all that anyone is watching.
 pub fn Board.watch(edit self, take watched: Set<Name>) {
   claim identical(@plan.watched, old watched) and identical(@plan.book, old @plan.book)
-  claim @figures == old @figures
+  claim @figures == old @figures and @now == old @now
 
   @update(Frozen.of(Plan(@plan.book, watched)), @figures)
 }

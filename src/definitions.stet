@@ -13,9 +13,13 @@ pub type Definition =
   | derived(formula: Frozen<Formula>)
 
 pub fn Definition.inputs(self) -> [Name] {
+  claim if self is :derived(formula) { result == formula.inputs } else { result.is_empty() }
+
   if self is :derived(formula) { formula.inputs } else { [] }
 }
 
 pub fn Definition.feed(self) -> Str? {
+  claim if self is :base(feed, _) { result == feed } else { result is none }
+
   if self is :base(feed, _) { feed } else { none }
 }
