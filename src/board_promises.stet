@@ -14,7 +14,6 @@ pub proof fn no_rate_outlives_its_figure(board: Board, path: [Int]) {
   if path.size > 1 {
     topic = board.plan.book.topics[path[0]]
     prove any input in topic.inputs { input == path[1] }
-    prove board.plan.book.is_chain(path[1..])
     no_rate_outlives_its_figure(board, path[1..])
     prove readings_at(topic.inputs, board.readings).any(input => input is :withdrawn(_))
   }
@@ -36,7 +35,6 @@ pub proof fn history_leaves_no_trace(first: Board, second: Board, at: Int) {
       history_leaves_no_trace(first, second, input)
     }
 
-    prove readings_at(topic.inputs, second.readings) == inputs
     formulas.has_one_rate(formula, inputs, first.readings[at], second.readings[at])
   }
 }

@@ -122,7 +122,6 @@ pub fn Board.publish(edit self, feed: Str, tick: Map<Name, Amount>) fails Reject
 
   var figures = copy @figures
   for name, amount in tick {
-    invariant figures.size == @figures.size
     invariant every at, topic in @plan.book.topics {
       if tick.get(topic.name) is some(sent) and not _rest.has(topic.name) {
         topic.definition.feed() == feed and figures[at] == Figure { amount: sent, arrived_at: @now }

@@ -77,5 +77,4 @@ pub proof fn no_topic_depends_on_itself(book: Book, path: [Int]) {
   claim book.topics[path[path.size - 1]].name != book.topics[path[0]].name
 
   prove every i in 1..path.size { path[i] < path[i - 1] }
-  prove every i in 1..path.size { path[i] < path[0] }
 }

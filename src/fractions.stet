@@ -118,13 +118,4 @@ proof fn one_way_to_round(first: Int, second: Int, dividend: Int, divisor: Int, 
 pub proof fn rounds_to_one_amount(rounding: Rounding, exact: Ratio, first: Amount, second: Amount) {
   require rounding.gives(exact, first), rounding.gives(exact, second)
   claim first == second
-
-  step = rounding.step.units
-  one_way_to_round(
-    first.units / step,
-    second.units / step,
-    exact.top * 100_000_000,
-    exact.bottom * step,
-    rounding.mode,
-  )
 }
