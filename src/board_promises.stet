@@ -19,22 +19,23 @@ pub proof fn no_rate_outlives_its_figure(board: Board, path: [Int]) {
   }
 }
 
-// A rate depends only on the definitions and the present figures. Two boards that have the same
-// ones show the same rate, whichever ticks and watchers came before, so no old value is left in it.
+// A reading depends only on the definitions and the present figures. Two boards that have the same
+// ones show the same rate, or the same reason for withdrawing it, whichever ticks and watchers came
+// before. So no old value is left in it.
 pub proof fn history_leaves_no_trace(first: Board, second: Board, at: Int) {
   require identical(first.plan.book, second.plan.book), first.figures == second.figures
   require 0 <= at < first.figures.size, first.plan.is_needed[at], second.plan.is_needed[at]
-  claim if first.readings[at] is :rate(_) { second.readings[at] == first.readings[at] }
+  claim second.readings[at] == first.readings[at]
   decreases at
 
   topic = first.plan.book.topics[at]
-  if topic.definition is :derived(formula) and first.readings[at] is :rate(_) {
+  if topic.definition is :derived(formula) {
     inputs = readings_at(topic.inputs, first.readings)
-    prove every input in inputs { input is :rate(_) }
     prove every input in topic.inputs { second.readings[input] == first.readings[input] } by {
       history_leaves_no_trace(first, second, input)
     }
 
-    formulas.has_one_rate(formula, inputs, first.readings[at], second.readings[at])
+    prove readings_at(topic.inputs, second.readings) == inputs
+    formulas.has_one_reading(formula, inputs, first.readings[at], second.readings[at])
   }
 }

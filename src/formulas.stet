@@ -59,10 +59,13 @@ fn evaluate(expression: Expression, inputs: [Reading]) -> Fraction? {
 // ## What the claims mean by a formula's result
 
 // Whether `reading` is right for these inputs. A formula is withdrawn when an input is, and for the
-// same reason. Otherwise it's worked out exactly and rounded once, if that can be done.
+// first such input's reason. Otherwise it's worked out exactly and rounded once, if that can be
+// done.
 pub spec fn Formula.gives(self, inputs: [Reading], reading: Reading) -> Bool {
   if inputs.any(input => input is :withdrawn(_)) {
-    return reading is :withdrawn(_) and inputs.has(reading)
+    return reading is :withdrawn(_) and any at, input in inputs {
+      input == reading and every earlier in 0..at { inputs[earlier] is :rate(_) }
+    }
   }
 
   exact = exact_value(@expression, inputs) else return reading is :withdrawn(:division_by_zero)
@@ -89,8 +92,8 @@ spec fn exact_value(expression: Expression, inputs: [Reading]) -> Ratio? {
   }
 }
 
-pub proof fn has_one_rate(formula: Formula, inputs: [Reading], first: Reading, second: Reading) {
-  require formula.gives(inputs, first), formula.gives(inputs, second), first is :rate(_)
+pub proof fn has_one_reading(formula: Formula, inputs: [Reading], first: Reading, second: Reading) {
+  require formula.gives(inputs, first), formula.gives(inputs, second)
   claim second == first
 
   if exact_value(formula.expression, inputs) is some(exact)

@@ -44,6 +44,15 @@ test "a formula is withdrawn with any of its inputs, even one that makes no diff
     == :withdrawn(:out_of_range)
 }
 
+test "a withdrawn formula gives the reason of the first withdrawn topic in its text" {
+  formula = parse("z + y * (x - y) ROUND up TO 1")
+  expect formula.inputs == ["z", "y", "x"]
+  expect formula.calculate([:rate(1), :withdrawn(:quiet), :withdrawn(:out_of_range)])
+    == :withdrawn(:quiet)
+  expect formula.calculate([:rate(1), :withdrawn(:out_of_range), :withdrawn(:quiet)])
+    == :withdrawn(:out_of_range)
+}
+
 test "a mistake is reported with its column" {
   expect complaint("x * 2") == "6: expected `ROUND`"
   expect complaint("x * ROUND up TO 1") == "5: expected an amount or a topic's name"
