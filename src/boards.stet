@@ -44,6 +44,9 @@ pub type Board {
   }
 
 pub fn Board.new(take book: Frozen<Book>, now: MonotonicTime) -> Board {
+  claim identical(result.plan.book, old book) and result.plan.watched.is_empty()
+  claim result.now == now and every figure in result.figures { figure is none }
+
   size = book.topics.size
   Board {
     plan: Frozen.of(Plan(book, Set())),
@@ -58,11 +61,27 @@ pub fn Board.reading(self, name: Name) -> Reading {
     if topic.name == name { result == @readings[at] }
   }
 
+  claim if @plan.book.position(name) is none { result is :withdrawn(:undefined) }
+
   @readings[@plan.book.position(name) else return :withdrawn(:undefined)]
 }
 
 // When `advance` will next have a figure to withdraw.
 pub fn Board.next_expiry(self) -> MonotonicTime {
+  // A timer that's set by it isn't late, since every figure is fresh until then.
+  claim every at, topic in @plan.book.topics {
+    if @figures[at] is some(figure) {
+      every time: MonotonicTime {
+        if time < result { is_fresh(figure, topic, time) }
+      }
+    }
+  }
+
+  // Nor does it wake for nothing.
+  claim result == MonotonicTime.distant_future() or any at, topic in @plan.book.topics {
+    @figures[at] is some(figure) and not is_fresh(figure, topic, result)
+  }
+
   var earliest = MonotonicTime.distant_future()
   for at, topic in @plan.book.topics {
     if @figures[at] is some(figure) {
@@ -87,6 +106,8 @@ pub fn Board.advance(edit self, now: MonotonicTime) -> List<Name> {
       @figures[at] is none
     }
   }
+
+  claim result.is_empty() == (@figures == old @figures)
 
   var figures = copy @figures, expired = List<Name>()
   for at, topic in @plan.book.topics {
@@ -158,6 +179,18 @@ pub fn Board.adopt(edit self, take book: Frozen<Book>) {
       was.name == topic.name
         and was.definition.feed() == topic.definition.feed()
         and (old @figures)[was_at] == @figures[at]
+    }
+  }
+
+  // No figure is lost that's still fresh and still its feed's.
+  claim every at, topic in @plan.book.topics {
+    every was_at, was in (old @plan).book.topics {
+      if was.name == topic.name
+          and was.definition.feed() == topic.definition.feed()
+          and (old @figures)[was_at] is some(figure)
+          and is_fresh(figure, topic, @now) {
+        @figures[at] == figure
+      }
     }
   }
 
