@@ -1,4 +1,6 @@
 // A book is a whole set of definitions that has been checked, and put in dependency order.
+part book_lemmas
+
 import graph
 import ./definitions { Definition }
 import ./names { Name }
@@ -18,17 +20,32 @@ pub type Book { pub readonly topics: List<Topic> = [], positions: Map<Name, Size
   claim every at, topic in @topics { @positions.get(topic.name) == at }
 
 // Fails if a formula names a topic that isn't defined, or depends on itself.
+//
+// The graph library doesn't claim that its answer is right, so it's checked on every call. A wrong
+// order or a false cycle would be a panic, and never a wrong book or a wrong refusal.
 pub fn Book.of(all: Map<Name, Definition>) -> Book fails Rejection {
-  claim if succeeds {
-    every topic in result.topics { all.get(topic.name) == topic.definition }
-  }
+  claim succeeds == is_sound(SpecMap.of(all))
+  claim if succeeds { result.has_exactly(SpecMap.of(all)) }
+  claim if fails :cycle(members) { is_cycle(SpecMap.of(all), members) }
 
   var book = Book {}
-  for name in dependency_order(all) { book.add(name, all[name]) }
+  for name in dependency_order(all) {
+    invariant every topic in book.topics { identical(all.get(topic.name), some(topic.definition)) }
+
+    book.add(name, all[name])
+  }
+
+  if book.topics.size != all.size { panic("the order has every topic") }
+  proof pigeonhole(book.topics, topic => topic.name, SpecMap.of(all).keys())
+  prove book.has_exactly(SpecMap.of(all))
+  proof a_book_is_sound(book, SpecMap.of(all))
   book
 }
 
 fn dependency_order(all: Map<Name, Definition>) -> List<Name> fails Rejection {
+  claim if fails { not is_sound(SpecMap.of(all)) }
+  claim if fails :cycle(members) { is_cycle(SpecMap.of(all), members) }
+
   var edges = List<(Name, Name)>()
   for name, definition in all {
     for input in definition.inputs() {
@@ -39,7 +56,18 @@ fn dependency_order(all: Map<Name, Definition>) -> List<Name> fails Rejection {
 
   match graph.dependency_order(all.keys(), edges) {
     :sorted(order) => order
-    :cycle(members) => fail Rejection.cycle(members)
+    :cycle(members) => {
+      if not goes_round(all, members) { panic("each member of a cycle names the next") }
+      fail Rejection.cycle(members)
+    }
+  }
+}
+
+fn goes_round(all: Map<Name, Definition>, members: [Name]) -> Bool {
+  claim result == is_cycle(SpecMap.of(all), members)
+
+  not members.is_empty() and every i in 0..members.size {
+    all.get(members[i]) is some(user) and user.inputs().has(members.get(i + 1) else members[0])
   }
 }
 
@@ -62,6 +90,40 @@ pub fn Book.position(self, name: Name) -> Size? {
   }
 
   @positions.get(name)
+}
+
+// ## What the claims mean
+
+// A set of definitions is sound if its formulas name only topics that it has, and form no cycle.
+pub spec fn is_sound(all: SpecMap<Name, Definition>) -> Bool {
+  has_every_input(all) and every members: List<Name> { not is_cycle(all, members) }
+}
+
+pub spec fn has_every_input(all: SpecMap<Name, Definition>) -> Bool {
+  every user: Name {
+    every input: Name {
+      if names_input(all, user, input) { all.has(input) }
+    }
+  }
+}
+
+// Whether each member's formula names the next, and the last one's names the first.
+pub spec fn is_cycle(all: SpecMap<Name, Definition>, members: [Name]) -> Bool {
+  not members.is_empty()
+    and names_input(all, members[members.size - 1], members[0])
+    and every i in 1..members.size { names_input(all, members[i - 1], members[i]) }
+}
+
+pub spec fn names_input(all: SpecMap<Name, Definition>, user: Name, input: Name) -> Bool {
+  all.get(user) is some(:derived(formula)) and formula.inputs.has(input)
+}
+
+// Whether the book has all of these definitions, and no others.
+pub spec fn Book.has_exactly(self, all: SpecMap<Name, Definition>) -> Bool {
+  (every topic in @topics { identical(all.get(topic.name), some(topic.definition)) })
+    and every name: Name {
+      if all.has(name) { @positions.has(name) }
+    }
 }
 
 // Whether each topic on `path` is named in the formula of the one before it.

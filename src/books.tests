@@ -41,3 +41,13 @@ test "a set of definitions is refused exactly when one depends on itself" {
     expect Book.of(all).topics.size == 3
   }
 }
+
+test "a cycle is found however long it is, and only its members are named" {
+  var all = Map<Name, Definition>()
+  all["outsider"] = derived("t0")
+  for number in 0..1_000 { all["t{number}"] = derived("t{(number + 1) % 1_000}") }
+  expect Book.of(all) fails :cycle(members) and members.size == 1_000
+
+  all["t999"] = :fixed(1)
+  expect Book.of(all).position("outsider") == 1_000
+}

@@ -1,0 +1,41 @@
+// Why a set of definitions that fits in a book is sound.
+part of books
+
+// Along a cycle the positions in the book would keep falling, and so could never come round.
+proof fn a_book_is_sound(book: Book, all: SpecMap<Name, Definition>) {
+  require book.has_exactly(all)
+  claim is_sound(all)
+
+  prove every user: Name {
+    every input: Name {
+      if names_input(all, user, input) { all.has(input) }
+    }
+  } by {
+    an_input_comes_first(book, all, user, input)
+  }
+
+  prove every members: List<Name> { not is_cycle(all, members) } by {
+    has_no_cycle(book, all, members)
+  }
+}
+
+spec fn Book.rank(self, name: Name) -> Int { @positions.get(name) else 0 }
+
+proof fn an_input_comes_first(book: Book, all: SpecMap<Name, Definition>, user: Name, input: Name) {
+  require book.has_exactly(all)
+  claim if names_input(all, user, input) { all.has(input) and book.rank(input) < book.rank(user) }
+}
+
+proof fn has_no_cycle(book: Book, all: SpecMap<Name, Definition>, members: [Name]) {
+  require book.has_exactly(all)
+  claim not is_cycle(all, members)
+
+  if is_cycle(all, members) {
+    prove every i in 1..members.size { book.rank(members[i]) < book.rank(members[i - 1]) } by {
+      an_input_comes_first(book, all, members[i - 1], members[i])
+    }
+
+    prove every i in 0..members.size { book.rank(members[i]) <= book.rank(members[0]) }
+    an_input_comes_first(book, all, members[members.size - 1], members[0])
+  }
+}
