@@ -1,4 +1,4 @@
-// Why a set of definitions that fits in a book is sound.
+// Lemmas that show when a set of definitions is sound.
 part of books
 
 // Along a cycle the positions in the book would keep falling, and so could never come round.
@@ -37,5 +37,21 @@ proof fn has_no_cycle(book: Book, all: SpecMap<Name, Definition>, members: [Name
 
     prove every i in 0..members.size { book.rank(members[i]) <= book.rank(members[0]) }
     an_input_comes_first(book, all, members[members.size - 1], members[0])
+  }
+}
+
+// Leaving definitions out of a sound set can't make a cycle.
+pub proof fn a_closed_part_is_sound(
+  subset: SpecMap<Name, Definition>,
+  whole: SpecMap<Name, Definition>,
+) {
+  require every name: Name {
+    if subset.has(name) { identical(subset.get(name), whole.get(name)) }
+  }
+
+  claim if is_sound(whole) and has_every_input(subset) { is_sound(subset) }
+
+  prove every members: List<Name> {
+    if is_cycle(subset, members) { is_cycle(whole, members) }
   }
 }
