@@ -5,6 +5,7 @@ import tasks
 import ./amounts { Amount }
 import ./audience { Audience, WatcherId }
 import ./boards { Board }
+import ./books { Book }
 import ./catalog { database }
 import ./names { Name }
 import ./readings { Reading }
@@ -38,11 +39,15 @@ fn Live.announce(edit self, edit tx: Tx) {
 }
 
 pub fn publish(feed: Str, tick: Map<Name, Amount>) {
-  shared_state.change(Hub, (live, tx) => {
-    live.catch_up(edit tx)
-    live.board.publish(feed, tick)
-    live.announce(edit tx)
-  })
+  shared_state.change(Hub, (live, tx) => live.publish(edit tx, feed, tick))
+}
+
+fn Live.publish(edit self, edit tx: Tx, feed: Str, tick: Map<Name, Amount>) {
+  claim @is_up_to_date()
+
+  @catch_up(edit tx)
+  @board.publish(feed, tick)
+  @announce(edit tx)
 }
 
 // ## Time
@@ -50,10 +55,14 @@ pub fn publish(feed: Str, tick: Map<Name, Amount>) {
 // Withdraws what's too old. Each change that can bring a counter a rate begins with this, so that
 // it doesn't matter if the timer is late.
 fn Live.catch_up(edit self, edit tx: Tx) {
+  claim @is_up_to_date()
+
   expired = @board.advance(Clock.monotonic())
   for name in expired { tx.log_after_commit("{name} has gone quiet") }
   if not expired.is_empty() { @announce(edit tx) }
 }
+
+spec fn Live.is_up_to_date(self) -> Bool { last Clock.monotonic returned now and @board.now == now }
 
 // Withdraws each figure when its time is up, until it's canceled.
 pub fn expire_figures() {
@@ -86,14 +95,18 @@ pub fn join() -> WatcherId {
 }
 
 pub fn watch(id: WatcherId, names: [Name]) {
-  shared_state.change(Hub, (live, tx) => {
-    live.catch_up(edit tx)
-    for name in names {
-      if live.board.plan.book.position(name) is none { fail Rejection.unknown_topic(name) }
-    }
+  shared_state.change(Hub, (live, tx) => live.watch(edit tx, id, names))
+}
 
-    live.set_list(id, names)
-  })
+fn Live.watch(edit self, edit tx: Tx, id: WatcherId, names: [Name]) {
+  claim @is_up_to_date()
+
+  @catch_up(edit tx)
+  for name in names {
+    if @board.plan.book.position(name) is none { fail Rejection.unknown_topic(name) }
+  }
+
+  @set_list(id, names)
 }
 
 pub fn leave(id: WatcherId) { shared_state.change(Hub, (live, _) => live.set_list(id, [])) }
@@ -143,13 +156,17 @@ pub fn follow_catalog() {
     latest = database.state()
     book = Frozen.of(latest.book())
     revision = latest.revision
-    shared_state.change(Hub, (live, tx) => {
-      live.catch_up(edit tx)
-      live.board.adopt(book)
-      live.revision = revision
-      live.announce(edit tx)
-    })
+    shared_state.change(Hub, (live, tx) => live.adopt(edit tx, book, revision))
   }
+}
+
+fn Live.adopt(edit self, edit tx: Tx, book: Frozen<Book>, revision: Int) {
+  claim @is_up_to_date()
+
+  @catch_up(edit tx)
+  @board.adopt(book)
+  @revision = revision
+  @announce(edit tx)
 }
 
 // Waits until the board follows all that has been saved so far, unless the task is canceled.

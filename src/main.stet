@@ -4,14 +4,26 @@
 // COUNTER_TOKENS each hold `name:token` pairs, with commas between them.
 import cli
 import net
+import shared_state
 import system
 import tasks
 import server/listener
 import server/saved_state
 import ./access { Keyring }
+import ./audience
+import ./boards
 import ./catalog { database }
 import ./hub { Hub }
 import ./talk
+
+// However late the timer is, the board is brought up to the clock's time before a tick, new
+// definitions or a new watch list, and in the same change.
+claim before boards.Board.publish inside shared_state.change { hub.Live.catch_up returned _ }
+claim before boards.Board.adopt inside shared_state.change { hub.Live.catch_up returned _ }
+
+claim before audience.Audience.set_list(_, _, names) inside shared_state.change {
+  names.is_empty() or hub.Live.catch_up returned _
+}
 
 data Options is cli.Cli {
   listen: net.Address,  // where feeds, counters and the back office connect

@@ -1,0 +1,55 @@
+// No timer runs in these tests, so it's as late as it could be.
+import ./protocol
+
+fn book_with(quiet_after: Str) -> Frozen<Book> {
+  requests = [
+    "BASE spot FROM metals QUIET {quiet_after}",
+    "BASE inr FROM forex QUIET 60s",
+    "DEFINE cost = spot * inr ROUND half_up TO 0.01",
+  ]
+  pairs = requests.map(request => {
+    :define(name, definition) = protocol.parse(request) else panic("not a definition")
+    (name, definition)
+  })
+
+  Frozen.of(Book.of(Map.of_pairs(pairs)))
+}
+
+// `cost` is watched, and is still on the board although the time for `spot` is up.
+fn overdue(edit tx: Tx) -> Live {
+  var live = Live { board: Board(book_with("30s"), Clock.monotonic()), revision: 0 }
+  live.watch(edit tx, 1, ["cost"])
+  live.publish(edit tx, "metals", Map.of_pairs([("spot", 90)]))
+  live.publish(edit tx, "forex", Map.of_pairs([("inr", 80)]))
+  _ = tasks.sleep(30s)
+  expect live.board.reading("cost") == :rate(7200)
+  live
+}
+
+test "a tick isn't combined with another feed's overdue figure" {
+  var tx = Tx.for_test(), live = overdue(edit tx)
+  live.publish(edit tx, "forex", Map.of_pairs([("inr", 81)]))
+  expect live.batch(["cost", "inr"]).rows == [("cost", :withdrawn(:quiet)), ("inr", :rate(81))]
+}
+
+test "a figure that arrives after a lull gets its full time" {
+  var tx = Tx.for_test(), live = overdue(edit tx)
+  live.publish(edit tx, "metals", Map.of_pairs([("spot", 91)]))
+  _ = tasks.sleep(29s)
+  live.catch_up(edit tx)
+  expect live.board.reading("cost") == :rate(7280)
+}
+
+test "a new watcher gets no overdue figure, and the others are told that it has gone" {
+  var tx = Tx.for_test(), live = overdue(edit tx)
+  before = live.version
+  live.watch(edit tx, 2, [each("cost", "spot")])
+  expect live.batch(["cost", "spot"]).rows.all(row => row.1 == :withdrawn(:quiet))
+  expect live.version > before
+}
+
+test "a longer time doesn't save a figure that's already overdue" {
+  var tx = Tx.for_test(), live = overdue(edit tx)
+  live.adopt(edit tx, book_with("3600s"), 1)
+  expect live.board.reading("cost") == :withdrawn(:quiet)
+}
