@@ -1,8 +1,8 @@
 // These tests run the real main on a simulated network, disk and clock.
 import tasks
 import server/scenarios {
-  checkpoint, close, kill, move_clock, power_loss, send_sigterm, set_disk_fault, start, wait,
-  write_bytes, write_bytes_until,
+  checkpoint, close, kill, main_host, move_clock, power_loss, send_sigterm, set_disk_fault, start,
+  wait, write_bytes, write_bytes_until,
 }
 
 with scenarios
@@ -394,6 +394,19 @@ test "a counter whose rates are steady gets a heartbeat every five seconds, and 
     _ = open_counter("bandra", "margin")
     expect write_bytes_until("bandra", "", 20s, _ => false).bytes() == "ALIVE\n".repeat(4)
     expect write_bytes("metals", "", 1s).bytes().is_empty()
+  })
+}
+
+test "when a frozen broker wakes, no heartbeat or batch vouches for a figure whose time ran out" {
+  with_shop(() => {
+    publish_all()
+    _ = open_counter("bandra", "ring")
+    main_host().pause(40s)
+    expect write_bytes("forex", each("", "TICK inr=81\n"), 10s).bytes().is_empty()
+    simulate(only: [], () => wait(31s))
+    heard = write_bytes("bandra", "", 200ms).bytes().utf8_lossy()
+    expect heard.starts_with("BATCH ")
+    expect batches_in(heard) == ["WITHDRAWN ring quiet"]
   })
 }
 
