@@ -67,7 +67,7 @@ A request is one line of up to 16 KB. Its reply is `OK …` or `ERR word …`.
 - An **amount** has up to eight decimal places, and lies within 92 billion of zero. It's shown with at least two places.
 - An **expression** has topics, amounts, `+ - * /` and parentheses. It may have 50 terms, counting each leading minus as one, in 1,000 bytes. It's worked out exactly and then rounded once, to a multiple of the **step**: 0.01 for the paisa, or 10 for ten rupees. A formula that names another topic uses that topic's rounded rate.
 - A **mode** is `half_up`, `half_down`, `half_even`, `up` (away from zero), `down` (toward zero), `ceiling` or `floor`.
-- A **batch** has every topic on the list, and replaces the batch before it, so show it when `END` arrives. Its number only goes up, until the broker restarts. A topic is withdrawn as `quiet`, `division_by_zero`, `out_of_range`, or `undefined` if it has been dropped.
+- A **batch** has every topic on the list, and replaces the batch before it, so show it when `END` arrives. Its number only goes up, until the broker restarts. That number belongs to the board, so the batch that answers a `WATCH` repeats the last one's if there has been no tick, withdrawal or change of definition in between. Show it all the same. A topic is withdrawn as `quiet`, `division_by_zero`, `out_of_range`, or `undefined` if it has been dropped.
 - A watching client also gets **`ALIVE`** every five seconds, unless a batch takes its place. A counter should blank its rates if the connection closes, or if it hears nothing for 15 seconds.
 
 src/rejection.stet lists the errors, such as `ERR cycle a c b`. A refused request changes nothing. If the disk fails, a definition gets `ERR not_saved`, or `ERR maybe_saved`, after which it's safe to send it again. The broker closes the connection after a failed `HELLO`, `ERR unknown_command`, `ERR too_long` and `ERR full`.

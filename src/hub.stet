@@ -24,6 +24,14 @@ pub type Live {
   version: Int = 0,  // This goes up whenever a watched reading may have changed.
   beats: Int = 0,
 }
+  // A watcher goes by the version, so it would miss a change that didn't raise it. With the same
+  // book and figures, a topic has the same reading (`history_leaves_no_trace`).
+  claim every method {
+    @version > old @version
+      or (@version == old @version
+        and identical(@board.plan.book, old @board.plan.book)
+        and @board.figures == old @board.figures)
+  }
 
 fn Live.visit_tables(edit self, edit visitor: Visitor) { @audience.visit_tables(edit visitor) }
 
@@ -123,7 +131,7 @@ pub type Batch { pub readonly version: Int, pub readonly rows: List<(Name, Readi
 pub fn batch(names: [Name]) -> Batch { shared_state.read(Hub, live => live.batch(names)) }
 
 fn Live.batch(self, names: [Name]) -> Batch {
-  claim result.rows.size == names.size
+  claim result.version == @version and result.rows.size == names.size
   claim every i, row in result.rows { row.0 == names[i] and row.1 == @board.reading(names[i]) }
 
   Batch { version: @version, rows: names.map(name => (name, @board.reading(name))) }

@@ -326,6 +326,38 @@ test "a topic is calculated once for all of its counters, and not after the last
   })
 }
 
+fn batch_numbers_in(text: Str) -> List<Int> {
+  text.lines().filter_map(line => line.strip_prefix("BATCH ")?.to_int())
+}
+
+test "a batch's number is higher than the last one's, whatever brought it about" {
+  with_shop(() => {
+    sign_in_counter("bandra")
+    var heard = send("bandra", "WATCH spot ring")
+    publish_all()
+    expect_ok("office", ["SET margin 0.2", "DROP ring"])
+    wait(31s)
+    expect_ok("metals", ["TICK spot=91"])
+    heard.add("\n{write_bytes("bandra", "", 200ms).bytes().utf8_lossy()}")
+
+    numbers = batch_numbers_in(heard)
+    expect numbers.size == 7
+    for i in 1..numbers.size { expect numbers[i] > numbers[i - 1] }
+  })
+}
+
+test "a new watch list always gets a batch, whose number is the same if the board hasn't changed" {
+  with_shop(() => {
+    sign_in_counter("bandra")
+    [first] = batch_numbers_in(send("bandra", "WATCH margin")) else panic("one batch is sent")
+    expect batch_numbers_in(send("bandra", "WATCH margin")) == [first]
+    expect batch_numbers_in(send("bandra", "WATCH inr")) == [first]
+
+    expect_ok("metals", ["TICK spot=90"])
+    expect batch_numbers_in(send("bandra", "WATCH spot")) == [first + 1]
+  })
+}
+
 // ## Quiet feeds
 
 test "when a feed goes quiet, its rates are withdrawn together until fresh figures arrive" {

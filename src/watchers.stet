@@ -38,6 +38,15 @@ pub fn Watcher.has_news(self) -> Bool {
 // A heartbeat is sent only when the client already has the board's readings of its topics, so it
 // never vouches for an old batch.
 pub fn Watcher.next_push(edit self) -> Push? {
+  claim before hub.batch(names) { names == old @names }
+  claim match result {
+    some(:batch(batch)) =>
+      last hub.batch returned latest and identical(batch, latest) and @sent == batch.rows
+    some(:heartbeat) =>
+      last hub.batch returned latest and latest.rows == @sent and @sent == old @sent
+    none => @sent == old @sent and every hub.batch returned latest { latest.rows == @sent }
+  }
+
   if not @has_news() { return none }
   batch = hub.batch(@names)
   has_beat = @seen_beats != hub.beats()
