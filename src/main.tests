@@ -481,13 +481,20 @@ test "however feeds, the office and counters interleave, every batch is consiste
   })
 }
 
+// Opens the counter "slow" on a list so long that a few unread batches hold up the broker's writes.
+// Each of its topics is a copy of `spot`.
+fn open_slow_counter() -> List<Text> {
+  copies = List.filled_by(100, i => "copy.{i}.{"x".repeat(50)}")
+  _ = send("office", copies.map(name => "DEFINE {name} = spot ROUND up TO 1").join("\n"))
+  wait(1s)
+  _ = open_counter("slow", copies.join(" "))
+  copies
+}
+
 test "a counter that stops reading holds nobody up, and then skips to the newest set" {
   with_shop(() => {
     publish_all()
-    copies = List.filled_by(100, i => "copy.{i}.{"x".repeat(50)}")
-    _ = send("office", copies.map(name => "DEFINE {name} = spot ROUND up TO 1").join("\n"))
-    wait(1s)
-    _ = open_counter("slow", copies.join(" "))
+    copies = open_slow_counter()
     _ = open_counter("bandra", "spot")
     for price in 1..=40 { expect_ok("metals", ["TICK spot={price}"]) }
     expect receive("bandra").size == 40
@@ -495,6 +502,18 @@ test "a counter that stops reading holds nobody up, and then skips to the newest
     batches = receive("slow")
     expect batches.size < 40
     expect batches.last() == copies.map(name => "RATE {name} 40.00").join(", ")
+  })
+}
+
+test "a counter is disconnected once the writes to it have been stuck for 15 seconds" {
+  with_shop(() => {
+    _ = open_slow_counter()
+    _ = send("metals", List.filled_by(40, price => "TICK spot={price}").join("\n"))
+    wait(14s)
+    expect send("office", "STATUS").contains(" watched=100 ")
+    wait(2s)
+    expect send("office", "STATUS").contains(" watched=0 ")
+    expect write_bytes_until("slow", "", 1s, _ => false).is_closed()
   })
 }
 
@@ -553,6 +572,34 @@ test "a line that's too long closes the connection" {
   with_server(() => {
     reply = write_bytes("office", "SET margin {"0".repeat(16 << 10)}\n", 1s)
     expect reply.bytes() == "ERR too_long\n" and reply.is_closed()
+  })
+}
+
+// What has arrived would be a valid tick, at a tenth of the price.
+test "a tick that's cut off in mid-line isn't applied, whether its feed hangs up or stalls" {
+  with_shop(() => {
+    expect_ok("forex", ["TICK inr=80"])
+    _ = open_counter("bandra", "inr")
+    expect write_bytes("forex", "TICK inr=8", 1s).bytes().is_empty()
+    if each(true, false) {
+      close("forex")
+    } else {
+      reply = write_bytes("forex", "", 31s)
+      expect reply.bytes().is_empty() and reply.is_closed()
+    }
+
+    expect receive("bandra").is_empty()
+    expect open_counter("dadar", "inr") == ["RATE inr 80.00"]
+  })
+}
+
+test "a tick that arrives in pieces is applied whole, when its line ends" {
+  with_shop(() => {
+    _ = open_counter("bandra", "spot silver")
+    expect write_bytes("metals", "TICK silver=2 spot=9", 6s).bytes().is_empty()
+    expect receive("bandra").is_empty()
+    expect_ok("metals", ["5"])
+    expect receive("bandra") == ["RATE spot 95.00, RATE silver 2.00"]
   })
 }
 
