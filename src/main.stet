@@ -25,6 +25,10 @@ claim before audience.Audience.set_list(_, _, names) inside shared_state.change 
   names.is_empty() or hub.Live.catch_up returned _
 }
 
+// Nothing gets round `talk.respond`, whose claims say who may do what.
+claim never uses saved_state.Database.change except [talk.respond]
+claim never uses boards.Board.publish except [talk.respond]
+
 data Options is cli.Cli {
   listen: net.Address,  // where feeds, counters and the back office connect
   data: cli.File?,      // the folder that holds the definitions (data by default)

@@ -1,25 +1,28 @@
 // These tests run the real main on a simulated network, disk and clock.
 import tasks
 import server/scenarios {
-  checkpoint, close, kill, main_host, move_clock, power_loss, send_sigterm, set_disk_fault, start,
-  wait, write_bytes, write_bytes_until,
+  checkpoint, close, count_files_containing, run_command, kill, main_host, move_clock, power_loss,
+  send_sigterm, set_disk_fault, start, wait, write_bytes, write_bytes_until,
 }
 
 with scenarios
 
+const tokens: List<Text> = [
+  "OFFICE_TOKENS=meera:secret-token-of-office",
+  "FEED_TOKENS=metals:secret-token-of-metals,forex:secret-token-of-forex",
+  "COUNTER_TOKENS=shops:secret-token-of-counter",
+]
+
 // Starts the server, and signs in the connection "office".
 fn with_server(scenario: fn()) {
-  settings = [
-    "--listen",
-    "127.0.0.1:8090",
-    "OFFICE_TOKENS=meera:secret-token-of-office",
-    "FEED_TOKENS=metals:secret-token-of-metals,forex:secret-token-of-forex",
-    "COUNTER_TOKENS=shops:secret-token-of-counter",
-  ]
-  scenarios.run(main, settings: settings, () => {
-    sign_in_office("office")
-    scenario()
-  })
+  scenarios.run(
+    main,
+    settings: ["--listen", "127.0.0.1:8090", tokens[0], tokens[1], tokens[2]],
+    () => {
+      sign_in_office("office")
+      scenario()
+    },
+  )
 }
 
 // Sends a request on the named connection, which stays open, and returns what arrives.
@@ -81,6 +84,47 @@ test "a silent client keeps its connection only if it has signed in" {
     wait(2m)
     expect write_bytes("stranger", "", 1s).is_closed()
     expect send("office", "LIST") == "OK 0"
+  })
+}
+
+// Returns what the broker says as it refuses to start.
+fn complaint_about(variables: [Text]) -> Text {
+  ended = run_command("{variables.join(" ")} --listen 127.0.0.1:8090")
+  expect ended.exit_code == 2 and ended.stdout == ""
+  expect not ended.stderr.contains("secret-token")
+  ended.stderr
+}
+
+test "the broker doesn't start if a set of tokens is missing or empty" {
+  scenarios.run(main, autostart: false, () => {
+    role = each(0..3)
+    (variable, _) = tokens[role].cut('=')
+    var variables = copy tokens
+    variables[role] = each("", "{variable}=")
+    expect complaint_about(variables).contains(variable)
+  })
+}
+
+test "the broker doesn't start if two roles share a token, even under different names" {
+  scenarios.run(main, autostart: false, () => {
+    role = each(0..3)
+    var variables = copy tokens
+    variables[role].add(",one:secret-token-in-common")
+    variables[(role + 1) % 3].add(",other:secret-token-in-common")
+    expect complaint_about(variables).contains("can't share a token")
+  })
+}
+
+test "no token is logged or saved, whether it's accepted or not" {
+  with_server(() => {
+    since = checkpoint()
+    sign_in_office("office-2")
+    expect_ok("office-2", ["SET margin 0.1"])
+    expect send("wrong-role", "HELLO feed secret-token-of-office") == "ERR bad_token"
+    expect send("no-role", "HELLO secret-token-of-office") == "ERR sign_in_first"
+    expect send("office", "HELLO office secret-token-of-office") == "ERR unknown_command"
+    expect not since.was_logged("secret-token") and not since.output().contains("secret-token")
+    expect count_files_containing("margin") > 0 and count_files_containing("secret-token") == 0
   })
 }
 

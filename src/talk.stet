@@ -68,6 +68,10 @@ fn respond(client: Client, request: Request, edit watcher: Watcher, keyring: Key
   claim if client.role is not :office { saved_state.Database.change never called }
   claim before hub.publish(feed, _) { client.role is :feed and feed == client.name }
 
+  // Only the office is sent the definitions, and a feed can't watch anything.
+  claim if client.role is not :office { protocol.listing never called }
+  claim if client.role is :feed { hub.watch never called }
+
   if not client.may(request) { fail Rejection.forbidden }
   match request {
     :define(name, definition) => {
