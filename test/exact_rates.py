@@ -1,52 +1,91 @@
 #!/usr/bin/env python3
-"""Runs the built broker on random formulas and ticks, and checks each batch against Python.
+"""Sends the built broker random requests, and checks each reply and batch against Python.
 
-Python parses the same expressions and works them out from scratch, with its own fractions and its
-own rounding. So this also covers what the proofs leave out: reading a formula and writing a batch.
+Python keeps its own definitions and figures, decides which requests are refused, and works every
+rate out from scratch, with its own parser, fractions and rounding. So this also covers what the
+proofs leave out: reading a request, keeping track of who watches what, and writing a batch.
 """
+import collections
 import decimal
 import os
 import random
 import re
 import socket
 import subprocess
+import time
 from fractions import Fraction
 
 MODES = ["up", "down", "ceiling", "floor", "half_up", "half_down", "half_even"]
 STEPS = ["0.01", "0.01", "0.01", "0.05", "1", "10", "0.0001", "0.00000001"]
+FEEDS = ["metals", "forex"]
 BASES = ["gold", "silver", "inr", "purity"]
+TOPICS = BASES + [f"rate_{number}" for number in range(30)]
+OUTCOMES = [
+    "quiet", "division_by_zero", "out_of_range", "undefined",
+    "TICK OK", "TICK not_yours", "TICK unknown_topic",
+    "DEFINE OK", "DEFINE cycle", "DEFINE unknown_topic",
+    "DROP OK", "DROP in_use", "DROP unknown_topic",
+    "BASE OK", "BASE unknown_feed", "SET OK", "WATCH OK", "WATCH unknown_topic",
+]
 PORT = int(os.environ["PORT"])
 
 decimal.getcontext().prec = 2000  # Far more digits than could make a near miss look like a tie.
 rng = random.Random(1)
+seen = collections.Counter()  # How often each kind of reply and row has been checked.
 
 
 class Client:
-    def __init__(self, role):
+    def __init__(self, role, name):
         self.file = socket.create_connection(("127.0.0.1", PORT), timeout=30).makefile("rw")
-        self.send(f"HELLO {role} secret-token-of-{role}")
+        assert self.ask(f"HELLO {role} secret-token-of-{name}") == "OK"
 
     def line(self):
+        deadline = time.monotonic() + 30
         while (line := self.file.readline()) == "ALIVE\n":
-            pass
+            assert time.monotonic() < deadline, "only heartbeats are arriving"
         assert line, "the broker closed the connection"
         return line.rstrip("\n")
 
-    def send(self, request):
+    def ask(self, request):
         print(request, file=self.file, flush=True)
-        reply = self.line()
-        assert reply == "OK", (request, reply)
+        return self.line()
 
-    def batch(self):
-        assert self.line().startswith("BATCH ")
-        return list(iter(self.line, "END"))
+    def send(self, request, errors=()):
+        """Expects one of the errors that apply, or OK if none does. Returns whether it was OK."""
+        reply = self.ask(request)
+        assert reply in ([f"ERR {error}" for error in errors] or ["OK"]), (request, reply, errors)
+        seen[f"{request.split()[0]} {reply.removeprefix('ERR ').split()[0]}"] += 1
+        return not errors
+
+
+class Counter(Client):
+    def __init__(self):
+        super().__init__("counter", "counter")
+        self.watched, self.shown, self.number = [], [], 0
+
+    def watch(self, names, definitions):
+        errors = [f"unknown_topic {name}" for name in names if name not in definitions]
+        if self.send(" ".join(["WATCH", *names]), errors):
+            self.watched, self.shown = names, []
+
+    def check(self, values):
+        """A batch that shouldn't have been sent would be read in place of the next one."""
+        expected = [row(name, values.get(name, "undefined")) for name in self.watched]
+        if expected == self.shown:
+            return
+        number = int(self.line().removeprefix("BATCH "))
+        assert number > self.number or (number == self.number and not self.shown)
+        self.number, self.shown = number, list(iter(self.line, "END"))
+        assert self.shown == expected, set(self.shown) ^ set(expected)
+        for kind, _, value in map(str.split, self.shown):
+            seen[value if kind == "WITHDRAWN" else "negative" if value[0] == "-" else "rate"] += 1
 
 
 def random_amount():
     """Has few digits as often as many, so that ties and zeros come up."""
     places = rng.choice([0, 1, 3, 3, 8])
     units = rng.randrange(10 ** rng.choice([1, 3, places + 4]))
-    return f"{decimal.Decimal(units).scaleb(-places):f}"
+    return f"{rng.choice(['', '', '-'])}{decimal.Decimal(units).scaleb(-places):f}"
 
 
 def random_expression(names, depth):
@@ -56,9 +95,13 @@ def random_expression(names, depth):
     return rng.choice(["{}", "{}", "({})", "-({})"]).format(f"{left} {rng.choice('+-*/')} {right}")
 
 
+def names_in(expression):
+    return re.findall(r"[a-z]\w*", expression)
+
+
 def calculate(expression, mode, step, values):
     """Returns a Fraction, or the reason that the rate is withdrawn."""
-    for name in re.findall(r"[a-z]\w*", expression):
+    for name in names_in(expression):
         if isinstance(values[name], str):
             return values[name]
     source = re.sub(r"\b\d[\d.]*", r"Fraction('\g<0>')", expression)
@@ -71,13 +114,6 @@ def calculate(expression, mode, step, values):
     return rate if -(2**63) <= rate * 10**8 < 2**63 else "out_of_range"
 
 
-def expected_batch(figures, formulas, watched):
-    values = {name: figures.get(name, "quiet") for name in BASES}
-    for name, formula in formulas.items():
-        values[name] = calculate(*formula, values)
-    return [row(name, values[name]) for name in watched]
-
-
 def row(name, value):
     if isinstance(value, str):
         return f"WITHDRAWN {name} {value}"
@@ -85,45 +121,143 @@ def row(name, value):
     return f"RATE {name} {digits[:-6]}{digits[-6:].rstrip('0')}"
 
 
+class Shop:
+    """Sends each request to the broker, and carries it out on plain dictionaries too."""
+
+    def __init__(self):
+        self.office = Client("office", "office")
+        self.feeds = {name: Client("feed", name) for name in FEEDS}
+        self.definitions = {}  # ("BASE", feed), ("SET", amount) or ("DEFINE", *formula)
+        self.figures = {}
+
+    def inputs(self, name):
+        kind, text, *_ = self.definitions[name]
+        return names_in(text) if kind == "DEFINE" else []
+
+    def values(self):
+        values = {}
+
+        def work_out(name):
+            kind, *details = self.definitions[name]
+            for other in self.inputs(name):
+                if other not in values:
+                    work_out(other)
+            if kind == "BASE":
+                values[name] = self.figures.get(name, "quiet")
+            else:
+                values[name] = Fraction(*details) if kind == "SET" else calculate(*details, values)
+
+        for name in self.definitions:
+            work_out(name)
+        return values
+
+    def cycles(self, path, inputs):
+        """Yields each way back from these inputs to the start of the path, from each member."""
+        for name in set(inputs):
+            if name == path[0]:
+                yield from (path[start:] + path[:start] for start in range(len(path)))
+            elif name in self.definitions:
+                yield from self.cycles(path + [name], self.inputs(name))
+
+    def store(self, name, definition):
+        if self.definitions.get(name) != definition:
+            self.figures.pop(name, None)
+        self.definitions[name] = definition
+
+    def base(self, name, feed):
+        errors = [] if feed in FEEDS else ["unknown_feed"]
+        if self.office.send(f"BASE {name} FROM {feed} QUIET 3600s", errors):
+            self.store(name, ("BASE", feed))
+
+    def set(self, name):
+        amount = random_amount()
+        self.office.send(f"SET {name} {amount}")
+        self.store(name, ("SET", amount))
+
+    def define(self, name, choices):
+        formula = random_expression(choices, 4), rng.choice(MODES), rng.choice(STEPS)
+        inputs = names_in(formula[0])
+        errors = [f"unknown_topic {other}" for other in set(inputs) - {name, *self.definitions}]
+        errors += [f"cycle {' '.join(cycle)}" for cycle in self.cycles([name], inputs)]
+        if self.office.send("DEFINE {} = {} ROUND {} TO {}".format(name, *formula), errors):
+            self.store(name, ("DEFINE", *formula))
+
+    def drop(self, name):
+        errors = [f"in_use {user}" for user in self.definitions if name in self.inputs(user)]
+        if name not in self.definitions:
+            errors = [f"unknown_topic {name}"]
+        if self.office.send(f"DROP {name}", errors):
+            del self.definitions[name]
+
+    def topics_of(self, feed):
+        return [name for name in self.definitions if self.definitions[name] == ("BASE", feed)]
+
+    def tick(self, feed, names):
+        tick = {name: random_amount() for name in names}
+        errors = [
+            f"not_yours {name}" if name in self.definitions else f"unknown_topic {name}"
+            for name in set(tick) - set(self.topics_of(feed))
+        ]
+        request = " ".join(["TICK", *(f"{name}={amount}" for name, amount in tick.items())])
+        if self.feeds[feed].send(request, errors):
+            self.figures.update({name: Fraction(amount) for name, amount in tick.items()})
+
+
+def take_random_step(shop, counters):
+    position, feed = rng.randrange(len(BASES), len(TOPICS)), rng.choice(FEEDS)
+    name = TOPICS[position]
+
+    # A careless request can name any topic at all, and so is often refused.
+    is_careless = rng.random() < 0.2
+
+    def usually(names):
+        return TOPICS if is_careless or not names else names
+
+    [kind] = rng.choices(["TICK", "DEFINE", "SET", "DROP", "BASE", "WATCH"], [50, 22, 6, 6, 4, 12])
+    if kind == "TICK":
+        own = shop.topics_of(feed)
+        shop.tick(feed, rng.sample(own, rng.randint(0, len(own))) + [rng.choice(usually(own))])
+    elif kind == "DEFINE":
+        shop.define(name, usually([each for each in TOPICS[:position] if each in shop.definitions]))
+    elif kind == "SET":
+        shop.set(rng.choice(usually([name])))
+    elif kind == "DROP":
+        shop.drop("typo" if is_careless else rng.choice(TOPICS))
+    elif kind == "BASE":
+        shop.base(rng.choice(usually(BASES)), rng.choice([feed] * 5 + ["nobody"]))
+    else:
+        names = rng.sample(usually(list(shop.definitions)), rng.choice([0, 1, 15, 15, 15]))
+        rng.choice(counters).watch(names, shop.definitions)
+
+
 def check():
-    office, feed, counter = Client("office"), Client("feed"), Client("counter")
-    topics = BASES + [f"rate_{number}" for number in range(30)]
-    figures, formulas, rate_count = {}, {}, 0
-
-    def define(position):
-        formula = random_expression(topics[:position], 4), rng.choice(MODES), rng.choice(STEPS)
-        office.send("DEFINE {} = {} ROUND {} TO {}".format(topics[position], *formula))
-        formulas[topics[position]] = formula
-
-    for name in BASES:
-        office.send(f"BASE {name} FROM market QUIET 3600s")
-    for position in range(len(BASES), len(topics)):
-        define(position)
-
-    for step in range(2000):
-        if step % 20 == 0:
-            watched, shown = rng.sample(topics, 15), None
-            counter.send(f"WATCH {' '.join(watched)}")
-        elif rng.random() < 0.2:
-            define(rng.randrange(len(BASES), len(topics)))
+    shop, counters = Shop(), [Counter() for _ in range(3)]
+    for position, name in enumerate(TOPICS):
+        if name in BASES:
+            shop.base(name, FEEDS[position % 2])
         else:
-            tick = {name: random_amount() for name in rng.sample(BASES, rng.randint(1, 3))}
-            feed.send("TICK " + " ".join(f"{name}={amount}" for name, amount in tick.items()))
-            figures.update({name: Fraction(amount) for name, amount in tick.items()})
+            shop.define(name, TOPICS[:position])
 
-        # A batch that shouldn't have been sent would be read in place of the next one.
-        expected = expected_batch(figures, formulas, watched)
-        if expected != shown:
-            shown = counter.batch()
-            assert shown == expected, (step, set(shown) ^ set(expected))
-            rate_count += sum(line.startswith("RATE") for line in shown)
+    for _ in range(4000):
+        take_random_step(shop, counters)
+        values = shop.values()
+        for counter in counters:
+            counter.check(values)
+        watched = {name for counter in counters for name in counter.watched}
+        status = shop.office.ask("STATUS")
+        assert status.startswith(f"OK topics={len(values)} watched={len(watched)} "), status
 
-    assert rate_count > 10_000, f"only {rate_count} rates were compared"
+    for counter in counters:
+        counter.watch([], shop.definitions)  # A stray batch would come before this reply.
+
+    assert seen["rate"] > 10_000 and seen["negative"] > 5_000, seen
+    for outcome in OUTCOMES:
+        assert seen[outcome] >= 10, f"{outcome} came up only {seen[outcome]} times"
 
 
 tokens = {
     "OFFICE_TOKENS": "meera:secret-token-of-office",
-    "FEED_TOKENS": "market:secret-token-of-feed",
+    "FEED_TOKENS": "metals:secret-token-of-metals,forex:secret-token-of-forex",
     "COUNTER_TOKENS": "shops:secret-token-of-counter",
 }
 command = [os.environ["PROGRAM"], "--listen", f"127.0.0.1:{PORT}"]
