@@ -486,6 +486,69 @@ test "when a frozen broker wakes, no heartbeat or batch vouches for a figure who
   })
 }
 
+type Base = spot | inr
+type Feed = metals | forex
+type Turns = Int where 0 <= it <= 3
+type Action = tick(Feed, Base) | redefine(Base, Feed, lasts: Turns) | rewatch | idle
+type Actions = List<Action> where it.size <= 20
+
+// `age` is in seconds, and is none while there's no figure.
+data ModelFigure { feed: Feed, limit: Int = 5, amount: Int = 1, age: Int? = none }
+
+fn ModelFigure.grow_older(edit self, seconds: Int) {
+  if @age is some(age) {
+    @age = if age + seconds < @limit { age + seconds } else { none }
+  }
+}
+
+fn expected_cost(model: [ModelFigure]) -> Text {
+  if model.any(figure => figure.age is none) { return "WITHDRAWN cost quiet" }
+  "RATE cost {model[0].amount * model[1].amount}.00"
+}
+
+// A turn takes two seconds and every limit is odd, so no action ties with an expiry. The counter is
+// looked at in the middle of each second.
+test "through any ticks, lulls and changes of limit or feed, a counter agrees with a plain model" (
+  actions: Actions,
+) {
+  with_shop(() => {
+    expect_ok("office", ["BASE spot FROM metals QUIET 5s", "BASE inr FROM forex QUIET 5s"])
+    var model = Feed.all.map(feed => ModelFigure { feed })
+    var shown = open_counter("bandra", "cost")
+    began = checkpoint().at
+    opening: List<Action> = [:tick(:metals, :spot), :tick(:forex, :inr)]
+    for turn, action in opening + actions {
+      match action {
+        :tick(feed, base) => {
+          edit figure = model[Int(base)]
+          reply = send(feed.name, "TICK {base.name}={turn + 2}")
+          expect reply == if feed == figure.feed { "OK" } else { "ERR not_yours {base.name}" }
+          if feed == figure.feed { figure = ModelFigure { ..figure, amount: turn + 2, age: 0 } }
+        }
+        :redefine(base, feed, lasts) => {
+          edit figure = model[Int(base)]
+          if feed != figure.feed { figure = ModelFigure { feed } }
+          figure.limit = 2 * lasts + 1
+          figure.grow_older(0)
+          expect_ok("office", ["BASE {base.name} FROM {feed.name} QUIET {figure.limit}s"])
+        }
+        :rewatch => shown = batches_in(send("bandra", "WATCH\nWATCH cost"))
+        :idle => {}
+      }
+
+      for second in 2 * turn..2 * turn + 2 {
+        wait_until(began + 1000 * second + 500)
+        shown += receive("bandra")
+        expect shown.last() == expected_cost(model)
+        wait_until(began + 1000 * (second + 1))
+        for edit figure in model { figure.grow_older(1) }
+      }
+    }
+  })
+}
+
+fn wait_until(ms: Int) { wait(1ms * (ms - checkpoint().at)) }
+
 // ## Races and failures
 
 type Hundredths = Decimal(2)
