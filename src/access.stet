@@ -35,6 +35,17 @@ fn Keyring.tokens(self, role: Role) -> read config.Tokens {
 
 // Checks a connection's first line.
 pub fn sign_in(keyring: Keyring, socket: net.Conn, line: [u8]) -> Client {
+  // A client gets a role only if its token was found valid among that role's own tokens.
+  claim if succeeds {
+    any auth_throttle.verify_token_text(_, _, tokens) returned :valid(name) {
+      name == result.name and match result.role {
+        :office => identical(tokens, keyring.office)
+        :feed => identical(tokens, keyring.feeds)
+        :counter => identical(tokens, keyring.counters)
+      }
+    }
+  }
+
   text = line.utf8() else fail Rejection.sign_in_first
   ["HELLO", role_name, token] = text.words().list() else fail Rejection.sign_in_first
   role = Role.from_name(role_name) else fail Rejection.sign_in_first

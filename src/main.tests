@@ -87,6 +87,14 @@ test "a silent client keeps its connection only if it has signed in" {
   })
 }
 
+test "a client has 30 seconds to sign in, even if it sends its first line a little at a time" {
+  with_server(() => {
+    piece = each("", "H")
+    for _ in 0..4 { expect not write_bytes("stranger", piece, 7s).is_closed() }
+    expect write_bytes("stranger", piece, 4s).is_closed()
+  })
+}
+
 // Returns what the broker says as it refuses to start.
 fn complaint_about(variables: [Text]) -> Text {
   ended = run_command("{variables.join(" ")} --listen 127.0.0.1:8090")
