@@ -208,6 +208,13 @@ test "a definition that can't be saved doesn't take effect" {
   })
 }
 
+test "the office is told when it isn't known whether a definition was saved" {
+  with_server(() => {
+    set_disk_fault(:error)
+    expect send("office", "SET margin 0.04") == "ERR maybe_saved"
+  })
+}
+
 // ## Ticks
 
 // Defines a small shop's rates, and signs in its feeds.
@@ -338,6 +345,16 @@ test "a counter sees the office's changes to what it's watching" {
       "WITHDRAWN ring undefined",
       "RATE ring 9000.00",
     ]
+  })
+}
+
+test "a change is on the board by the time that the office's next request is read" {
+  with_server(() => {
+    replies = simulate(
+      only: [],
+      () => send("office", "SET duty 1\nWATCH duty\nWATCH\nDROP duty\nWATCH duty"),
+    )
+    expect replies == "OK\nOK\nBATCH 1\nRATE duty 1.00\nEND\nOK\nOK\nERR unknown_topic duty"
   })
 }
 

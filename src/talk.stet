@@ -72,6 +72,14 @@ fn respond(client: Client, request: Request, edit watcher: Watcher, keyring: Key
   claim if client.role is not :office { protocol.listing never called }
   claim if client.role is :feed { hub.watch never called }
 
+  // The office gets OK only when the store has confirmed its change, and it has then waited for the
+  // board.
+  claim if succeeds and request is :define(_, _) | :drop(_) {
+    saved_state.Database.change returned _
+  }
+
+  claim after saved_state.Database.change returned _ { hub.wait_for_catalog returned _ }
+
   if not client.may(request) { fail Rejection.forbidden }
   match request {
     :define(name, definition) => {
