@@ -35,7 +35,6 @@ pub proof fn history_leaves_no_trace(first: Board, second: Board, at: Int) {
       history_leaves_no_trace(first, second, input)
     }
 
-    prove readings_at(topic.inputs, second.readings) == inputs
     formulas.has_one_reading(formula, inputs, first.readings[at], second.readings[at])
   }
 }

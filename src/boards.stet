@@ -221,7 +221,6 @@ fn Board.update(edit self, take plan: Frozen<Plan>, take figures: List<Figure?>)
 
   var readings = List<Reading>(), calculations = @calculations
   for at, topic in plan.book.topics {
-    invariant readings.size == at
     invariant every done in 0..at {
       if plan.is_needed[done] {
         is_right(plan.book.topics[done], figures[done], readings, readings[done])

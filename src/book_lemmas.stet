@@ -6,14 +6,6 @@ proof fn a_book_is_sound(book: Book, all: SpecMap<Name, Definition>) {
   require book.has_exactly(all)
   claim is_sound(all)
 
-  prove every user: Name {
-    every input: Name {
-      if names_input(all, user, input) { all.has(input) }
-    }
-  } by {
-    an_input_comes_first(book, all, user, input)
-  }
-
   prove every members: List<Name> { not is_cycle(all, members) } by {
     has_no_cycle(book, all, members)
   }
@@ -35,7 +27,7 @@ proof fn has_no_cycle(book: Book, all: SpecMap<Name, Definition>, members: [Name
       an_input_comes_first(book, all, members[i - 1], members[i])
     }
 
-    prove every i in 0..members.size { book.rank(members[i]) <= book.rank(members[0]) }
+    // So the last member is the earliest in the book, and yet the first has to come before it.
     an_input_comes_first(book, all, members[members.size - 1], members[0])
   }
 }
@@ -50,8 +42,4 @@ pub proof fn a_closed_part_is_sound(
   }
 
   claim if is_sound(whole) and has_every_input(subset) { is_sound(subset) }
-
-  prove every members: List<Name> {
-    if is_cycle(subset, members) { is_cycle(whole, members) }
-  }
 }

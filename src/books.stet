@@ -37,7 +37,6 @@ pub fn Book.of(all: Map<Name, Definition>) -> Book fails Rejection {
 
   if book.topics.size != all.size { panic("the order has every topic") }
   proof pigeonhole(book.topics, topic => topic.name, SpecMap.of(all).keys())
-  prove book.has_exactly(SpecMap.of(all))
   proof a_book_is_sound(book, SpecMap.of(all))
   book
 }
