@@ -10,7 +10,7 @@
 1. A batch never mixes results from old and new values of the same input.
 2. A rate is its formula's exact value, rounded once, in the stated way.
 3. When a feed goes quiet, every rate built on it is withdrawn until fresh figures arrive.
-4. A formula that depends on itself is refused.
+4. A formula that depends on itself is refused. What's saved never has one, or one that names an undefined topic.
 5. Only what someone is watching, and what that is built on, is recalculated.
 6. Only the back office changes a definition, and only a figure's own feed publishes it.
 7. A definition that got `OK` survives a crash.
@@ -23,7 +23,8 @@
 - A `QUIET` time is from one second to 366 days. Changing it applies to the figure that has already arrived, but never brings back one that was withdrawn.
 - A topic that's moved to another feed is withdrawn until that feed publishes it.
 - A formula can name only topics that are already defined, and so can `WATCH`. A counter keeps watching a dropped topic, and gets its rate again if it's defined again.
-- A formula is withdrawn whenever an input is, even one that's multiplied by zero. It gives the reason of the first such input.
+- A formula is withdrawn whenever an input is, even one that's multiplied by zero. It gives the reason of the first such input in its text.
 - Definitions change one at a time, so counters may get a batch between two changes. The office gets `OK` once a change is saved and on the board.
 - A client has 30 seconds to sign in, and can then stay silent for as long as it likes. One is disconnected if the broker's writes to it are stuck for 15 seconds.
+- A line that's cut off before its end isn't carried out. A client that takes over 30 seconds to finish a line is disconnected.
 - The broker doesn't start unless all three sets of tokens are given, with no token in two of them.
