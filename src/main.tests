@@ -511,6 +511,18 @@ test "when a frozen broker wakes, no heartbeat or batch vouches for a figure who
   })
 }
 
+test "a tick that grew old while it waited to be read brings no rate back" {
+  with_shop(() => {
+    _ = open_counter("bandra", "spot")
+    main_host().pause(40s)
+    expect write_bytes("metals", "TICK spot=91\n", 41s).bytes() == "OK\n"
+    expect receive("bandra") == []
+
+    expect_ok("metals", ["TICK spot=92"])
+    expect receive("bandra") == ["RATE spot 92.00"]
+  })
+}
+
 type Base = spot | inr
 type Feed = metals | forex
 type Turns = Int where 0 <= it <= 3
