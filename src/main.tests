@@ -584,6 +584,47 @@ test "through any ticks, lulls and changes of limit or feed, a counter agrees wi
   })
 }
 
+type Freeze = Int where 0 <= it <= 6
+type Happening = tick | burst | freeze(seconds: Freeze) | idle
+type Happenings = List<Happening> where it.size <= 12
+
+// A turn takes a second, and a tick's price is the turn in which it was sent, so a rate shows its
+// own age. A freeze ends before the counter is looked at, in the middle of a turn.
+test "however the broker is held up, a rate lasts no longer after its tick was sent" (
+  happenings: Happenings,
+) {
+  with_shop(() => {
+    expect_ok("office", ["BASE spot FROM metals QUIET 3s"])
+    var shown = open_counter("bandra", "spot"), thaws_in = -1, last_prompt_tick: Int? = none
+    began = checkpoint().at
+    for turn, happening in happenings + List.filled(7, Happening.idle) {
+      wait_until(began + 1000 * turn)
+      match happening {
+        :tick | :burst => {
+          count = if happening is :burst { 20 } else { 1 }
+          _ = write_bytes("metals", "TICK spot={turn}\n".repeat(count), 100ms)
+          last_prompt_tick = if turn > thaws_in { turn } else { none }
+        }
+        :freeze(seconds) if turn > thaws_in => {
+          main_host().pause(1s * seconds + 400ms)
+          thaws_in = turn + seconds
+        }
+        :freeze(_) | :idle => {}
+      }
+
+      if turn < thaws_in { continue }
+      wait_until(began + 1000 * turn + 500)
+      news = receive("bandra")
+      if not news.is_empty() { shown = news }
+      fresh = List.filled_by(3, age => "RATE spot {turn - age}.00")
+      for batch in shown { expect batch == "WITHDRAWN spot quiet" or fresh.has(batch) }
+      if last_prompt_tick is some(sent) and turn - sent < 3 {
+        expect shown.last() == "RATE spot {sent}.00"
+      }
+    }
+  })
+}
+
 fn wait_until(ms: Int) { wait(1ms * (ms - checkpoint().at)) }
 
 // ## Races and failures

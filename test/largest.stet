@@ -65,6 +65,24 @@ fn expect_batch(edit client: Client, counter: Int, rupees: Int) {
   client.expect_line("END")
 }
 
+// The feed sends far more than can be calculated in a second, and then goes quiet. Its ticks grow
+// old as they wait, so the rate has to be withdrawn without the last of them being shown.
+fn outrun(edit office: Client, edit feed: Client) {
+  last = topic(topic_count - 1)
+  office.ask("BASE t0 FROM market QUIET 1s", "OK")
+  office.ask("WATCH {last}", "OK")
+  while office.line() != "WITHDRAWN {last} quiet" {}
+
+  feed.connection.send(List.filled_by(500, i => "TICK t0={8001 + i}\n").join(""))
+  loop {
+    line = office.line()
+    if line == "WITHDRAWN {last} quiet" { break }
+    if line == "RATE {last} 8599.99" { panic("a tick that had grown old was shown") }
+  }
+
+  for _ in 0..500 { feed.expect_line("OK") }
+}
+
 fn timed<E>(label: Str, work: fn() fails E) {
   start = Clock.monotonic()
   work()
@@ -97,6 +115,9 @@ fn exercise(port: net.Port) {
     office.ask("LIST", "OK {topic_count}")
     for _ in 0..topic_count { _ = office.line() }
   })
+
+  counters.clear()
+  timed("outrunning", () => outrun(edit office, edit feed))
 }
 
 fn main() {
