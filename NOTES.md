@@ -16,7 +16,8 @@
 7. A definition that got `OK` survives a crash.
 
 ## Other rules
-- A figure's age counts from when the broker reads its tick, by a clock that a change of date doesn't move. Sending the same value again makes it fresh.
+- A figure's age counts from when the end of its tick reached the broker, by a clock that a change of date doesn't move. Sending the same value again makes it fresh.
+- A tick that's found waiting, because the broker was busy or stopped, counts from when its connection was last seen empty, to within a quarter of a second. It still gets `OK`, but a figure that's already too old isn't shown. So a feed that keeps outrunning the broker has its rates withdrawn now and then.
 - A feed that disconnects keeps its figures until their time is up, so a quick reconnection doesn't blank the counters.
 - A tick that names a dropped topic is refused whole, so the feed's other figures go quiet unless it stops sending that one.
 - Zero and negative figures are accepted, since a premium or a discount can be either.

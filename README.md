@@ -90,4 +90,4 @@ The rest is only tested. That includes reading requests, writing batches and whe
 ## How it's built
 - **fractions**, **formulas**, **books**, **plans** and **boards** are the core, in that order, and nothing in them waits.
 - **catalog** saves the definitions. **hub** holds the live board and its timers, with **audience** for who is watching.
-- **talk** handles a connection, with **protocol** for its lines, **access** for its role and **watchers** for its batches.
+- **talk** handles a connection, with **protocol** for its lines, **access** for its role, **arrivals** for its ticks' ages and **watchers** for its batches.

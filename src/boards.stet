@@ -122,9 +122,12 @@ pub fn Board.advance(edit self, now: MonotonicTime) -> List<Name> {
   expired
 }
 
-// Applies one tick, either whole or not at all.
-pub fn Board.publish(edit self, feed: Str, tick: Map<Name, Amount>) fails Rejection {
-  // A tick sets the figures that it names, which are all its feed's own, and no others.
+// Accepts one tick, either whole or not at all. Its figures have been aging since `arrived_at`.
+pub fn Board.publish(edit self, feed: Str, tick: Map<Name, Amount>, arrived_at: MonotonicTime)
+    fails Rejection {
+  require arrived_at <= @now
+
+  // A tick's figures are all its feed's own. It sets those that are still fresh, and no others.
   claim identical(@plan, old @plan) and @now == old @now
   claim if fails { identical(self, old self) }
   claim succeeds == every name, _ in tick {
@@ -133,8 +136,9 @@ pub fn Board.publish(edit self, feed: Str, tick: Map<Name, Amount>) fails Reject
 
   claim if succeeds {
     every at, topic in @plan.book.topics {
-      if tick.get(topic.name) is some(amount) {
-        topic.definition.feed() == feed and @figures[at] == Figure { amount, arrived_at: @now }
+      if tick.get(topic.name) is some(amount)
+          and is_fresh(Figure { amount, arrived_at }, topic, @now) {
+        topic.definition.feed() == feed and @figures[at] == Figure { amount, arrived_at }
       } else {
         @figures[at] == (old @figures)[at]
       }
@@ -144,16 +148,20 @@ pub fn Board.publish(edit self, feed: Str, tick: Map<Name, Amount>) fails Reject
   var figures = copy @figures
   for name, amount in tick {
     invariant every at, topic in @plan.book.topics {
-      if tick.get(topic.name) is some(sent) and not _rest.has(topic.name) {
-        topic.definition.feed() == feed and figures[at] == Figure { amount: sent, arrived_at: @now }
+      if tick.get(topic.name) is some(sent)
+          and not _rest.has(topic.name)
+          and is_fresh(Figure { amount: sent, arrived_at }, topic, @now) {
+        topic.definition.feed() == feed and figures[at] == Figure { amount: sent, arrived_at }
       } else {
         figures[at] == @figures[at]
       }
     }
 
     at = @plan.book.position(name) else fail Rejection.unknown_topic(name)
-    if @plan.book.topics[at].definition.feed() != feed { fail Rejection.not_yours(name) }
-    figures[at] = Figure { amount, arrived_at: @now }
+    topic = @plan.book.topics[at]
+    if topic.definition.feed() != feed { fail Rejection.not_yours(name) }
+    figure = Figure { amount, arrived_at }
+    if figure.time_left(topic, @now) > 0s { figures[at] = figure }
   }
 
   @update(@plan, figures)

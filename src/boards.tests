@@ -22,7 +22,7 @@ const shop = [
 ]
 
 fn Board.tick(edit self, feed: Str, figures: [(Name, Amount)]) {
-  @publish(feed, Map.of_pairs(figures))
+  @publish(feed, Map.of_pairs(figures), @now)
 }
 
 fn open_shop(watched: [Name]) -> Board {
@@ -116,4 +116,14 @@ test "a shorter time applies to a figure that has arrived, and a longer one does
   expect board.reading("ring") == :withdrawn(:quiet)
   board.adopt(book_of(shop))
   expect board.reading("ring") == :withdrawn(:quiet)
+}
+
+test "each figure of a tick that had to wait gets what's left of its own time" {
+  var board = open_shop(["spot", "silver"])
+  board.adopt(book_of(shop[..] + ["BASE silver FROM metals QUIET 50s"]))
+  arrived_at = board.now + 1s
+  _ = board.advance(arrived_at + 30s)
+  board.publish("metals", Map.of_pairs([("spot", 91), ("silver", 2)]), arrived_at)
+  expect board.reading("spot") == :withdrawn(:quiet) and board.reading("silver") == :rate(2)
+  expect board.next_expiry() == arrived_at + 50s
 }

@@ -46,15 +46,21 @@ fn Live.announce(edit self, edit tx: Tx) {
   tx.wake_all(changed)
 }
 
-pub fn publish(feed: Str, tick: Map<Name, Amount>) {
-  shared_state.change(Hub, (live, tx) => live.publish(edit tx, feed, tick))
+pub fn publish(feed: Str, tick: Map<Name, Amount>, arrived_at: MonotonicTime) {
+  shared_state.change(Hub, (live, tx) => live.publish(edit tx, feed, tick, arrived_at))
 }
 
-fn Live.publish(edit self, edit tx: Tx, feed: Str, tick: Map<Name, Amount>) {
+fn Live.publish(
+  edit self,
+  edit tx: Tx,
+  feed: Str,
+  tick: Map<Name, Amount>,
+  arrived_at: MonotonicTime,
+) {
   claim @is_up_to_date()
 
   @catch_up(edit tx)
-  @board.publish(feed, tick)
+  @board.publish(feed, tick, arrived_at)
   @announce(edit tx)
 }
 

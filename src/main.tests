@@ -760,6 +760,15 @@ test "a line that's too long closes the connection" {
   })
 }
 
+test "a feed's line is refused once it's too long, even if it never ends" {
+  with_shop(() => {
+    longest = "TICK spot=90".pad_end(16 << 10)
+    expect_ok("metals", [longest, "{longest}\r"])
+    reply = write_bytes("metals", "{longest}  ", 1s)
+    expect reply.bytes() == "ERR too_long\n" and reply.is_closed()
+  })
+}
+
 // What has arrived would be a valid tick, at a tenth of the price.
 test "a tick that's cut off in mid-line isn't applied, whether its feed hangs up or stalls" {
   with_shop(() => {
@@ -785,6 +794,18 @@ test "a tick that arrives in pieces is applied whole, when its line ends" {
     expect receive("bandra").is_empty()
     expect_ok("metals", ["5"])
     expect receive("bandra") == ["RATE spot 95.00, RATE silver 2.00"]
+  })
+}
+
+test "a tick's age counts from the end of its line" {
+  with_shop(() => {
+    _ = open_counter("bandra", "spot")
+    expect write_bytes("metals", "TICK spot=9", 20s).bytes().is_empty()
+    expect_ok("metals", ["5"])
+    wait(29s)
+    expect receive("bandra") == ["RATE spot 95.00"]
+    wait(1s)
+    expect receive("bandra") == ["WITHDRAWN spot quiet"]
   })
 }
 

@@ -6,6 +6,7 @@ import server/listener
 import server/rules
 import server/saved_state
 import ./access { Client, Keyring }
+import ./arrivals { Arrivals }
 import ./catalog { database }
 import ./hub
 import ./protocol { Request }
@@ -40,14 +41,22 @@ pub fn handle_connection(edit connection: listener.Connection, keyring: Keyring)
 }
 
 fn serve_client(edit connection: listener.Connection, client: Client, keyring: Keyring) {
-  var watcher = Watcher()
+  var watcher = Watcher(), arrivals = Arrivals()
   loop {
     if watcher.next_push() is some(push) { connection.send(protocol.push_lines(push)) }
 
     connection.mark_idle()
+
+    // Only a feed's lines go stale, and it has no pushes to wait for.
+    arrived_at = if client.role is :feed {
+      arrivals.wait_for_line(edit connection, max_line_size)
+    } else {
+      Clock.monotonic()
+    }
+
     line =
       connection.read_line_or(max_line_size, hub.changed, () => watcher.has_news()) else continue
-    reply = respond(client, protocol.parse(line), edit watcher, keyring) catch e {
+    reply = respond(client, protocol.parse(line), arrived_at, edit watcher, keyring) catch e {
       match e {
         // The client may be speaking another protocol, so its later lines mustn't run as commands.
         Rejection(:unknown_command) => return connection.send("ERR unknown_command\n")
@@ -63,10 +72,16 @@ fn serve_client(edit connection: listener.Connection, client: Client, keyring: K
   }
 }
 
-fn respond(client: Client, request: Request, edit watcher: Watcher, keyring: Keyring) -> Text {
+fn respond(
+  client: Client,
+  request: Request,
+  arrived_at: MonotonicTime,
+  edit watcher: Watcher,
+  keyring: Keyring,
+) -> Text {
   // Only the office changes a definition, and only a feed publishes, under its own name.
   claim if client.role is not :office { saved_state.Database.change never called }
-  claim before hub.publish(feed, _) { client.role is :feed and feed == client.name }
+  claim before hub.publish(feed, _, _) { client.role is :feed and feed == client.name }
 
   // Only the office is sent the definitions, and a feed can't watch anything.
   claim if client.role is not :office { protocol.listing never called }
@@ -100,7 +115,7 @@ fn respond(client: Client, request: Request, edit watcher: Watcher, keyring: Key
       "OK"
     }
     :tick(figures) => {
-      hub.publish(client.name, figures)
+      hub.publish(client.name, figures, arrived_at)
       "OK"
     }
   }
