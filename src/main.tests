@@ -523,6 +523,16 @@ test "a tick that grew old while it waited to be read brings no rate back" {
   })
 }
 
+test "when a feed reconnects, the ticks left on its old connection don't undo its new price" {
+  with_shop(() => {
+    _ = open_counter("bandra", "spot")
+    main_host().pause(10s)
+    expect write_bytes("metals", "TICK spot=90\n".repeat(50), 5s).bytes().is_empty()
+    expect send("metals-2", "HELLO feed secret-token-of-metals\nTICK spot=95") == "OK\nOK"
+    expect receive("bandra").last() == "RATE spot 95.00"
+  })
+}
+
 type Base = spot | inr
 type Feed = metals | forex
 type Turns = Int where 0 <= it <= 3
