@@ -145,6 +145,11 @@ pub fn Board.publish(edit self, feed: Str, tick: Map<Name, Amount>, arrived_at: 
     }
   }
 
+  // In whatever order ticks are read, a topic never goes back to an earlier figure, or to none.
+  claim every at, held in old @figures {
+    if held is some(was) { @figures[at] is some(figure) and figure.arrived_at >= was.arrived_at }
+  }
+
   var figures = copy @figures
   for name, amount in tick {
     invariant every at, topic in @plan.book.topics {
