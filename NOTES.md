@@ -18,7 +18,7 @@
 ## Other rules
 - A figure's age counts from when the end of its tick reached the broker, by a clock that a change of date doesn't move. Sending the same value again makes it fresh.
 - A tick that's found waiting, because the broker was busy or stopped, counts from when its connection was last seen empty, to within a quarter of a second. It still gets `OK`, but a figure that's already too old isn't shown. So a feed that keeps outrunning the broker has its rates withdrawn now and then.
-- A feed that disconnects keeps its figures until their time is up, so a quick reconnection doesn't blank the counters.
+- A feed that disconnects keeps its figures until their time is up, so a quick reconnection doesn't blank the counters. If it has several connections, the figure that counts as the last to arrive stands, and a tick that it overtook still gets `OK`.
 - A tick that names a dropped topic is refused whole, so the feed's other figures go quiet unless it stops sending that one.
 - Zero and negative figures are accepted, since a premium or a discount can be either.
 - A `QUIET` time is from one second to 366 days. Changing it applies to the figure that has already arrived, but never brings back one that was withdrawn.

@@ -127,7 +127,7 @@ pub fn Board.publish(edit self, feed: Str, tick: Map<Name, Amount>, arrived_at: 
     fails Rejection {
   require arrived_at <= @now
 
-  // A tick's figures are all its feed's own. It sets those that are still fresh, and no others.
+  // A tick's figures are all its feed's own. It sets those that are news, and no others.
   claim identical(@plan, old @plan) and @now == old @now
   claim if fails { identical(self, old self) }
   claim succeeds == every name, _ in tick {
@@ -137,7 +137,7 @@ pub fn Board.publish(edit self, feed: Str, tick: Map<Name, Amount>, arrived_at: 
   claim if succeeds {
     every at, topic in @plan.book.topics {
       if tick.get(topic.name) is some(amount)
-          and is_fresh(Figure { amount, arrived_at }, topic, @now) {
+          and is_news(Figure { amount, arrived_at }, (old @figures)[at], topic, @now) {
         topic.definition.feed() == feed and @figures[at] == Figure { amount, arrived_at }
       } else {
         @figures[at] == (old @figures)[at]
@@ -147,7 +147,9 @@ pub fn Board.publish(edit self, feed: Str, tick: Map<Name, Amount>, arrived_at: 
 
   // In whatever order ticks are read, a topic never goes back to an earlier figure, or to none.
   claim every at, held in old @figures {
-    if held is some(was) { @figures[at] is some(figure) and figure.arrived_at >= was.arrived_at }
+    if held is some(was) {
+      @figures[at] is some(figure) and figure.arrived_at >= was.arrived_at
+    }
   }
 
   var figures = copy @figures
@@ -155,7 +157,7 @@ pub fn Board.publish(edit self, feed: Str, tick: Map<Name, Amount>, arrived_at: 
     invariant every at, topic in @plan.book.topics {
       if tick.get(topic.name) is some(sent)
           and not _rest.has(topic.name)
-          and is_fresh(Figure { amount: sent, arrived_at }, topic, @now) {
+          and is_news(Figure { amount: sent, arrived_at }, @figures[at], topic, @now) {
         topic.definition.feed() == feed and figures[at] == Figure { amount: sent, arrived_at }
       } else {
         figures[at] == @figures[at]
@@ -165,6 +167,10 @@ pub fn Board.publish(edit self, feed: Str, tick: Map<Name, Amount>, arrived_at: 
     at = @plan.book.position(name) else fail Rejection.unknown_topic(name)
     topic = @plan.book.topics[at]
     if topic.definition.feed() != feed { fail Rejection.not_yours(name) }
+
+    // A feed that has reconnected may still have ticks waiting on its old connection.
+    if @figures[at] is some(held) and held.arrived_at > arrived_at { continue }
+
     figure = Figure { amount, arrived_at }
     if figure.time_left(topic, @now) > 0s { figures[at] = figure }
   }
@@ -281,6 +287,11 @@ fn Board.update(edit self, take plan: Frozen<Plan>, take figures: List<Figure?>)
 pub spec fn is_fresh(figure: Figure, topic: Topic, now: MonotonicTime) -> Bool {
   topic.definition is :base(_, quiet_after)
     and (now - figure.arrived_at).micros() < quiet_after * 1_000_000
+}
+
+// Whether the figure is still fresh, and didn't arrive before the one that the board holds.
+pub spec fn is_news(figure: Figure, held: Figure?, topic: Topic, now: MonotonicTime) -> Bool {
+  is_fresh(figure, topic, now) and if held is some(was) { was.arrived_at <= figure.arrived_at }
 }
 
 // Whether `reading` is what the topic's definition gives, from its figure or the other readings.
