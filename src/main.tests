@@ -724,6 +724,18 @@ test "ticks and withdrawals go on while the disk is stuck" {
   })
 }
 
+test "an office that sends many changes at once gets its replies and withdrawals meanwhile" {
+  with_shop(() => {
+    publish_all()
+    expect batches_in(send("office", "WATCH ring")) == ["RATE ring 7920.00"]
+    set_disk_fault(:slow(1s))
+    changes = List.filled_by(60, i => "SET duty {i}\n").join("")
+    heard = write_bytes_until("office", changes, 35s, _ => false).bytes().utf8_lossy()
+    expect batches_in(heard) == ["WITHDRAWN ring quiet"]
+    expect heard.starts_with("OK\n") and heard.contains("ALIVE")
+  })
+}
+
 // This runs many times, with a crash, a power loss, a full disk or a failed sync at each write.
 test "whatever fails, a confirmed definition is kept, and counters see what's saved" {
   with_server(() => {
