@@ -45,6 +45,7 @@ fn serve_client(edit connection: listener.Connection, client: Client, keyring: K
   loop {
     if watcher.next_push() is some(push) { connection.send(protocol.push_lines(push)) }
 
+    connection.flush()  // The next request may be here already, and may wait for the disk.
     connection.mark_idle()
 
     // Only a feed's lines go stale, and it has no pushes to wait for.
