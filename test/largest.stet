@@ -1,42 +1,12 @@
 // Runs the built broker with a full book: one chain of the longest formulas, all of which every
 // tick recalculates, and many counters that each have the longest watch list.
-import exec
 import net
-import settings
-import server/listener
+import ./harness { Client }
 
 const topic_count = 10_000
 const counter_count = 200
 const watch_count = 200
 const tick_count = 10
-
-// The Conn closes the socket when it's dropped.
-unique type Client { socket: net.Conn, connection: listener.Connection }
-
-fn Client.new(port: net.Port, role: Str) -> Client {
-  socket = net.connect("127.0.0.1", port)
-  connection = listener.wrap_outgoing(socket.id(), 60s)
-  var client = Client { socket, connection }
-  client.ask("HELLO {role} secret-token-of-{role}", "OK")
-  client
-}
-
-fn Client.line(edit self) -> Text {
-  loop {
-    line = @connection.read_line(2_000).utf8_lossy()
-    if line != "ALIVE" { return line }
-  }
-}
-
-fn Client.expect_line(edit self, expected: Str) {
-  line = @line()
-  if line != expected { panic("expected {expected}, but got {line}") }
-}
-
-fn Client.ask(edit self, request: Str, reply: Str) {
-  @connection.send("{request}\n")
-  @expect_line(reply)
-}
 
 // Topic 0 is the base figure, and each of the others is a paisa more than the one before.
 fn topic(number: Int) -> Text { "t{number}" }
@@ -73,7 +43,7 @@ fn outrun(edit office: Client, edit feed: Client) {
   office.ask("WATCH {last}", "OK")
   while office.line() != "WITHDRAWN {last} quiet" {}
 
-  feed.connection.send(List.filled_by(500, i => "TICK t0={8001 + i}\n").join(""))
+  feed.send(List.filled_by(500, i => "TICK t0={8001 + i}\n").join(""))
   loop {
     line = office.line()
     if line == "WITHDRAWN {last} quiet" { break }
@@ -120,23 +90,4 @@ fn exercise(port: net.Port) {
   timed("outrunning", () => outrun(edit office, edit feed))
 }
 
-fn main() {
-  program = Env.get("PROGRAM") else panic("PROGRAM isn't set")
-  port = settings.port("PORT") else panic("PORT isn't set")
-  command = exec.any_program(program, ["--listen", "127.0.0.1:{port}"])
-  tokens: List<exec.EnvVar> = [
-    exec.EnvVar { name: "OFFICE_TOKENS", value: "meera:secret-token-of-office" },
-    exec.EnvVar { name: "FEED_TOKENS", value: "market:secret-token-of-feed" },
-    exec.EnvVar { name: "COUNTER_TOKENS", value: "shops:secret-token-of-counter" },
-  ]
-  :started(broker) = exec.start(command, exec.Start {
-    output: :pipe,
-    error: :inherit,
-    settings: tokens,
-  }) else panic("the broker didn't start")
-
-  if Exec.stream(broker, :output)?.next() is none { panic("the broker didn't start") }
-
-  exercise(port)
-  if exec.stop(broker, :term, 10s) is not :exited(0) { panic("the broker didn't stop cleanly") }
-}
+fn main() { harness.with_broker([], exercise) }
