@@ -8,11 +8,20 @@ import server/listener
 pub unique type Client { socket: net.Conn, connection: listener.Connection }
 
 pub fn Client.new(port: net.Port, role: Str) -> Client {
+  Client.unless_full(port, role) else panic("the broker is full")
+}
+
+pub fn Client.unless_full(port: net.Port, role: Str) -> Client? {
   socket = net.connect("127.0.0.1", port)
   connection = listener.wrap_outgoing(socket.id(), 60s)
   var client = Client { socket, connection }
-  client.ask("HELLO {role} secret-token-of-{role}", "OK")
-  client
+  client.send("HELLO {role} secret-token-of-{role}\n")
+  reply = client.line()
+  match reply {
+    "OK" => client
+    "ERR full" => none
+    else => panic("can't sign in: {reply}")
+  }
 }
 
 pub fn Client.line(edit self) -> Text {

@@ -1,0 +1,30 @@
+// Fills a broker that has little memory with the costliest counters there can be: each has the
+// longest list of the longest names, and then stops reading. Whoever was let in has to fit.
+import exec
+import net
+import ./harness { Client }
+
+const tick_count = 500  // Enough to fill every counter's socket.
+
+fn exercise(port: net.Port) {
+  var office = Client(port, "office"), feed = Client(port, "feed"), counters = List<Client>()
+  topics = List.filled_by(200, i => "t{i}".pad_end(64, 'x'))
+  office.ask("BASE spot FROM market QUIET 3600s", "OK")
+  for topic in topics {
+    office.ask("DEFINE {topic} = spot ROUND up TO 0.00000001", "OK")
+  }
+
+  while Client.unless_full(port, "counter") is some(counter) { counters.push(counter) }
+  if counters.size < 50 { panic("only {counters.size} counters were let in") }
+  for edit counter in counters { counter.ask("WATCH {topics.join(" ")}", "OK") }
+
+  for tick in 0..tick_count {
+    feed.ask("TICK spot=-{90_000_000_000 + tick}.12345678", "OK")
+  }
+
+  office.ask("SET margin 0.1", "OK")
+}
+
+fn main() {
+  harness.with_broker([exec.EnvVar { name: "STET_MEMORY", value: "64M" }], exercise)
+}
