@@ -27,5 +27,6 @@
 - A formula is withdrawn whenever an input is, even one that's multiplied by zero. It gives the reason of the first such input in its text.
 - Definitions change one at a time, so counters may get a batch between two changes. The office gets `OK` once a change is saved and on the board. While that one change waits for the disk, its connection gets no batch or heartbeat.
 - A client has 30 seconds to sign in, and can then stay silent for as long as it likes. One is disconnected if the broker's writes to it are stuck for 15 seconds.
+- The broker lets in one connection for each 512 KB of its memory limit, if it has the file descriptors. Others get `ERR full`.
 - A line that's cut off before its end isn't carried out. A client that takes over 30 seconds to finish a line is disconnected.
 - The broker doesn't start unless all three sets of tokens are given, with no token in two of them.

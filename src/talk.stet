@@ -23,7 +23,7 @@ pub const options: listener.Options = listener.Options {
   write_timeout: 15s,  // A counter that has stopped reading is showing old rates.
   shutdown_timeout: 4s,
   files_per_connection: 0,
-  memory_per_connection: 64 << 10,
+  memory_per_connection: 256 << 10,  // The longest list, with a batch that's stuck on its way out.
 }
 
 pub fn handle_connection(edit connection: listener.Connection, keyring: Keyring) {
