@@ -47,6 +47,11 @@ fn Live.announce(edit self, edit tx: Tx) {
 }
 
 pub fn publish(feed: Str, tick: Map<Name, Amount>, arrived_at: MonotonicTime) {
+  // The board is given the tick as it came, under the same feed's name.
+  claim before boards.Board.publish(_, sender, figures, time) {
+    sender == feed and identical(figures, tick) and time == arrived_at
+  }
+
   shared_state.change(Hub, (live, tx) => live.publish(edit tx, feed, tick, arrived_at))
 }
 

@@ -25,6 +25,11 @@ claim before audience.Audience.set_list(_, _, names) inside shared_state.change 
   names.is_empty() or hub.Live.catch_up returned _
 }
 
+// The board's figures and definitions change only in `Live`'s methods, which have to announce it.
+claim never uses boards.Board.advance except [hub.Live.catch_up]
+claim never uses boards.Board.adopt except [hub.Live.adopt]
+claim never uses boards.Board.publish except [hub.Live.publish]
+
 // Nothing gets round `talk.respond`, whose claims say who may do what.
 claim never uses saved_state.Database.change except [talk.respond]
 claim never uses boards.Board.publish except [talk.respond]
