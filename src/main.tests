@@ -741,6 +741,7 @@ test "whatever fails, a confirmed definition is kept, and counters see what's sa
   with_server(() => {
     expect_ok("office", ["SET margin 0.1"])
     reply = simulate(() => send("office", "SET margin 0.2"))
+    if reply == "" { wait(1m) }  // With no answer, the change may still be on its way to the disk.
 
     sign_in_office("office-2")
     [_, _, _, _, saved] = send("office-2", "LIST").words().map(word => Text(word))
@@ -748,6 +749,18 @@ test "whatever fails, a confirmed definition is kept, and counters see what's sa
     expect saved == "0.20" or (saved == "0.10" and reply != "OK")
     expect reply != "ERR not_saved" or saved == "0.10"
     expect open_counter("bandra", "margin") == ["RATE margin {saved}"]
+  })
+}
+
+test "a change reaches the counters once it's saved, even if the office has hung up by then" {
+  with_shop(() => {
+    _ = open_counter("bandra", "margin")
+    set_disk_fault(:slow(2s))
+    expect write_bytes("office", "SET margin 0.2\n", 1s).bytes().is_empty()
+    close("office")
+    expect receive("bandra").is_empty()
+    wait(5s)
+    expect receive("bandra") == ["RATE margin 0.20"]
   })
 }
 
