@@ -75,8 +75,8 @@ src/rejection.stet lists the errors, such as `ERR cycle a c b`. A refused reques
 ## What's proved
 - **A batch never mixes old and new values.** Its rows come from one board, on which every calculated rate follows from the present values of its inputs. The same definitions and figures give the same rate, or the same reason for withdrawing it, whatever came before.
 - **Rates are exact.** A rate is its parsed formula's exact value, rounded once in the stated way, and so is less than one step from it. A formula whose inputs all have rates is withdrawn only if it divides by zero or its result doesn't fit. Any other is withdrawn for its first withdrawn input's reason. Parsing a formula, which puts its inputs in order, is only tested.
-- **No rate outlives its figures.** The board has no figure that's too old at the board's time, and a rate that's built on a missing figure, by any chain of formulas, is withdrawn. That time is brought up to the clock's before every tick, `WATCH` of a topic and change of definition, however late the timer is. The board also knows exactly when its next figure runs out. That the timer wakes then is only tested.
-- **No figure is withdrawn early.** As time passes or definitions change, the board keeps every figure that's still fresh and still its feed's.
+- **No rate outlives its figures.** The board has no figure that's too old at the board's time, and a rate that's built on a missing figure, by any chain of formulas, is withdrawn. That time is brought up to the clock's before every tick, `WATCH` of a topic and change of definition, however late the timer is. The board also knows exactly when its next figure runs out. That the timer wakes then is only tested, and so is working out when a tick arrived, which its figures' ages count from.
+- **No figure is withdrawn early.** As time passes or definitions change, the board keeps every figure that's still fresh and still its feed's. A tick never removes a figure, or replaces it with one that's dated earlier.
 - **No formula depends on itself,** by any chain, on the board or in what's saved. Starting from an empty data folder, no change can save a cycle or a formula that names an undefined topic. That a saved formula reads back the same is only tested.
 - **The catalog refuses nothing else,** apart from a 10,001st topic and a `DROP` of one that isn't there. A change that it accepts affects just its own topic, and the book that's made from it has every definition and no others. A library sorts the definitions, and its answer is checked on every call, so a wrong one would be a panic. That this never happens is only tested, and so is `ERR unknown_feed`.
 - **A change can't pass unnoticed.** Every saved edit raises the revision that the board follows. Each of the hub's changes to the board's definitions or figures raises the batch number, and none lowers it. A heartbeat is chosen only when the board still has the readings of that connection's last batch. Waking the board and the connections when those numbers rise is only tested.
@@ -85,7 +85,7 @@ src/rejection.stet lists the errors, such as `ERR cycle a c b`. A refused reques
 
 The proofs about saving and roles assume that some unproved library code, such as the store's, works as its authors say.
 
-The rest is only tested. That includes reading requests, writing batches and when they're sent, the limits on slow connections, that confirmed definitions survive a crash, and that no token is logged or saved. The tests run the whole server on a simulated network, disk and clock, and compare its timers with a plain model. test/exact_rates.py sends the built program random ticks, definitions and watch lists, good and bad, from two feeds, the office and three counters, and checks each reply and batch against Python. test/largest.stet runs it with 10,000 of the longest formulas.
+The rest is only tested. That includes reading requests, writing batches and when they're sent, the limits on slow connections, that confirmed definitions survive a crash, and that no token is logged or saved. The tests run the whole server on a simulated network, disk and clock, and compare its timers with a plain model. test/exact_rates.py sends the built program random ticks, definitions and watch lists, good and bad, from two feeds, the office and three counters, and checks each reply and batch against Python. test/largest.stet runs it with 10,000 of the longest formulas, and a feed that outruns it. test/crowd.stet fills it with counters under a small memory limit.
 
 ## How it's built
 - **fractions**, **formulas**, **books**, **plans** and **boards** are the core, in that order, and nothing in them waits.

@@ -1,8 +1,8 @@
 // One connection's subscription.
 //
 // A watcher has no queue of updates. When the board changes, it reads all of its topics at one
-// moment, and that's its next batch. So a slow counter holds nobody up, and skips to the newest
-// set.
+// moment, and that's its next batch. So a slow counter holds nobody up, and once it has read
+// what its socket held, it skips to the newest set.
 import ./audience { WatcherId }
 import ./hub { Batch }
 import ./names { Name }
