@@ -1,15 +1,7 @@
 # Notes
 
 ## Open questions about the spec
-- **What counts as a feed going quiet?** The spec gives no time. The back office gives one for each base figure, and each figure is timed by itself. So a feed that keeps sending gold but stops sending silver has its silver rates withdrawn.
-- **May a topic be rounded more finely than a paisa?** It may, down to eight places, since a cross rate or a price per gram that other formulas use would otherwise lose accuracy. Every formula has to state its step.
-- **Does a counter get a batch for every tick?** Only if one of its rates changed. One whose connection has filled up skips to the newest set, since an old price is no use to it. For the same reason, two feeds' ticks that arrive together may share a batch.
-- **Should a counter confirm each batch?** It doesn't, so one that stops reading for a while first gets all that the network was holding, which can be thousands of old batches and heartbeats. A confirmation would limit that to one, but every counter would have to send it.
-- **Should a tick say when it was sent?** It doesn't, so the broker can't see a delay in the network, or from before the feed was signed in. Such a tick counts as fresh, and can replace a newer one from the feed's other connection. A time in each tick would settle both, if the feeds' clocks can be trusted.
-- **Should one bad topic refuse a whole tick?** It does. So if the office drops a base topic, moves it or overrides it with `SET`, the feed's other figures go quiet unless it stops sending that one. The alternative is to apply the rest.
-- **Should a feed's figures have bounds?** Zero and negative ones are accepted, since a premium or a discount can be either. So a faulty gold price of 0 reaches the counters. `BASE` could state a range.
-- **Should room be kept for the feeds?** Every role shares the same connections. If counters take them all, a feed that reconnects gets `ERR full`. A limit for each token would prevent that, given the most counters that may share one.
-- **Who may do what?** The spec names feeds, the back office and counters, but no sign-in. Each signs in with a token, so that a counter can't set a price. Any counter may watch any topic, including margins.
+None.
 
 ## Rules that must always hold
 1. A batch never mixes results from old and new values of the same input.
@@ -17,10 +9,20 @@
 3. When a feed goes quiet, every rate built on it is withdrawn until fresh figures arrive.
 4. A formula that depends on itself is refused. What's saved never has one, or one that names an undefined topic.
 5. Only what someone is watching, and what that is built on, is recalculated.
-6. Only the back office changes a definition, and only a figure's own feed publishes it.
+6. Only the back office changes a definition, and only a figure's own feed changes it or makes it fresh.
 7. A definition that got `OK` survives a crash.
+8. The figures that a tick applies reach a counter together, never in part.
+9. However many counters sign in or leave, they never hold more than their share of the connections, and no place is lost for good.
 
 ## Other rules
+- A tick's figures for its feed's own base topics are applied, and every other topic is skipped and named in the reply. A skipped figure isn't kept for later. A stale or overtaken figure doesn't count as skipped.
+- A tick with none of its feed's own topics gets `ERR not_yours` with its first topic, even if that one is undefined. A malformed name or amount, or a topic given twice, refuses the whole tick, even in a part that would be skipped.
+- Each figure goes quiet by itself. So a feed that keeps sending gold but stops sending silver has its silver rates withdrawn.
+- A feed's figures have no bounds beyond those of an amount. So a faulty gold price of 0 reaches the counters.
+- A formula's step may be finer than a paisa, down to eight places.
+- A tick brings a counter a batch only if one of its readings changed. One whose connection has filled up skips to the newest set, and two feeds' ticks that arrive together may share a batch.
+- The batch after a `WATCH` may repeat the last number.
+- Counters don't confirm batches, and ticks carry no time. README.md gives the limits that follow.
 - A figure's age counts from when the end of its tick reached the broker, by a clock that a change of date doesn't move. Sending the same value again makes it fresh.
 - A tick that's found waiting, because the broker was busy or stopped, counts from when its connection was last seen empty, to within a quarter of a second. It still gets `OK`, but a figure that's already too old isn't shown. So a feed that keeps outrunning the broker has its rates withdrawn now and then.
 - A feed that disconnects keeps its figures until their time is up, so a quick reconnection doesn't blank the counters. If it has several connections, the figure that counts as the last to arrive stands, and a tick that it overtook still gets `OK`.
@@ -31,5 +33,8 @@
 - Definitions change one at a time, so counters may get a batch between two changes. The office gets `OK` once a change is saved and on the board. While that one change waits for the disk, its connection gets no batch or heartbeat.
 - A client has 30 seconds to sign in, and can then stay silent for as long as it likes. One is disconnected if the broker's writes to it are stuck for 15 seconds.
 - The broker lets in one connection for each 512 KB of its memory limit, if it has the file descriptors. Others get `ERR full`.
+- Signed-in counters, whatever their tokens, share seven eighths of those connections, rounded down. Past that, a counter's otherwise good `HELLO` gets `ERR full` and is closed, and nobody who's signed in is put out. A place is free again once its connection ends. Feeds and the office, even one that watches, may use any free connection.
 - A line that's cut off before its end isn't carried out. A client that takes over 30 seconds to finish a line is disconnected.
-- The broker doesn't start unless all three sets of tokens are given, with no token in two of them. A short token only gets a warning, and wrong tokens from a private network aren't slowed down.
+- Tokens go by role, and any counter may watch any topic, including margins.
+- The broker doesn't start unless all three sets of tokens are given, with no token in two of them and none under 16 bytes. It exits with 2, before it listens or touches the data folder. For a short token, its message names the setting and shows no token.
+- Wrong tokens from a private network aren't slowed down, and there's no encryption.
