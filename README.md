@@ -60,13 +60,14 @@ A request is one line of up to 16 KB. Its reply is `OK …` or `ERR word …`.
 | office | `DROP topic` | Removes a topic that no formula names. |
 | office | `LIST` | `OK n`, and then n definitions, in an order in which they can be sent again. |
 | office | `STATUS` | Counts the topics, those being watched, and the calculations since the start. |
-| feed | `TICK topic=amount …` | Publishes these figures together, or none of them. |
+| feed | `TICK topic=amount …` | Publishes the feed's own figures together, and skips the other topics. |
 | counter, office | `WATCH topic …` | Replaces this connection's list of up to 200 topics. An empty list stops the batches. |
 
 - A **topic** is up to 64 of `a-z`, `0-9`, `.` and `_`, and begins with a letter. There can be 10,000.
 - An **amount** has up to eight decimal places, and lies within 92 billion of zero. It's shown with at least two places.
 - An **expression** has topics, amounts, `+ - * /` and parentheses. It may have 50 terms, counting each leading minus as one, in 1,000 bytes. It's worked out exactly and then rounded once, to a multiple of the **step**: 0.01 for the paisa, or 10 for ten rupees. A formula that names another topic uses that topic's rounded rate.
 - A **mode** is `half_up`, `half_down`, `half_even`, `up` (away from zero), `down` (toward zero), `ceiling` or `floor`.
+- A **tick** skips each topic that's another feed's, a `SET` figure, a formula or undefined, and its reply names them in the tick's order, as in `OK skipped zinc.usd usd.inr`. With none skipped, it's plain `OK`. If no topic is the feed's own, it's `ERR not_yours` with the first. A mistake of syntax in any part refuses the whole tick.
 - A **batch** has every topic on the list, and replaces the batch before it, so show it when `END` arrives. Its number only goes up, until the broker restarts. That number belongs to the board, so the batch that answers a `WATCH` repeats the last one's if there has been no tick, withdrawal or change of definition in between. Show it all the same. A topic is withdrawn as `quiet`, `division_by_zero`, `out_of_range`, or `undefined` if it has been dropped.
 - A watching client also gets **`ALIVE`** every five seconds, unless a batch takes its place. A counter should blank its rates if the connection closes, or if it hears nothing for 15 seconds.
 

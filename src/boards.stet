@@ -122,27 +122,41 @@ pub fn Board.advance(edit self, now: MonotonicTime) -> List<Name> {
   expired
 }
 
-// Accepts one tick, either whole or not at all. Its figures have been aging since `arrived_at`.
-pub fn Board.publish(edit self, feed: Str, tick: Map<Name, Amount>, arrived_at: MonotonicTime)
-    fails Rejection {
-  require arrived_at <= @now
+// Applies a tick's figures for its feed's own topics, all together, and returns the topics that it
+// skipped. The figures have been aging since `arrived_at`.
+pub fn Board.publish(
+  edit self,
+  feed: Str,
+  tick: Map<Name, Amount>,
+  arrived_at: MonotonicTime,
+) -> List<Name> fails Rejection {
+  require arrived_at <= @now, not tick.is_empty()
 
-  // A tick's figures are all its feed's own. It sets those that are news, and no others.
+  // One topic of the feed's own is enough, whatever else is in the tick.
   claim identical(@plan, old @plan) and @now == old @now
-  claim if fails { identical(self, old self) }
-  claim succeeds == every name, _ in tick {
-    @plan.book.position(name) is some(at) and @plan.book.topics[at].definition.feed() == feed
+  claim succeeds == any name in tick.keys() { owns(@plan.book, feed, name) }
+  claim if succeeds {
+    result == tick.keys().filter(name => not owns(@plan.book, feed, name))
+  } else {
+    identical(self, old self)
   }
 
+  // It sets the feed's own figures that are news, and no others.
   claim if succeeds {
     every at, topic in @plan.book.topics {
       if tick.get(topic.name) is some(amount)
+          and topic.definition.feed() == feed
           and is_news(Figure { amount, arrived_at }, (old @figures)[at], topic, @now) {
-        topic.definition.feed() == feed and @figures[at] == Figure { amount, arrived_at }
+        @figures[at] == Figure { amount, arrived_at }
       } else {
         @figures[at] == (old @figures)[at]
       }
     }
+  }
+
+  // Whatever a feed sends, it can't change, refresh or leave behind a figure that isn't its own.
+  claim every at, topic in @plan.book.topics {
+    @figures[at] == (old @figures)[at] or (topic.definition is :base(owner, _) and owner == feed)
   }
 
   // In whatever order ticks are read, a topic never goes back to an earlier figure, or to none.
@@ -152,21 +166,24 @@ pub fn Board.publish(edit self, feed: Str, tick: Map<Name, Amount>, arrived_at: 
     }
   }
 
+  skipped = tick.keys().filter(name => @own_position(feed, name) is none)
+  if skipped.size == tick.size { fail Rejection.not_yours(skipped[0]) }
+
   var figures = copy @figures
   for name, amount in tick {
     invariant every at, topic in @plan.book.topics {
       if tick.get(topic.name) is some(sent)
           and not _rest.has(topic.name)
+          and topic.definition.feed() == feed
           and is_news(Figure { amount: sent, arrived_at }, @figures[at], topic, @now) {
-        topic.definition.feed() == feed and figures[at] == Figure { amount: sent, arrived_at }
+        figures[at] == Figure { amount: sent, arrived_at }
       } else {
         figures[at] == @figures[at]
       }
     }
 
-    at = @plan.book.position(name) else fail Rejection.unknown_topic(name)
+    at = @own_position(feed, name) else continue
     topic = @plan.book.topics[at]
-    if topic.definition.feed() != feed { fail Rejection.not_yours(name) }
 
     // A feed that has reconnected may still have ticks waiting on its old connection.
     if @figures[at] is some(held) and held.arrived_at > arrived_at { continue }
@@ -176,6 +193,13 @@ pub fn Board.publish(edit self, feed: Str, tick: Map<Name, Amount>, arrived_at: 
   }
 
   @update(@plan, figures)
+  skipped
+}
+
+// The topic's position, if it's one of this feed's base topics.
+fn Board.own_position(self, feed: Str, name: Name) -> Size? {
+  at = try @plan.book.position(name)
+  if @plan.book.topics[at].definition.feed() == feed { at } else { none }
 }
 
 // `watched` is all that anyone is watching.
@@ -283,6 +307,12 @@ fn Board.update(edit self, take plan: Frozen<Plan>, take figures: List<Figure?>)
 }
 
 // ## What the claims mean
+
+pub spec fn owns(book: Book, feed: Str, name: Name) -> Bool {
+  book.position(name) is some(at)
+    and book.topics[at].definition is :base(owner, _)
+    and owner == feed
+}
 
 pub spec fn is_fresh(figure: Figure, topic: Topic, now: MonotonicTime) -> Bool {
   topic.definition is :base(_, quiet_after)

@@ -22,7 +22,7 @@ const shop = [
 ]
 
 fn Board.tick(edit self, feed: Str, figures: [(Name, Amount)]) {
-  @publish(feed, Map.of_pairs(figures), @now)
+  _ = @publish(feed, Map.of_pairs(figures), @now)
 }
 
 fn open_shop(watched: [Name]) -> Board {
@@ -74,11 +74,28 @@ test "a topic that's watched again catches up on the ticks that it missed" {
   expect board.reading("ring") == :rate(8800)
 }
 
-test "a tick with a figure that isn't its feed's is refused whole" {
+test "a topic that isn't its feed's is skipped, and the rest of the tick is applied" {
+  var board = open_shop(["ring", "anklet"])
+  other: Name = each("inr", "margin", "ring", "tin")
+  tick: Map<Name, Amount> = Map.of_pairs([("spot", 100), (other, 1), ("silver", 2)])
+  expect board.publish("metals", tick, board.now) == [other]
+  expect board.reading("ring") == :rate(8800) and board.reading("anklet") == :rate(160)
+}
+
+test "a tick with none of its feed's topics is refused, with the first" {
+  var board = open_shop(["inr"])
+  expect board.tick("metals", [("tin", 1), ("inr", 1)]) fails :not_yours("tin")
+  expect board.tick("metals", [("inr", 1), ("tin", 1)]) fails :not_yours("inr")
+  expect board.reading("inr") == :rate(80)
+}
+
+test "a stale or overtaken figure still counts as its feed's own" {
   var board = open_shop(["spot"])
-  expect board.tick("metals", [("spot", 1), ("tin", 1)]) fails :unknown_topic("tin")
-  expect board.tick("metals", [("spot", 1), (each("inr", "margin", "ring"), 1)]) fails :not_yours(_)
-  expect board.reading("spot") == :rate(90)
+  _ = board.advance(board.now + 40s)
+  board.tick("metals", [("spot", 91)])
+  tick: Map<Name, Amount> = Map.of_pairs([(each("spot", "silver"), 2), ("tin", 1)])
+  expect board.publish("metals", tick, board.now - 30s) == ["tin"]
+  expect board.reading("spot") == :rate(91)
 }
 
 test "new definitions apply at once, to the figures that have already arrived" {
@@ -123,7 +140,7 @@ test "each figure of a tick that had to wait gets what's left of its own time" {
   board.adopt(book_of(shop[..] + ["BASE silver FROM metals QUIET 50s"]))
   arrived_at = board.now + 1s
   _ = board.advance(arrived_at + 30s)
-  board.publish("metals", Map.of_pairs([("spot", 91), ("silver", 2)]), arrived_at)
+  _ = board.publish("metals", Map.of_pairs([("spot", 91), ("silver", 2)]), arrived_at)
   expect board.reading("spot") == :withdrawn(:quiet) and board.reading("silver") == :rate(2)
   expect board.next_expiry() == arrived_at + 50s
 }

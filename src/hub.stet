@@ -46,7 +46,8 @@ fn Live.announce(edit self, edit tx: Tx) {
   tx.wake_all(changed)
 }
 
-pub fn publish(feed: Str, tick: Map<Name, Amount>, arrived_at: MonotonicTime) {
+// Returns the topics that were skipped.
+pub fn publish(feed: Str, tick: Map<Name, Amount>, arrived_at: MonotonicTime) -> List<Name> {
   // The board is given the tick as it came, under the same feed's name.
   claim before boards.Board.publish(_, sender, figures, time) {
     sender == feed and identical(figures, tick) and time == arrived_at
@@ -61,12 +62,13 @@ fn Live.publish(
   feed: Str,
   tick: Map<Name, Amount>,
   arrived_at: MonotonicTime,
-) {
+) -> List<Name> {
   claim @is_up_to_date()
 
   @catch_up(edit tx)
-  @board.publish(feed, tick, arrived_at)
+  skipped = @board.publish(feed, tick, arrived_at)
   @announce(edit tx)
+  skipped
 }
 
 // ## Time

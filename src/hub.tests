@@ -19,8 +19,8 @@ fn book_with(quiet_after: Str) -> Frozen<Book> {
 fn overdue(edit tx: Tx) -> Live {
   var live = Live { board: Board(book_with("30s"), Clock.monotonic()), revision: 0 }
   live.watch(edit tx, 1, ["cost"])
-  live.publish(edit tx, "metals", Map.of_pairs([("spot", 90)]), Clock.monotonic())
-  live.publish(edit tx, "forex", Map.of_pairs([("inr", 80)]), Clock.monotonic())
+  _ = live.publish(edit tx, "metals", Map.of_pairs([("spot", 90)]), Clock.monotonic())
+  _ = live.publish(edit tx, "forex", Map.of_pairs([("inr", 80)]), Clock.monotonic())
   _ = tasks.sleep(30s)
   expect live.board.reading("cost") == :rate(7200)
   live
@@ -28,13 +28,13 @@ fn overdue(edit tx: Tx) -> Live {
 
 test "a tick isn't combined with another feed's overdue figure" {
   var tx = Tx.for_test(), live = overdue(edit tx)
-  live.publish(edit tx, "forex", Map.of_pairs([("inr", 81)]), Clock.monotonic())
+  _ = live.publish(edit tx, "forex", Map.of_pairs([("inr", 81)]), Clock.monotonic())
   expect live.batch(["cost", "inr"]).rows == [("cost", :withdrawn(:quiet)), ("inr", :rate(81))]
 }
 
 test "a figure that arrives after a lull gets its full time" {
   var tx = Tx.for_test(), live = overdue(edit tx)
-  live.publish(edit tx, "metals", Map.of_pairs([("spot", 91)]), Clock.monotonic())
+  _ = live.publish(edit tx, "metals", Map.of_pairs([("spot", 91)]), Clock.monotonic())
   _ = tasks.sleep(29s)
   live.catch_up(edit tx)
   expect live.board.reading("cost") == :rate(7280)

@@ -249,11 +249,11 @@ test "only a figure's own feed publishes it" {
 
 test "a feed can publish a topic from when it's defined until it's dropped" {
   with_shop(() => {
-    expect send("metals", "TICK tin=3") == "ERR unknown_topic tin"
+    expect send("metals", "TICK tin=3") == "ERR not_yours tin"
     expect_ok("office", ["BASE tin FROM metals QUIET 5s"])
     expect send("metals", "TICK tin=3") == "OK"
     expect_ok("office", ["DROP tin"])
-    expect send("metals", "TICK tin=3") == "ERR unknown_topic tin"
+    expect send("metals", "TICK tin=3") == "ERR not_yours tin"
   })
 }
 
@@ -261,6 +261,7 @@ test "a malformed tick is refused" {
   with_shop(() => {
     expect send("metals", "TICK") == "ERR syntax expected TICK topic=amount ..."
     expect send("metals", "TICK spot") == "ERR syntax expected topic=amount"
+    expect send("metals", "TICK spot=1 Tin=2") == "ERR syntax expected a topic's name"
     expect send("metals", "TICK spot=NaN") == "ERR syntax expected an amount"
     expect send("metals", "TICK spot=1 spot=2") == "ERR syntax spot is given twice"
   })
@@ -427,6 +428,52 @@ test "a new watch list always gets a batch, whose number is the same if the boar
   })
 }
 
+// ## Skipped topics
+
+test "a feed's own figures keep coming, and what's skipped isn't shown, kept or made fresh" {
+  with_server(() => {
+    expect_ok("office", [
+      "BASE gold.usd FROM metals QUIET 60s",
+      "BASE silver.usd FROM metals QUIET 60s",
+      "BASE usd.inr FROM forex QUIET 120s",
+    ])
+    sign_in_feed("metals")
+    sign_in_feed("forex")
+    expect_ok("metals", ["TICK gold.usd=2650.25 silver.usd=31.10"])
+    forex_ticked = checkpoint().at
+    expect_ok("forex", ["TICK usd.inr=83.4125"])
+    _ = open_counter("bandra", "gold.usd silver.usd usd.inr")
+
+    expect_ok("office", ["SET silver.usd 31"])
+    expect send("metals", "TICK gold.usd=2651 silver.usd=31.20") == "OK skipped silver.usd"
+    expect receive("bandra").last()
+      == "RATE gold.usd 2651.00, RATE silver.usd 31.00, RATE usd.inr 83.4125"
+
+    expect send("metals", "TICK usd.inr=90 silver.usd=32") == "ERR not_yours usd.inr"
+    expect send("metals", "TICK gold.usd=2660 silver.usd=abc") == "ERR syntax expected an amount"
+    expect send("metals", "TICK gold.usd=2660 zinc.usd=1 zinc.usd=2")
+      == "ERR syntax zinc.usd is given twice"
+    expect receive("bandra").is_empty()
+
+    expect_ok("office", ["BASE silver.usd FROM metals QUIET 60s"])
+    expect receive("bandra")
+      == ["RATE gold.usd 2651.00, WITHDRAWN silver.usd quiet, RATE usd.inr 83.4125"]
+
+    wait_until(forex_ticked + 99_000)
+    expect receive("bandra")
+      == ["WITHDRAWN gold.usd quiet, WITHDRAWN silver.usd quiet, RATE usd.inr 83.4125"]
+    wait_until(forex_ticked + 100_000)
+    expect send("metals", "TICK zinc.usd=3 gold.usd=2652 usd.inr=90 silver.usd=31.30")
+      == "OK skipped zinc.usd usd.inr"
+    expect receive("bandra")
+      == ["RATE gold.usd 2652.00, RATE silver.usd 31.30, RATE usd.inr 83.4125"]
+
+    wait_until(forex_ticked + 120_000)
+    expect receive("bandra")
+      == ["RATE gold.usd 2652.00, RATE silver.usd 31.30, WITHDRAWN usd.inr quiet"]
+  })
+}
+
 // ## Quiet feeds
 
 test "when a feed goes quiet, its rates are withdrawn together until fresh figures arrive" {
@@ -464,7 +511,8 @@ test "neither a refused tick nor a change of date affects a figure's age" {
     move_clock(each(-1h, 1h))
     wait(20s)
     expect open_counter("bandra", "spot") == ["RATE spot 90.00"]
-    expect send("metals", "TICK spot=90 tin=1") == "ERR unknown_topic tin"
+    expect send("metals", "TICK spot=90 tin=x") == "ERR syntax expected an amount"
+    expect send("forex", "TICK spot=90 tin=1") == "ERR not_yours spot"
     wait(10s)
     expect receive("bandra") == ["WITHDRAWN spot quiet"]
   })
@@ -673,6 +721,34 @@ test "however feeds, the office and counters interleave, every batch is consiste
       expect batches.last()
         == "RATE spot 93.00, RATE inr 83.00, RATE margin 0.30, RATE cost 7719.00, RATE ring 10040.00"
     }
+  })
+}
+
+test "a tick's figures arrive together while the office overrides one and another feed sends them" {
+  with_shop(() => {
+    expect_ok("metals", ["TICK spot=1 silver=1"])
+    _ = open_counter("bandra", "spot silver")
+    ticks = List.filled_by(4, i => "TICK spot={i + 2} tin=9 silver={i + 2}")
+    _ = simulate(
+      only: [],
+      () => tasks.map(
+        [
+          ("metals", ticks.join("\n")),
+          ("forex", "TICK spot=77 inr=81\nTICK inr=82 silver=88"),
+          ("office", "SET silver 31"),
+        ],
+        ((connection, requests)) => send(connection, requests),
+      ),
+    )
+
+    wait(1s)
+    batches = receive("bandra")
+    for batch in batches {
+      [spot, silver] = batch.split(',').filter_map(row => row.words().get(2)) else panic("{batch}")
+      expect silver == spot or silver == "31.00"
+    }
+
+    expect batches.last() == "RATE spot 5.00, RATE silver 31.00"
   })
 }
 

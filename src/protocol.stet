@@ -119,6 +119,10 @@ fn batch_lines(batch: Batch) -> Text {
   text + "END\n"
 }
 
+pub fn tick_reply(skipped: [Name]) -> Text {
+  if skipped.is_empty() { "OK" } else { "OK skipped {skipped.join(" ")}" }
+}
+
 pub fn status_reply(status: Status) -> Text {
   "OK topics={status.topics} watched={status.watched} calculations={status.calculations}"
 }

@@ -12,7 +12,7 @@ pub type Rejection =
   | unknown_topic(name: Name)
   | cycle(members: List<Name>)  // Each depends on the next, and the last on the first.
   | in_use(by: Name)
-  | not_yours(name: Name)  // The topic isn't one of this feed's base figures.
+  | not_yours(name: Name)  // The first topic of a tick that has none of its feed's own.
   | too_many_topics
 
 pub fn Rejection.reply(self) -> Text {

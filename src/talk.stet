@@ -115,10 +115,7 @@ fn respond(
       watcher.watch(names)
       "OK"
     }
-    :tick(figures) => {
-      hub.publish(client.name, figures, arrived_at)
-      "OK"
-    }
+    :tick(figures) => protocol.tick_reply(hub.publish(client.name, figures, arrived_at))
   }
 }
 

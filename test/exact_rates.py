@@ -22,7 +22,7 @@ BASES = ["gold", "silver", "inr", "purity"]
 TOPICS = BASES + [f"rate_{number}" for number in range(30)]
 OUTCOMES = [
     "quiet", "division_by_zero", "out_of_range", "undefined",
-    "TICK OK", "TICK not_yours", "TICK unknown_topic",
+    "TICK OK", "TICK skipped", "TICK not_yours",
     "DEFINE OK", "DEFINE cycle", "DEFINE unknown_topic",
     "DROP OK", "DROP in_use", "DROP unknown_topic",
     "BASE OK", "BASE unknown_feed", "SET OK", "WATCH OK", "WATCH unknown_topic",
@@ -50,10 +50,10 @@ class Client:
         print(request, file=self.file, flush=True)
         return self.line()
 
-    def send(self, request, errors=()):
-        """Expects one of the errors that apply, or OK if none does. Returns whether it was OK."""
+    def send(self, request, errors=(), ok="OK"):
+        """Expects one of the errors that apply, or `ok` if none does. Returns whether it was OK."""
         reply = self.ask(request)
-        assert reply in ([f"ERR {error}" for error in errors] or ["OK"]), (request, reply, errors)
+        assert reply in ([f"ERR {error}" for error in errors] or [ok]), (request, reply, errors)
         seen[f"{request.split()[0]} {reply.removeprefix('ERR ').split()[0]}"] += 1
         return not errors
 
@@ -194,13 +194,14 @@ class Shop:
 
     def tick(self, feed, names):
         tick = {name: random_amount() for name in names}
-        errors = [
-            f"not_yours {name}" if name in self.definitions else f"unknown_topic {name}"
-            for name in set(tick) - set(self.topics_of(feed))
-        ]
+        own = {name: Fraction(tick[name]) for name in self.topics_of(feed) if name in tick}
+        skipped = [name for name in tick if name not in own]
+        errors = [] if own else [f"not_yours {names[0]}"]
+        ok = " ".join(["OK skipped", *skipped]) if skipped else "OK"
         request = " ".join(["TICK", *(f"{name}={amount}" for name, amount in tick.items())])
-        if self.feeds[feed].send(request, errors):
-            self.figures.update({name: Fraction(amount) for name, amount in tick.items()})
+        if self.feeds[feed].send(request, errors, ok):
+            self.figures.update(own)
+            seen["TICK skipped"] += bool(skipped)
 
 
 def take_random_step(shop, counters):
@@ -216,7 +217,9 @@ def take_random_step(shop, counters):
     [kind] = rng.choices(["TICK", "DEFINE", "SET", "DROP", "BASE", "WATCH"], [50, 22, 6, 6, 4, 12])
     if kind == "TICK":
         own = shop.topics_of(feed)
-        shop.tick(feed, rng.sample(own, rng.randint(0, len(own))) + [rng.choice(usually(own))])
+        names = rng.sample(own, rng.randint(0, len(own)))
+        names += rng.choices(usually(own), k=rng.randint(1, 3))
+        shop.tick(feed, rng.sample(names, len(names)))
     elif kind == "DEFINE":
         shop.define(name, usually([each for each in TOPICS[:position] if each in shop.definitions]))
     elif kind == "SET":
