@@ -71,6 +71,8 @@ A request is one line of up to 16 KB. Its reply is `OK …` or `ERR word …`.
 - A **batch** has every topic on the list, and replaces the batch before it, so show it when `END` arrives. Its number only goes up, until the broker restarts. That number belongs to the board, so the batch that answers a `WATCH` repeats the last one's if there has been no tick, withdrawal or change of definition in between. Show it all the same. A topic is withdrawn as `quiet`, `division_by_zero`, `out_of_range`, or `undefined` if it has been dropped.
 - A watching client also gets **`ALIVE`** every five seconds, unless a batch takes its place. A counter should blank its rates if the connection closes, or if it hears nothing for 15 seconds.
 
+The broker allows one connection for each 512 KB of its memory limit, if it has the file descriptors. Counters may hold seven eighths of them, such as 112 of 128, so that there's room for the feeds and the office. Past that, a counter's `HELLO` gets `ERR full`.
+
 src/rejection.stet lists the errors, such as `ERR cycle a c b`. A refused request changes nothing. If the disk fails, a definition gets `ERR not_saved`, or `ERR maybe_saved`, after which it's safe to send it again. The broker closes the connection after a failed `HELLO`, `ERR unknown_command`, `ERR too_long` and `ERR full`.
 
 ## What's proved
@@ -91,4 +93,4 @@ The rest is only tested. That includes reading requests, writing batches and whe
 ## How it's built
 - **fractions**, **formulas**, **books**, **plans** and **boards** are the core, in that order, and nothing in them waits.
 - **catalog** saves the definitions. **hub** holds the live board and its timers, with **audience** for who is watching.
-- **talk** handles a connection, with **protocol** for its lines, **access** for its role, **arrivals** for its ticks' ages and **watchers** for its batches.
+- **talk** handles a connection, with **protocol** for its lines, **access** for its role, **places** for the counters' share, **arrivals** for its ticks' ages and **watchers** for its batches.

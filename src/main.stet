@@ -14,6 +14,7 @@ import ./audience
 import ./boards
 import ./catalog { database }
 import ./hub { Hub }
+import ./places { Places, Share }
 import ./talk
 
 // However late the timer is, the board is brought up to the clock's time before a tick, new
@@ -39,11 +40,11 @@ data Options is cli.Cli {
   data: cli.File?,      // the folder that holds the definitions (data by default)
 }
 
-fn serve(address: net.Address, keyring: Keyring) {
+fn serve(address: net.Address, limits: listener.Options, keyring: Keyring) {
   has_listened = listener.serve(
     address.host,
     address.port,
-    talk.options,
+    limits,
     port => Console.line("listening on {address.line_with_port(port)}"),
     connection => talk.handle_connection(edit connection, keyring),
     talk.send_goodbye,
@@ -52,14 +53,19 @@ fn serve(address: net.Address, keyring: Keyring) {
   if not has_listened { tasks.quit(1) }
 }
 
-// The exit code is 2 for a bad setting, 3 if the data is in use, 4 if it's damaged, and 1 for any
-// other failure.
-fn main() {
+// The tests pass smaller limits, so that they can fill the broker.
+fn run(limits: listener.Options) {
   system.private_file_modes()  // so that this machine's other users can't read the margins
   options = cli.read<Options>("rate-board")
   keyring = access.keyring_from_env()
   data: Path = options.data?.path() else "data"
   with saved_state.Store = database.open_in(data) {
-    with Hub = hub.new() { database.upkeep().run(() => serve(options.listen, keyring)) }
+    with Hub = hub.new(), Places = Share(limits.effective_max_connections()) {
+      database.upkeep().run(() => serve(options.listen, limits, keyring))
+    }
   }
 }
+
+// The exit code is 2 for a bad setting, 3 if the data is in use, 4 if it's damaged, and 1 for any
+// other failure.
+fn main() { run(talk.options) }

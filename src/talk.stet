@@ -9,6 +9,7 @@ import ./access { Client, Keyring }
 import ./arrivals { Arrivals }
 import ./catalog { database }
 import ./hub
+import ./places { Places }
 import ./protocol { Request }
 import ./rejection { Rejection }
 import ./watchers { Watcher }
@@ -27,11 +28,24 @@ pub const options: listener.Options = listener.Options {
 }
 
 pub fn handle_connection(edit connection: listener.Connection, keyring: Keyring) {
+  // A counter is served only if it got a place, and nobody else takes one.
+  claim before serve_client(_, served, _) {
+    if served.role is :counter {
+      Places.reserve returned some(_)
+    } else {
+      Places.reserve never called
+    }
+  }
+
   connection.mark_idle()  // A shutdown doesn't wait for a connection that is between requests.
   hello = connection.read_line(max_hello_size)
   client = access.sign_in(keyring, connection.socket, hello) catch reason {
     return connection.send("{reason.reply()}\n")
   }
+
+  // A counter keeps its place until this function ends.
+  place = if client.role is :counter { Places.reserve() } else { none }
+  if client.role is :counter and place is none { return connection.send("ERR full\n") }
 
   connection.send("OK\n")
 

@@ -1,5 +1,6 @@
 // Fills a broker that has little memory with the costliest counters there can be: each has the
-// longest list of the longest names, and then stops reading. Whoever was let in has to fit.
+// longest list of the longest names, and then stops reading. Whoever was let in has to fit, and
+// there has to be room left for the feeds and the office.
 import exec
 import net
 import ./harness { Client }
@@ -15,7 +16,7 @@ fn exercise(port: net.Port) {
   }
 
   while Client.unless_full(port, "counter") is some(counter) { counters.push(counter) }
-  if counters.size < 50 { panic("only {counters.size} counters were let in") }
+  if counters.size != 112 { panic("counters got {counters.size} of the 128 connections") }
   for edit counter in counters { counter.ask("WATCH {topics.join(" ")}", "OK") }
 
   for tick in 0..tick_count {
@@ -23,6 +24,10 @@ fn exercise(port: net.Port) {
   }
 
   office.ask("SET margin 0.1", "OK")
+
+  var late_feed = Client(port, "feed"), late_office = Client(port, "office")
+  late_feed.ask("TICK spot=1", "OK")
+  late_office.ask("SET margin 0.2", "OK")
 }
 
 fn main() {
