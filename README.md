@@ -2,7 +2,7 @@
 A broker where a jeweler's counters subscribe to rates that are calculated from other rates, and never see a half-updated set. Feeds publish base figures over TCP, and the back office defines formulas on them. On each tick the broker recalculates what's being watched, in dependency order, and sends each counter one consistent batch. When a feed goes quiet, the rates built on it are withdrawn.
 
 ## Running it
-Build it with `stet build`. Then give each role its `name:token` pairs, with commas between them. These tokens are only for trying it, so make real ones from 16 random bytes.
+Build it with `stet build`. Then give each role its `name:token` pairs, with commas between them. These tokens are only for trying it, so make real ones from 16 random bytes. If any token is under 16 bytes, the broker exits with 2.
 
     export OFFICE_TOKENS=meera:office-demo-token
     export FEED_TOKENS=metals:metals-demo-token,forex:forex-demo-token

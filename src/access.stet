@@ -1,9 +1,13 @@
 // Who a client is, and what it may ask for.
+import json
 import net
+import settings
 import server/auth_throttle
 import server/config
 import ./protocol { Request }
 import ./rejection { Rejection }
+
+const min_token_size = 16
 
 pub type Role = office | feed | counter
 
@@ -13,14 +17,36 @@ pub type Client { pub readonly role: Role, pub readonly name: Text }
 pub type Keyring { office: config.Tokens, feeds: config.Tokens, counters: config.Tokens }
 
 pub fn keyring_from_env() -> Keyring {
-  office = config.tokens_from_env("OFFICE_TOKENS")
-  feeds = config.tokens_from_env("FEED_TOKENS")
-  counters = config.tokens_from_env("COUNTER_TOKENS")
+  office = read_tokens("OFFICE_TOKENS")
+  feeds = read_tokens("FEED_TOKENS")
+  counters = read_tokens("COUNTER_TOKENS")
   if office.overlaps(feeds) or office.overlaps(counters) or feeds.overlaps(counters) {
     fail config.exit_error(2, "the office, the feeds and the counters can't share a token")
   }
 
   Keyring { office, feeds, counters }
+}
+
+// The library only warns of a short token, and keeps only hashes. So once it has accepted the
+// setting, that's read again to measure them.
+fn read_tokens(setting: Literal) -> config.Tokens {
+  tokens = config.tokens_from_env(setting)
+  secret = settings.secret(setting) else panic("the library has just read it")
+  if token_sizes(secret.expose()).any(size => size < min_token_size) {
+    fail config.invalid(setting, "each token has to be at least {min_token_size} bytes")
+  }
+
+  tokens
+}
+
+// The library accepts `name:token` pairs, which have no quotes, or a JSON object from tokens to
+// names.
+fn token_sizes(text: Str) -> List<Int> {
+  if json.try_decode<Map<Text, Text>>(text) is some(names) {
+    return names.map((token, _) => token.size)
+  }
+
+  text.split(',').map(pair => (pair.cut(':').1 else panic("each pair has a token")).size)
 }
 
 pub fn Keyring.has_feed(self, name: Str) -> Bool { @feeds.has(name) }
