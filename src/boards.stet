@@ -141,6 +141,8 @@ pub fn Board.publish(
     identical(self, old self)
   }
 
+  claim if fails :not_yours(name) { name == tick.keys()[0] }
+
   // It sets the feed's own figures that are news, and no others.
   claim if succeeds {
     every at, topic in @plan.book.topics {
@@ -166,10 +168,7 @@ pub fn Board.publish(
     }
   }
 
-  skipped = tick.keys().filter(name => @own_position(feed, name) is none)
-  if skipped.size == tick.size { fail Rejection.not_yours(skipped[0]) }
-
-  var figures = copy @figures
+  var figures = copy @figures, skipped = List<Name>()
   for name, amount in tick {
     invariant every at, topic in @plan.book.topics {
       if tick.get(topic.name) is some(sent)
@@ -182,16 +181,19 @@ pub fn Board.publish(
       }
     }
 
-    at = @own_position(feed, name) else continue
-    topic = @plan.book.topics[at]
+    at = @own_position(feed, name) else {
+      skipped.push(name)
+      continue
+    }
 
     // A feed that has reconnected may still have ticks waiting on its old connection.
     if @figures[at] is some(held) and held.arrived_at > arrived_at { continue }
 
     figure = Figure { amount, arrived_at }
-    if figure.time_left(topic, @now) > 0s { figures[at] = figure }
+    if figure.time_left(@plan.book.topics[at], @now) > 0s { figures[at] = figure }
   }
 
+  if skipped.size == tick.size { fail Rejection.not_yours(skipped[0]) }
   @update(@plan, figures)
   skipped
 }
