@@ -26,7 +26,7 @@ pub fn Client.unless_full(port: net.Port, role: Str) -> Client? {
 
 pub fn Client.line(edit self) -> Text {
   loop {
-    line = @connection.read_line(2_000).utf8_lossy()
+    line = @connection.read_line(16 << 10).utf8_lossy()
     if line != "ALIVE" { return line }
   }
 }

@@ -35,6 +35,12 @@ fn expect_batch(edit client: Client, counter: Int, rupees: Int) {
   client.expect_line("END")
 }
 
+// One figure of the feed's own, after as many formulas' topics as fit on the line.
+fn skip_most(edit feed: Client) {
+  others = List.filled_by(2_184, i => topic(i + 1))
+  feed.ask("TICK {others.join("=1 ")}=1 t0=7000", "OK skipped {others.join(" ")}")
+}
+
 // The feed sends far more than can be calculated in a second, and then goes quiet. Its ticks grow
 // old as they wait, so the rate has to be withdrawn without the last of them being shown.
 fn outrun(edit office: Client, edit feed: Client) {
@@ -65,6 +71,7 @@ fn exercise(port: net.Port) {
 
   // The longest line that's allowed, with spaces to fill it.
   feed.ask("TICK t0=7000".pad_end(16 << 10), "OK")
+  timed("skipping", () => skip_most(edit feed))
   timed("watching", () => {
     for counter in 0..counter_count {
       var client = Client(port, "counter")
