@@ -75,6 +75,10 @@ The broker allows one connection for each 512 KB of its memory limit, if it has 
 
 src/rejection.stet lists the errors, such as `ERR cycle a c b`. A refused request changes nothing. If the disk fails, a definition gets `ERR not_saved`, or `ERR maybe_saved`, after which it's safe to send it again. The broker closes the connection after a failed `HELLO`, `ERR unknown_command`, `ERR too_long` and `ERR full`.
 
+A rate can still be older than it looks, in two ways:
+- Counters don't confirm batches. So one that has stalled first reads the old batches and heartbeats that the network was holding, which can be thousands, before it gets the newest set.
+- Ticks carry no time. So the broker doesn't see a delay in the network, or from before the feed was signed in. Such a tick counts as fresh, and can replace a newer one from the feed's other connection.
+
 ## What's proved
 - **A batch never mixes old and new values.** Its rows come from one board, on which every calculated rate follows from the present values of its inputs. The same definitions and figures give the same rate, or the same reason for withdrawing it, whatever came before.
 - **Rates are exact.** A rate is its parsed formula's exact value, rounded once in the stated way, and so is less than one step from it. A formula whose inputs all have rates is withdrawn only if it divides by zero or its result doesn't fit. Any other is withdrawn for its first withdrawn input's reason. Parsing a formula, which puts its inputs in order, is only tested.
@@ -84,11 +88,13 @@ src/rejection.stet lists the errors, such as `ERR cycle a c b`. A refused reques
 - **The catalog refuses nothing else,** apart from a 10,001st topic and a `DROP` of one that isn't there. A change that it accepts affects just its own topic, and the book that's made from it has every definition and no others. A library sorts the definitions, and its answer is checked on every call, so a wrong one would be a panic. That this never happens is only tested, and so is `ERR unknown_feed`.
 - **A change can't pass unnoticed.** Every saved edit raises the revision that the board follows. Each of the hub's changes to the board's definitions or figures raises the batch number, and none lowers it. A heartbeat is chosen only when the board still has the readings of that connection's last batch. Waking the board and the connections when those numbers rise is only tested.
 - **The topics that the board calculates** are exactly those that it's told are watched, and all that they're built on. Keeping track of who watches what is only tested, and so is skipping a formula whose inputs haven't changed.
-- **Only the office's requests change or list the definitions,** and a change gets `OK` only once the store has confirmed it. A feed can't watch anything. A tick is applied only under its own feed's name, and the board accepts it exactly when all of its figures are that feed's. A client gets a role and a name only if the library's check of that role's tokens passed. That check itself is only tested, and so is refusing to start with missing or shared tokens.
+- **Only the office's requests change or list the definitions,** and a change gets `OK` only once the store has confirmed it. A feed can't watch anything. A client gets a role and a name only if the library's check of that role's tokens passed. That check itself is only tested, and so is refusing to start with missing, shared or short tokens.
+- **Only a figure's own feed changes it or makes it fresh.** A tick is applied only under its own feed's name, and the board accepts it exactly when at least one of its topics is that feed's. In one step, it then sets all of that feed's figures in the tick that aren't stale or overtaken, and no others, and lists the other topics in order. That the reply gives that list is only tested.
+- **Counters keep to their share.** A counter is served only once it has got a place, and no other client takes one. A place is refused exactly when it would take the counters past seven eighths of the connections. Giving or freeing a place leaves the others alone. That a connection keeps its place until it ends, and then frees it, is only tested, and so is the number of connections that the share is taken from.
 
 The proofs about saving and roles assume that some unproved library code, such as the store's, works as its authors say.
 
-The rest is only tested. That includes reading requests, writing batches and when they're sent, the limits on slow connections, that confirmed definitions survive a crash, and that no token is logged or saved. The tests run the whole server on a simulated network, disk and clock, and compare its timers with a plain model. test/exact_rates.py sends the built program random ticks, definitions and watch lists, good and bad, from two feeds, the office and three counters, and checks each reply and batch against Python. test/largest.stet runs it with 10,000 of the longest formulas, and a feed that outruns it. test/crowd.stet fills it with counters under a small memory limit.
+The rest is only tested. That includes reading requests, writing batches and when they're sent, the limits on slow connections, that confirmed definitions survive a crash, and that no token is logged or saved. The tests run the whole server on a simulated network, disk and clock, and compare its timers with a plain model. test/exact_rates.py sends the built program random ticks, definitions and watch lists, good and bad, from two feeds, the office and three counters, and checks each reply and batch against Python. test/largest.stet runs it with 10,000 of the longest formulas, a tick that's full of skipped topics, and a feed that outruns it. test/crowd.stet fills it with counters under a small memory limit, and then signs in a feed and the office.
 
 ## How it's built
 - **fractions**, **formulas**, **books**, **plans** and **boards** are the core, in that order, and nothing in them waits.
