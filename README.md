@@ -94,7 +94,7 @@ A rate can still be older than it looks, in two ways:
 
 The proofs about saving and roles assume that some unproved library code, such as the store's, works as its authors say.
 
-The rest is only tested. That includes reading requests, writing batches and when they're sent, the limits on slow connections, that confirmed definitions survive a crash, and that no token is logged or saved. The tests run the whole server on a simulated network, disk and clock, and compare its timers with a plain model. test/exact_rates.py sends the built program random ticks, definitions and watch lists, good and bad, from two feeds, the office and three counters, and checks each reply and batch against Python. test/largest.stet runs it with 10,000 of the longest formulas, a tick that's full of skipped topics, and a feed that outruns it. test/crowd.stet fills it with counters under a small memory limit, and then signs in a feed and the office.
+The rest is only tested. That includes reading requests, writing batches and when they're sent, the limits on slow connections, that confirmed definitions survive a crash, and that no token is logged or saved. The tests run the whole server on a simulated network, disk and clock, and compare its timers with a plain model. test/exact_rates.py sends the built program random ticks, definitions and watch lists, good and bad, from two feeds, the office and three counters, and checks each reply and batch against Python. slow/largest.stet, which has to be started by hand, runs it with 10,000 of the longest formulas, a tick that's full of skipped topics, and a feed that outruns it. test/crowd.stet fills it with counters under a small memory limit, and then signs in a feed and the office.
 
 ## How it's built
 - **fractions**, **formulas**, **books**, **plans** and **boards** are the core, in that order, and nothing in them waits.

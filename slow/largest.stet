@@ -1,7 +1,12 @@
 // Runs the built broker with a full book: one chain of the longest formulas, all of which every
 // tick recalculates, and many counters that each have the longest watch list.
+//
+// It takes over a minute, so the gate doesn't run it. From the project's top:
+//
+//     stet build && stet build slow/largest.stet --dev -o tmp/largest
+//     (top=$PWD; cd "$(mktemp -d)" && PROGRAM="$top/tmp/main" PORT=7000 "$top/tmp/largest")
 import net
-import ./harness { Client }
+import /test/harness { Client }
 
 const topic_count = 10_000
 const counter_count = 200
