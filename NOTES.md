@@ -1,7 +1,8 @@
 # Notes
 
 ## Open questions about the spec
-None.
+- Does "the old reasons come first" also rank a formula's inputs? It's taken to be about the formula's own range, since `suspect` is passed on "like any other reason". So a formula whose first input is suspect and whose second is quiet is `suspect`.
+- Should a figure stop being the level when a later range excludes it? It's taken to stay, since it wasn't suspect when it came. So if a wrong 265 is shown, and the office then sets 1500 to 5000 with a `JUMP`, the right 2650 is a jump until the office sends `TRUST`.
 
 ## Rules that must always hold
 1. A batch never mixes results from old and new values of the same input.
@@ -9,16 +10,23 @@ None.
 3. When a feed goes quiet, every rate built on it is withdrawn until fresh figures arrive.
 4. A formula that depends on itself is refused. What's saved never has one, or one that names an undefined topic.
 5. Only what someone is watching, and what that is built on, is recalculated.
-6. Only the back office changes a definition, and only a figure's own feed changes it or makes it fresh.
-7. A definition that got `OK` survives a crash.
+6. Only the back office changes a definition or a limit, or sets a level by `TRUST`, and only a figure's own feed changes it or makes it fresh.
+7. A definition or a limit that got `OK` survives a crash.
 8. The figures that a tick applies reach a counter together, never in part.
 9. However many counters sign in or leave, they never hold more than their share of the connections, and no place is lost for good.
+10. No batch has a rate that's outside its topic's limit at that moment, or one that's built, by any chain, on a suspect topic.
+11. A feed can't get a jump shown by repeating it, reconnecting or going quiet.
+12. Nothing that's within its limits, and built on nothing suspect, is withdrawn as `suspect`.
 
 ## Other rules
 - A tick's figures for its feed's own base topics are applied, and every other topic is skipped and named in the reply. A skipped figure isn't kept for later. A stale or overtaken figure doesn't count as skipped.
 - A tick with none of its feed's own topics gets `ERR not_yours` with its first topic, even if that one is undefined. A malformed name or amount, or a topic given twice, refuses the whole tick, even in a part that would be skipped.
 - Each figure goes quiet by itself. So a feed that keeps sending gold but stops sending silver has its silver rates withdrawn.
-- A feed's figures have no bounds beyond those of an amount. So a faulty gold price of 0 reaches the counters.
+- A topic with no limit has no bounds beyond those of an amount. So a faulty gold price of 0 reaches the counters unless the office has set one.
+- Figures are judged, and levels move, whether or not anyone is watching.
+- From a level of 0, every other figure is a jump.
+- A `JUMP` can be set on any topic, and is kept and listed while it doesn't act.
+- `TRUST` on a base topic with no limit gets `OK`. With no fresh figure, the amount stays the level for a later limit.
 - A formula's step may be finer than a paisa, down to eight places.
 - A tick brings a counter a batch only if one of its readings changed. One whose connection has filled up skips to the newest set, and two feeds' ticks that arrive together may share a batch.
 - The batch after a `WATCH` may repeat the last number.
@@ -30,7 +38,7 @@ None.
 - A topic that's moved to another feed is withdrawn until that feed publishes it.
 - A formula can name only topics that are already defined, and so can `WATCH`. A counter keeps watching a dropped topic, and gets its rate again if it's defined again.
 - A formula is withdrawn whenever an input is, even one that's multiplied by zero. It gives the reason of the first such input in its text.
-- Definitions change one at a time, so counters may get a batch between two changes. The office gets `OK` once a change is saved and on the board. While that one change waits for the disk, its connection gets no batch or heartbeat.
+- Definitions and limits change one at a time, so counters may get a batch between two changes. The office gets `OK` once a change is saved and on the board. While that one change waits for the disk, its connection gets no batch or heartbeat.
 - A client has 30 seconds to sign in, and can then stay silent for as long as it likes. One is disconnected if the broker's writes to it are stuck for 15 seconds.
 - The broker lets in one connection for each 512 KB of its memory limit, if it has the file descriptors. Others get `ERR full`.
 - Signed-in counters, whatever their tokens, share seven eighths of those connections, rounded down. Past that, a counter's otherwise good `HELLO` gets `ERR full` and is closed, and nobody who's signed in is put out. A place is free again once its connection ends. Feeds and the office, even one that watches, may use any free connection.
