@@ -3,11 +3,12 @@ part book_lemmas
 
 import graph
 import ./definitions { Definition }
+import ./limits { Limit }
 import ./names { Name }
 import ./rejection { Rejection }
 
 // `inputs` has the position in the book of each topic that the definition names.
-pub data Topic { name: Name, definition: Definition, inputs: List<Size> }
+pub data Topic { name: Name, definition: Definition, inputs: List<Size>, limit: Limit? }
 
 pub type Book { pub readonly topics: List<Topic> = [], positions: Map<Name, Size> = Map() }
   // A topic comes after every topic that its formula names.
@@ -23,16 +24,21 @@ pub type Book { pub readonly topics: List<Topic> = [], positions: Map<Name, Size
 //
 // The graph library doesn't claim that its answer is right, so it's checked on every call. A wrong
 // order or a false cycle would be a panic, and never a wrong book or a wrong refusal.
-pub fn Book.of(all: Map<Name, Definition>) -> Book fails Rejection {
+pub fn Book.of(all: Map<Name, Definition>, limits: Map<Name, Limit> = Map()) -> Book
+    fails Rejection {
   claim succeeds == is_sound(SpecMap.of(all))
   claim if succeeds { result.has_exactly(SpecMap.of(all)) }
+  claim if succeeds {
+    every topic in result.topics { topic.limit == limits.get(topic.name) }
+  }
+
   claim if fails :cycle(members) { is_cycle(SpecMap.of(all), members) }
 
   var book = Book {}
   for name in dependency_order(all) {
     invariant every topic in book.topics { identical(all.get(topic.name), some(topic.definition)) }
 
-    book.add(name, all[name])
+    book.add(name, all[name], limits.get(name))
   }
 
   if book.topics.size != all.size { panic("the order has every topic") }
@@ -70,7 +76,7 @@ fn goes_round(all: Map<Name, Definition>, members: [Name]) -> Bool {
   }
 }
 
-fn Book.add(edit self, name: Name, definition: Definition) {
+fn Book.add(edit self, name: Name, definition: Definition, limit: Limit?) {
   require not @positions.has(name)
 
   var inputs = List<Size>()
@@ -79,7 +85,7 @@ fn Book.add(edit self, name: Name, definition: Definition) {
   }
 
   @positions[name] = @topics.size
-  @topics.push(Topic { name, definition, inputs })
+  @topics.push(Topic { name, definition, inputs, limit })
 }
 
 pub fn Book.position(self, name: Name) -> Size? {

@@ -1,8 +1,9 @@
-// The back office's definitions, which are all that the broker saves.
+// The back office's definitions and limits, which are all that the broker saves.
 import server/saved_state
 import server/store
 import ./books { Book }
 import ./definitions { Definition }
+import ./limits { Limit }
 import ./names { Name }
 import ./rejection { Rejection }
 
@@ -10,6 +11,7 @@ const max_topics = 10_000
 
 pub type Catalog {
   definitions: store.Table<Name, Definition> = store.Table(),
+  limits: store.Table<Name, Limit> = store.Table(),
   pub readonly revision: Int = 0,  // How many changes there have been.
 }
 
@@ -21,9 +23,14 @@ pub Catalog is saved_state.Stored {
     // What's saved never has a cycle or an undefined input, so the broker can always start on it.
     proved require if before.is_sound() { after.is_sound() }
 
+    // A limit never outlives its topic, or excludes its `SET` amount.
+    proved require if before.keeps_its_limits() { after.keeps_its_limits() }
+
     // The hub goes by the revision, so it would miss an edit that didn't raise it.
     proved require after.revision > before.revision
-      or (after.revision == before.revision and identical(after.contents(), before.contents()))
+      or (after.revision == before.revision
+        and identical(after.contents(), before.contents())
+        and identical(after.all_limits(), before.all_limits()))
   }
 }
 
@@ -31,7 +38,23 @@ pub spec fn Catalog.contents(self) -> SpecMap<Name, Definition> { @definitions.c
 
 pub spec fn Catalog.is_sound(self) -> Bool { books.is_sound(@contents()) }
 
-pub proof fn a_new_catalog_is_sound() { claim Catalog {}.is_sound() }
+pub spec fn Catalog.all_limits(self) -> SpecMap<Name, Limit> { @limits.contents() }
+
+pub spec fn Catalog.keeps_its_limits(self) -> Bool {
+  every name: Name {
+    if @all_limits().get(name) is some(limit) {
+      @contents().get(name) is some(definition) and suits(limit, definition)
+    }
+  }
+}
+
+spec fn suits(limit: Limit?, definition: Definition) -> Bool {
+  if definition is :fixed(amount) { limits.is_in_range(limit, amount) }
+}
+
+pub proof fn a_new_catalog_is_sound() {
+  claim Catalog {}.is_sound() and Catalog {}.keeps_its_limits()
+}
 
 pub const database = saved_state.Database<Catalog>.new()
 
@@ -43,23 +66,31 @@ fn Catalog.all(self) -> Map<Name, Definition> {
 
 pub fn Catalog.book(self) -> Book {
   claim result.has_exactly(@contents())
+  claim every topic in result.topics { topic.limit == @all_limits().get(topic.name) }
   claim if @is_sound() { Book.of never failed }  // So the panic below can't happen.
 
   all = @all()
   proof books.a_closed_part_is_sound(SpecMap.of(all), @contents())
-  Book.of(all) catch _ { panic("definitions are saved only if they make a book") }
+  Book.of(all, @limits.all().to_map()) catch _ {
+    panic("definitions are saved only if they make a book")
+  }
 }
 
-// Adds a topic, or replaces its definition.
+// Adds a topic, or replaces its definition. Its limit stays.
 pub fn Catalog.define(edit self, name: Name, definition: Definition) {
   spec wanted = (old self).contents().with_entry(name, definition)
-  claim succeeds == (books.is_sound(wanted) and wanted.size() <= 10_000)
+  claim succeeds
+    == (books.is_sound(wanted)
+      and wanted.size() <= 10_000
+      and suits(@all_limits().get(name), definition))
+  claim identical(@all_limits(), (old self).all_limits())
   claim if succeeds {
     @is_sound() and every topic: Name { identical(@contents().get(topic), wanted.get(topic)) }
   }
 
   claim if fails { identical(self, old self) }
 
+  check_set_amount(name, definition, @limits.get(name))
   var all = @all()
   all[name] = definition
   prove all.size == wanted.size()
@@ -78,6 +109,7 @@ pub fn Catalog.drop(edit self, name: Name) {
   claim if succeeds {
     every topic: Name {
       identical(@contents().get(topic), was.without(name).get(topic))
+        and @all_limits().get(topic) == (old self).all_limits().without(name).get(topic)
     }
   }
 
@@ -90,6 +122,32 @@ pub fn Catalog.drop(edit self, name: Name) {
   }
 
   @definitions.remove(name)
+  @limits.remove(name)
   @revision += 1
   proof books.a_closed_part_is_sound(@contents(), was)
+}
+
+// Sets or replaces a topic's limit, or with none removes it.
+pub fn Catalog.set_limit(edit self, name: Name, limit: Limit?) {
+  claim succeeds == (@contents().get(name) is some(definition) and suits(limit, definition))
+  claim identical(@contents(), (old self).contents())
+  claim if succeeds {
+    every topic: Name {
+      @all_limits().get(topic)
+        == if topic == name { limit } else { (old self).all_limits().get(topic) }
+    }
+  }
+
+  claim if fails { identical(self, old self) }
+
+  definition = @definitions.get(name) else fail Rejection.unknown_topic(name)
+  check_set_amount(name, definition, limit)
+  if limit is some(wanted) { @limits.put(name, wanted) } else { @limits.remove(name) }
+  @revision += 1
+}
+
+fn check_set_amount(name: Name, definition: Definition, limit: Limit?) {
+  if definition is :fixed(amount) and not limits.allows(limit, amount) {
+    fail Rejection.outside_limit(name)
+  }
 }

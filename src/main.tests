@@ -69,7 +69,14 @@ test "only the office changes or lists definitions" {
     sign_in_counter("counter")
     sign_in_feed("metals")
     for connection in ["counter", "metals"] {
-      for request in ["SET x 0", "BASE x FROM metals QUIET 9s", "DROP x", "LIST", "STATUS"] {
+      for request in [
+        "SET x 0",
+        "BASE x FROM metals QUIET 9s",
+        "DROP x",
+        "LIMIT x 1 TO 2",
+        "LIST",
+        "STATUS",
+      ] {
         expect send(connection, request) == "ERR forbidden"
       }
     }
@@ -729,6 +736,102 @@ test "however the broker is held up, a rate lasts no longer after its tick was s
 }
 
 fn wait_until(ms: Int) { wait(1ms * (ms - checkpoint().at)) }
+
+// ## Limits
+
+test "limits are listed after the definitions, in byte order, and survive a power failure" {
+  with_server(() => {
+    expect_ok("office", [
+      "BASE a_b FROM metals QUIET 30s",
+      "DEFINE a.b = a_b ROUND up TO 1",
+      "SET a9 -1",
+      "SET a10 1",
+      "LIMIT a_b 1 TO 2 JUMP 1%",
+      "LIMIT a_b 1500 TO 5000.125 JUMP 100%",
+      "LIMIT a9 -1 TO -1 JUMP 0.00000001%",
+      "LIMIT a.b 0 TO 1 JUMP 1%",
+      "LIMIT a.b 0 TO 0.1",
+      "LIMIT a10 0 TO 1",
+    ])
+    listed = send("office", "LIST")
+    expect listed.lines()[0] == "OK 8"
+      and listed.lines()[5..] == [
+        "LIMIT a.b 0.00 TO 0.10",
+        "LIMIT a10 0.00 TO 1.00",
+        "LIMIT a9 -1.00 TO -1.00 JUMP 0.00000001%",
+        "LIMIT a_b 1500.00 TO 5000.125 JUMP 100.00%",
+      ]
+
+    power_loss()
+    start([])
+    sign_in_office("office-2")
+    expect send("office-2", "LIST") == listed
+
+    expect_ok("office-2", ["DROP a.b", "DROP a_b", "DROP a9", "DROP a10"])
+    expect_ok("office-2", listed.lines()[1..])
+    expect send("office-2", "LIST") == listed
+  })
+}
+
+test "a limit stays through every redefinition, and goes with NONE or DROP" {
+  with_server(() => {
+    expect_ok("office", ["SET a 1", "LIMIT a NONE", "LIMIT a 1 TO 2"])
+    for definition in ["BASE a FROM metals QUIET 5s", "DEFINE a = 7 ROUND up TO 1", "SET a 2.00"] {
+      expect_ok("office", [definition])
+      expect send("office", "LIST") == "OK 2\n{definition}\nLIMIT a 1.00 TO 2.00"
+    }
+
+    expect_ok("office", [each("LIMIT a NONE", "DROP a"), "SET a 3"])
+    expect send("office", "LIST") == "OK 1\nSET a 3.00"
+  })
+}
+
+test "a SET amount is never outside its range, whichever of them comes second" {
+  with_server(() => {
+    expect_ok("office", ["SET a 1", "LIMIT a 1 TO 9 JUMP 1%", "SET a 9", "SET a 1"])
+    before = send("office", "LIST")
+    for request in ["SET a 0.99999999", "SET a 9.00000001", "LIMIT a 2 TO 9", "LIMIT a -1 TO 0"] {
+      expect send("office", request) == "ERR outside_limit a"
+    }
+
+    expect send("office", "LIST") == before
+  })
+}
+
+test "when a SET and a limit that excludes it are sent at once, one is refused" {
+  with_server(() => {
+    sign_in_office("office-2")
+    expect_ok("office", ["SET a 1"])
+    replies = simulate(
+      only: [],
+      () => tasks.map(
+        [("office", "SET a 3"), ("office-2", "LIMIT a 1 TO 2")],
+        ((connection, request)) => send(connection, request),
+      ),
+    )
+    expect replies.sorted() == ["ERR outside_limit a", "OK"]
+  })
+}
+
+test "a limit that's malformed, or is for an undefined topic, is refused" {
+  with_server(() => {
+    expect_ok("office", ["SET a 1"])
+    for rest in ["", "1", "1 TO", "1 TO 2 JUMP", "1 TO 2 2%", "none", "NONE JUMP 2%"] {
+      expect send("office", "LIMIT a {rest}").starts_with("ERR syntax expected LIMIT topic ")
+    }
+
+    for jump in ["0%", "-1%", "100.00000001%", "2", "%", "2%%", "0.000000001%"] {
+      expect send("office", "LIMIT a 1 TO 2 JUMP {jump}")
+        == "ERR syntax expected a percentage, such as 2%, above 0 and up to 100"
+    }
+
+    expect send("office", "LIMIT a 1.00000001 TO 1") == "ERR syntax the low is above the high"
+    expect send("office", "LIMIT a 1 TO x") == "ERR syntax expected an amount"
+    expect send("office", "LIMIT b 1 TO 2") == "ERR unknown_topic b"
+    expect send("office", "LIMIT b NONE") == "ERR unknown_topic b"
+    expect send("office", "LIST") == "OK 1\nSET a 1.00"
+  })
+}
 
 // ## Races and failures
 

@@ -4,6 +4,7 @@ import ./books { Book }
 import ./definitions { Definition, Seconds }
 import ./formulas
 import ./hub { Batch, Status }
+import ./limits { Limit, Percent }
 import ./names { Name }
 import ./rejection { Rejection }
 import ./watchers { Push }
@@ -13,6 +14,7 @@ const max_watched = 200
 pub type Request =
   | define(name: Name, definition: Definition)
   | drop(name: Name)
+  | limit(name: Name, limit: Limit?)
   | list
   | status
   | tick(figures: Map<Name, Amount>)
@@ -29,6 +31,10 @@ pub fn parse(line: [u8]) -> Request {
     ["SET", name, amount] => :define(parse_name(name), :fixed(parse_amount(amount)))
     ["DEFINE", name, "=", ..] => :define(parse_name(name), parse_formula(words[3..].join(" ")))
     ["DROP", name] => :drop(parse_name(name))
+    ["LIMIT", name, "NONE"] => :limit(parse_name(name), none)
+    ["LIMIT", name, low, "TO", high] => :limit(parse_name(name), parse_limit(low, high, none))
+    ["LIMIT", name, low, "TO", high, "JUMP", jump] =>
+      :limit(parse_name(name), parse_limit(low, high, parse_percent(jump)))
     ["LIST"] => :list
     ["STATUS"] => :status
     ["WATCH", ..] => :watch(parse_watch_list(words[1..]))
@@ -43,6 +49,7 @@ table usage(command: Str) -> Str? {
   "SET"    => "SET topic amount"
   "DEFINE" => "DEFINE topic = expression ROUND mode TO step"
   "DROP"   => "DROP topic"
+  "LIMIT"  => "LIMIT topic low TO high [JUMP percent], or LIMIT topic NONE"
   "LIST"   => "LIST"
   "STATUS" => "STATUS"
   "TICK"   => "TICK topic=amount ..."
@@ -98,6 +105,23 @@ fn parse_formula(text: Str) -> Definition {
   :derived(Frozen.of(formula))
 }
 
+fn parse_limit(low_word: Str, high_word: Str, jump: Percent?) -> Limit {
+  low = parse_amount(low_word)
+  high = parse_amount(high_word)
+  if low > high { fail Rejection.syntax("the low is above the high") }
+  Limit { low, high, jump }
+}
+
+fn parse_percent(word: Str) -> Percent {
+  if word.strip_suffix("%") is some(number)
+      and amounts.parse(number) is some(amount)
+      and Percent.of(amount) is some(percent) {
+    return percent
+  }
+
+  fail Rejection.syntax("expected a percentage, such as 2%, above 0 and up to 100")
+}
+
 // ## Replies
 
 pub fn push_lines(push: Push) -> Text {
@@ -127,11 +151,17 @@ pub fn status_reply(status: Status) -> Text {
   "OK topics={status.topics} watched={status.watched} calculations={status.calculations}"
 }
 
-// Lists each definition as the request that makes it, in an order in which they can be sent again.
+// Lists each definition and limit as the request that makes it, in an order in which they can be
+// sent again.
 pub fn listing(book: Book) -> Text {
-  var text = "OK {book.topics.size}"
+  limited = book.topics.filter_map(topic => (topic.name, try topic.limit))
+  var text = "OK {book.topics.size + limited.size}"
   for topic in book.topics {
     text.add("\n{request_to_define(topic.name, topic.definition)}")
+  }
+
+  for (name, limit) in limited.sorted_by(pair => pair.0[..]) {
+    text.add("\n{request_to_limit(name, limit)}")
   }
 
   text
@@ -143,4 +173,9 @@ fn request_to_define(name: Name, definition: Definition) -> Text {
     :fixed(amount) => "SET {name} {amounts.format(amount)}"
     :derived(formula) => "DEFINE {name} = {formula.text}"
   }
+}
+
+fn request_to_limit(name: Name, limit: Limit) -> Text {
+  request = "LIMIT {name} {amounts.format(limit.low)} TO {amounts.format(limit.high)}"
+  if limit.jump is some(jump) { "{request} JUMP {amounts.format(jump)}%" } else { request }
 }

@@ -14,6 +14,7 @@ pub type Rejection =
   | in_use(by: Name)
   | not_yours(name: Name)  // The first topic of a tick that has none of its feed's own.
   | too_many_topics
+  | outside_limit(name: Name)
 
 pub fn Rejection.reply(self) -> Text {
   match self {
@@ -29,5 +30,6 @@ pub fn Rejection.reply(self) -> Text {
     :in_use(by) => "ERR in_use {by}"
     :not_yours(name) => "ERR not_yours {name}"
     :too_many_topics => "ERR too_many_topics"
+    :outside_limit(name) => "ERR outside_limit {name}"
   }
 }

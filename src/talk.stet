@@ -94,7 +94,7 @@ fn respond(
   edit watcher: Watcher,
   keyring: Keyring,
 ) -> Text {
-  // Only the office changes a definition, and only a feed publishes, under its own name.
+  // Only the office changes a definition or a limit, and only a feed publishes, under its own name.
   claim if client.role is not :office { saved_state.Database.change never called }
   claim before hub.publish(feed, _, _) { client.role is :feed and feed == client.name }
 
@@ -104,7 +104,7 @@ fn respond(
 
   // The office gets OK only when the store has confirmed its change, and it has then waited for the
   // board.
-  claim if succeeds and request is :define(_, _) | :drop(_) {
+  claim if succeeds and request is :define(_, _) | :drop(_) | :limit(_, _) {
     saved_state.Database.change returned _
   }
 
@@ -120,6 +120,11 @@ fn respond(
     }
     :drop(name) => {
       database.change(rules.no_caller(), (saved, _) => saved.drop(name))
+      hub.wait_for_catalog()
+      "OK"
+    }
+    :limit(name, limit) => {
+      database.change(rules.no_caller(), (saved, _) => saved.set_limit(name, limit))
       hub.wait_for_catalog()
       "OK"
     }
