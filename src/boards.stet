@@ -5,6 +5,7 @@ part board_promises
 import ./amounts { Amount }
 import ./books { Book, Topic }
 import ./formulas
+import ./limits
 import ./names { Name }
 import ./plans { Plan }
 import ./readings { Reading }
@@ -277,17 +278,17 @@ fn Board.update(edit self, take plan: Frozen<Plan>, take figures: List<Figure?>)
     reading: Reading = match topic.definition {
       _ if not plan.is_needed[at] => :withdrawn(:not_watched)
       :base(_, _) => if figures[at] is some(figure) {
-        :rate(figure.amount)
+        screen(topic, :rate(figure.amount))
       } else {
         :withdrawn(:quiet)
       }
-      :fixed(amount) => :rate(amount)
+      :fixed(amount) => screen(topic, :rate(amount))
       :derived(_)
         if @plan.is_needed[at] and topic.inputs.all(input => readings[input] == @readings[input]) =>
           @readings[at]
       :derived(formula) => {
         calculations += 1
-        formula.calculate(topic.inputs.map(input => readings[input]))
+        screen(topic, formula.calculate(topic.inputs.map(input => readings[input])))
       }
     }
 
@@ -308,6 +309,15 @@ fn Board.update(edit self, take plan: Frozen<Plan>, take figures: List<Figure?>)
   self = Board { plan, now: @now, figures, readings, calculations }
 }
 
+// Withdraws a rate that's outside its topic's range.
+fn screen(topic: Topic, reading: Reading) -> Reading {
+  if reading is :rate(amount) and not limits.allows(topic.limit, amount) {
+    :withdrawn(:suspect)
+  } else {
+    reading
+  }
+}
+
 // ## What the claims mean
 
 pub spec fn owns(book: Book, feed: Str, name: Name) -> Bool {
@@ -326,15 +336,30 @@ pub spec fn is_news(figure: Figure, held: Figure?, topic: Topic, now: MonotonicT
   is_fresh(figure, topic, now) and if held is some(was) { was.arrived_at <= figure.arrived_at }
 }
 
-// Whether `reading` is what the topic's definition gives, from its figure or the other readings.
+// Whether `reading` is what the topic's definition and limit give, from its figure or the other
+// readings.
 pub spec fn is_right(topic: Topic, figure: Figure?, readings: [Reading], reading: Reading) -> Bool {
   match topic.definition {
     :base(_, _) => match figure {
-      some(latest) => reading is :rate(amount) and amount == latest.amount
+      some(latest) => reading == shown(topic, :rate(latest.amount))
       none => reading is :withdrawn(:quiet)
     }
-    :fixed(fixed) => reading is :rate(amount) and amount == fixed
-    :derived(formula) => formula.gives(readings_at(topic.inputs, readings), reading)
+    :fixed(fixed) => reading == shown(topic, :rate(fixed))
+    :derived(formula) => any calculated: Reading {
+      formula.gives(readings_at(topic.inputs, readings), calculated)
+        and reading == shown(topic, calculated)
+    }
+  }
+}
+
+pub spec fn shown(topic: Topic, reading: Reading) -> Reading {
+  match reading {
+    :rate(amount) => if limits.is_in_range(topic.limit, amount) {
+      reading
+    } else {
+      :withdrawn(:suspect)
+    }
+    :withdrawn(_) => reading
   }
 }
 

@@ -1,12 +1,18 @@
+import ./definitions { Definition }
+import ./limits { Limit }
 import ./protocol
 
 fn book_of(requests: [Str]) -> Frozen<Book> {
-  pairs = requests.map(request => {
-    :define(name, definition) = protocol.parse(request) else panic("not a definition")
-    (name, definition)
-  })
+  var definitions = Map<Name, Definition>(), all_limits = Map<Name, Limit>()
+  for request in requests {
+    match protocol.parse(request) {
+      :define(name, definition) => definitions[name] = definition
+      :limit(name, some(limit)) => all_limits[name] = limit
+      else => panic("not a definition or a limit")
+    }
+  }
 
-  Frozen.of(Book.of(Map.of_pairs(pairs)))
+  Frozen.of(Book.of(definitions, all_limits))
 }
 
 // `spread` is built on `spot` by two routes, and is zero only if both use the same value of it.
@@ -143,4 +149,65 @@ test "each figure of a tick that had to wait gets what's left of its own time" {
   _ = board.publish("metals", Map.of_pairs([("spot", 91), ("silver", 2)]), arrived_at)
   expect board.reading("spot") == :withdrawn(:quiet) and board.reading("silver") == :rate(2)
   expect board.next_expiry() == arrived_at + 50s
+}
+
+// ## Limits
+
+// Switches to the shop's own definitions, with these changes.
+fn Board.amend(edit self, requests: [Str]) { @adopt(book_of(shop[..] + requests)) }
+
+test "a figure outside its range withdraws all that's built on it, until a good one comes" {
+  var board = open_shop(["ring", "anklet"])
+  board.amend(["LIMIT spot 50 TO 100"])
+  board.tick("metals", [("spot", each(49.99999999, 100.00000001)), ("silver", 2)])
+  expect board.reading("spot") == :withdrawn(:suspect)
+  expect board.reading("ring") == :withdrawn(:suspect) and board.reading("anklet") == :rate(160)
+
+  board.tick("metals", [("spot", 50)])
+  expect board.reading("ring") == :rate(4400)
+  board.tick("metals", [("spot", 100)])
+  expect board.reading("ring") == :rate(8800)
+}
+
+test "a formula is judged by its rounded rate, and what it's built on is still shown" {
+  var board = open_shop(["ring", "spread"])
+  board.tick("metals", [("spot", 90.01)])  // That makes a ring 7920.88 before rounding.
+  board.amend(["LIMIT ring 7930 TO 7930"])
+  expect board.reading("ring") == :rate(7930)
+  board.amend(["LIMIT ring 7920 TO 7929"])
+  expect board.reading("ring") == :withdrawn(:suspect) and board.reading("cost") == :rate(7200.8)
+
+  board.amend(["LIMIT cost 0 TO 7200"])
+  for name in ["cost", "ring", "spread"] { expect board.reading(name) == :withdrawn(:suspect) }
+  board.tick("metals", [("spot", 90)])
+  expect board.reading("ring") == :rate(7920)
+}
+
+test "the old reasons come before a formula's range, and its first withdrawn input's comes first" {
+  for (expression, reason) in [
+    ("1 / 0", "division_by_zero"),
+    ("1000000 * 1000000", "out_of_range"),
+    ("tin + spot", "quiet"),
+    ("spot * 0 + tin", "suspect"),
+  ] {
+    var board = open_shop(["ring"])
+    board.amend([
+      "BASE tin FROM metals QUIET 30s",
+      "DEFINE ring = {expression} ROUND up TO 1",
+      "LIMIT ring 1 TO 2",
+      "LIMIT spot 1 TO 2",
+    ])
+    expect board.reading("ring") is :withdrawn(given) and given.name == reason
+  }
+}
+
+test "a suspect figure ages like any other" {
+  var board = open_shop(["ring"])
+  board.amend(["LIMIT spot 50 TO 100"])
+  _ = board.advance(board.now + 10s)
+  board.tick("metals", [("spot", 9)])
+  _ = board.advance(board.now + 30s - 1us)
+  expect board.reading("ring") == :withdrawn(:suspect)
+  _ = board.advance(board.now + 1us)
+  expect board.reading("ring") == :withdrawn(:quiet)
 }
