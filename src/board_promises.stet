@@ -19,11 +19,12 @@ pub proof fn no_rate_outlives_its_figure(board: Board, path: [Int]) {
   }
 }
 
-// A reading depends only on the definitions and the present figures. Two boards that have the same
-// ones show the same rate, or the same reason for withdrawing it, whichever ticks and watchers came
-// before. So no old value is left in it.
+// A reading depends only on the book, and the present figures and levels. Two boards that have the
+// same ones show the same rate, or the same reason for withdrawing it, whichever ticks and watchers
+// came before. So no old value is left in it.
 pub proof fn history_leaves_no_trace(first: Board, second: Board, at: Int) {
   require identical(first.plan.book, second.plan.book), first.figures == second.figures
+  require first.levels == second.levels
   require 0 <= at < first.figures.size, first.plan.is_needed[at], second.plan.is_needed[at]
   claim second.readings[at] == first.readings[at]
   decreases at

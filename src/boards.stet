@@ -19,26 +19,34 @@ fn Figure.time_left(self, topic: Topic, now: MonotonicTime) -> Duration {
   Duration.from_seconds(quiet_after) - (now - @arrived_at)
 }
 
-// Both lists go by position in the book.
+// The lists go by position in the book. A base topic's level is its last figure that wasn't
+// suspect, and is what a jump is measured from.
 pub type Board {
   pub readonly plan: Frozen<Plan>,
   pub readonly now: MonotonicTime,
   pub readonly figures: List<Figure?>,
+  pub readonly levels: List<Amount?>,
   pub readonly readings: List<Reading>,
   pub readonly calculations: Int = 0,  // How many times a formula has been worked out.
 }
   claim @figures.size == @plan.book.topics.size and @readings.size == @figures.size
+  claim @levels.size == @figures.size
 
   // **No old figures.**
   claim every at, topic in @plan.book.topics {
     if @figures[at] is some(figure) { is_fresh(figure, topic, @now) }
   }
 
+  // **A good figure is the level,** whether or not it's watched.
+  claim every at, topic in @plan.book.topics {
+    @levels[at] == level_after(topic, @figures[at], @levels[at])
+  }
+
   // **One consistent set.** Each reading that's needed follows from the present readings of its
   // inputs, and so in the end from one value of each figure.
   claim every at, topic in @plan.book.topics {
     if @plan.is_needed[at] {
-      is_right(topic, @figures[at], @readings, @readings[at])
+      is_right(topic, @figures[at], @levels[at], @readings, @readings[at])
     } else {
       @readings[at] is :withdrawn(:not_watched)
     }
@@ -47,12 +55,14 @@ pub type Board {
 pub fn Board.new(take book: Frozen<Book>, now: MonotonicTime) -> Board {
   claim identical(result.plan.book, old book) and result.plan.watched.is_empty()
   claim result.now == now and every figure in result.figures { figure is none }
+  claim every level in result.levels { level is none }
 
   size = book.topics.size
   Board {
     plan: Frozen.of(Plan(book, Set())),
     now,
     figures: List.filled(size, none),
+    levels: List.filled(size, none),
     readings: List.filled(size, :withdrawn(:not_watched)),
   }
 }
@@ -97,7 +107,7 @@ pub fn Board.next_expiry(self) -> MonotonicTime {
 
 // Moves the board's time on, and returns the topics whose figures that made too old.
 pub fn Board.advance(edit self, now: MonotonicTime) -> List<Name> {
-  claim @now == now and identical(@plan, old @plan)
+  claim @now == now and identical(@plan, old @plan) and @levels == old @levels
 
   // It keeps exactly the figures that are still fresh.
   claim every at, topic in @plan.book.topics {
@@ -118,7 +128,7 @@ pub fn Board.advance(edit self, now: MonotonicTime) -> List<Name> {
     }
   }
 
-  if not expired.is_empty() { @update(@plan, figures) }
+  if not expired.is_empty() { @update(@plan, figures, @levels) }
   @now = now
   expired
 }
@@ -169,6 +179,11 @@ pub fn Board.publish(
     }
   }
 
+  // Only a figure that the board keeps, and that passes its limit, moves a level.
+  claim every at, topic in @plan.book.topics {
+    @levels[at] == level_after(topic, @figures[at], (old @levels)[at])
+  }
+
   var figures = copy @figures, skipped = List<Name>()
   for name, amount in tick {
     invariant every at, topic in @plan.book.topics {
@@ -195,7 +210,7 @@ pub fn Board.publish(
   }
 
   if skipped.size == tick.size { fail Rejection.not_yours(skipped[0]) }
-  @update(@plan, figures)
+  @update(@plan, figures, @levels)
   skipped
 }
 
@@ -208,13 +223,13 @@ fn Board.own_position(self, feed: Str, name: Name) -> Size? {
 // `watched` is all that anyone is watching.
 pub fn Board.watch(edit self, take watched: Set<Name>) {
   claim identical(@plan.watched, old watched) and identical(@plan.book, old @plan.book)
-  claim @figures == old @figures and @now == old @now
+  claim @figures == old @figures and @levels == old @levels and @now == old @now
 
-  @update(Frozen.of(Plan(@plan.book, watched)), @figures)
+  @update(Frozen.of(Plan(@plan.book, watched)), @figures, @levels)
 }
 
-// Switches to new definitions. A figure is kept if its topic still belongs to the same feed, and
-// the new definition allows its age.
+// Switches to new definitions and limits. A level is kept if its topic still belongs to the same
+// feed, and so is a figure if the new definition allows its age.
 pub fn Board.adopt(edit self, take book: Frozen<Book>) {
   claim identical(@plan.book, old book) and identical(@plan.watched, old @plan.watched)
   claim @now == old @now
@@ -240,10 +255,21 @@ pub fn Board.adopt(edit self, take book: Frozen<Book>) {
     }
   }
 
+  // Any other level is forgotten. A figure that passes a changed limit becomes the level.
+  claim every at, topic in @plan.book.topics {
+    if topic.definition is :base(feed, _) and owns((old @plan).book, feed, topic.name) {
+      (old @plan).book.position(topic.name) is some(was_at)
+        and @levels[at] == level_after(topic, @figures[at], (old @levels)[was_at])
+    } else {
+      @levels[at] is none
+    }
+  }
+
   figures = book.topics.map(topic => @figure_for(topic))
+  levels = book.topics.map(topic => @level_for(topic))
   plan = Frozen.of(Plan(book, @plan.watched))
   self = Board { ..Board(book, @now), calculations: @calculations }
-  @update(plan, figures)
+  @update(plan, figures, levels)
 }
 
 fn Board.figure_for(self, topic: Topic) -> Figure? {
@@ -253,23 +279,37 @@ fn Board.figure_for(self, topic: Topic) -> Figure? {
   if has_same_feed and figure.time_left(topic, @now) > 0s { figure } else { none }
 }
 
+fn Board.level_for(self, topic: Topic) -> Amount? {
+  @levels[try @own_position(try topic.definition.feed(), topic.name)]
+}
+
 // ## Recalculating
 
 // Goes through the book in dependency order, and works out each needed formula whose inputs have
 // changed. The old readings stay as they are until all of the new ones are ready.
-fn Board.update(edit self, take plan: Frozen<Plan>, take figures: List<Figure?>) {
+fn Board.update(
+  edit self,
+  take plan: Frozen<Plan>,
+  take figures: List<Figure?>,
+  take levels: List<Amount?>,
+) {
   proved require identical(plan.book, @plan.book), figures.size == @figures.size
+  proved require levels.size == figures.size
   proved require every at, topic in plan.book.topics {
     if figures[at] is some(figure) { is_fresh(figure, topic, @now) }
   }
 
   claim identical(@plan, old plan) and @figures == old figures and @now == old @now
+  claim every at, topic in @plan.book.topics {
+    @levels[at] == level_after(topic, @figures[at], (old levels)[at])
+  }
 
+  move_levels(plan.book, figures, edit levels)
   var readings = List<Reading>(), calculations = @calculations
   for at, topic in plan.book.topics {
     invariant every done in 0..at {
       if plan.is_needed[done] {
-        is_right(plan.book.topics[done], figures[done], readings, readings[done])
+        is_right(plan.book.topics[done], figures[done], levels[done], readings, readings[done])
       } else {
         readings[done] is :withdrawn(:not_watched)
       }
@@ -277,10 +317,11 @@ fn Board.update(edit self, take plan: Frozen<Plan>, take figures: List<Figure?>)
 
     reading: Reading = match topic.definition {
       _ if not plan.is_needed[at] => :withdrawn(:not_watched)
-      :base(_, _) => if figures[at] is some(figure) {
-        screen(topic, :rate(figure.amount))
-      } else {
-        :withdrawn(:quiet)
+      :base(_, _) => match figures[at] {
+        some(figure) if limits.doubt(topic.limit, figure.amount, levels[at]) is none =>
+          :rate(figure.amount)
+        some(_) => :withdrawn(:suspect)
+        none => :withdrawn(:quiet)
       }
       :fixed(amount) => screen(topic, :rate(amount))
       :derived(_)
@@ -297,7 +338,7 @@ fn Board.update(edit self, take plan: Frozen<Plan>, take figures: List<Figure?>)
     }
 
     prove topic.inputs.map(input => readings[input]) == readings_at(topic.inputs, readings)
-    prove if plan.is_needed[at] { is_right(topic, figures[at], readings, reading) }
+    prove if plan.is_needed[at] { is_right(topic, figures[at], levels[at], readings, reading) }
     spec before = readings
     readings.push(reading)
     prove every done in 0..=at {
@@ -306,7 +347,22 @@ fn Board.update(edit self, take plan: Frozen<Plan>, take figures: List<Figure?>)
     }
   }
 
-  self = Board { plan, now: @now, figures, readings, calculations }
+  self = Board { plan, now: @now, figures, levels, readings, calculations }
+}
+
+// Makes each good figure its topic's level.
+fn move_levels(book: Book, figures: [Figure?], edit levels: List<Amount?>) {
+  proved require figures.size == book.topics.size, levels.size == figures.size
+  claim levels.size == figures.size and every at, topic in book.topics {
+    levels[at] == level_after(topic, figures[at], (old levels)[at])
+  }
+
+  for at, topic in book.topics {
+    if figures[at] is some(figure)
+        and limits.doubt(topic.limit, figure.amount, levels[at]) is none {
+      levels[at] = figure.amount
+    }
+  }
 }
 
 // Withdraws a rate that's outside its topic's range.
@@ -336,12 +392,28 @@ pub spec fn is_news(figure: Figure, held: Figure?, topic: Topic, now: MonotonicT
   is_fresh(figure, topic, now) and if held is some(was) { was.arrived_at <= figure.arrived_at }
 }
 
+pub spec fn level_after(topic: Topic, figure: Figure?, level: Amount?) -> Amount? {
+  if figure is some(newest) and limits.passes(topic.limit, newest.amount, level) {
+    newest.amount
+  } else {
+    level
+  }
+}
+
 // Whether `reading` is what the topic's definition and limit give, from its figure or the other
 // readings.
-pub spec fn is_right(topic: Topic, figure: Figure?, readings: [Reading], reading: Reading) -> Bool {
+pub spec fn is_right(
+  topic: Topic,
+  figure: Figure?,
+  level: Amount?,
+  readings: [Reading],
+  reading: Reading,
+) -> Bool {
   match topic.definition {
     :base(_, _) => match figure {
-      some(latest) => reading == shown(topic, :rate(latest.amount))
+      some(latest) if limits.passes(topic.limit, latest.amount, level) =>
+        reading is :rate(amount) and amount == latest.amount
+      some(_) => reading is :withdrawn(:suspect)
       none => reading is :withdrawn(:quiet)
     }
     :fixed(fixed) => reading == shown(topic, :rate(fixed))

@@ -211,3 +211,83 @@ test "a suspect figure ages like any other" {
   _ = board.advance(board.now + 1us)
   expect board.reading("ring") == :withdrawn(:quiet)
 }
+
+// ## Jumps
+
+const guarded: Str = "LIMIT spot 1 TO 1000 JUMP 10%"
+
+// What `spot` shows once its feed has sent this amount.
+fn Board.spot_after(edit self, amount: Amount) -> Reading {
+  @tick("metals", [("spot", amount)])
+  @reading("spot")
+}
+
+test "a jump stays suspect however often it's sent, and after a quiet spell" {
+  var board = open_shop(["spot"])
+  board.amend([guarded])
+  for _ in 0..3 { expect board.spot_after(100) == :withdrawn(:suspect) }
+  expect board.advance(board.now + 24h).has("spot")
+  expect board.spot_after(100) == :withdrawn(:suspect)
+  expect board.spot_after(99) == :rate(99) and board.spot_after(100) == :rate(100)
+}
+
+test "a level moves while nobody is watching" {
+  var board = open_shop([])
+  board.amend([guarded])
+  for amount in [99, 108, 200] { board.tick("metals", [("spot", Amount(amount))]) }
+  board.watch(Set.of<Name>(["spot"]))
+  expect board.reading("spot") == :withdrawn(:suspect) and board.spot_after(118) == :rate(118)
+}
+
+test "a skipped, stale or overtaken figure doesn't move the level" {
+  var board = open_shop(["spot"])
+  board.amend([guarded])
+  board.tick("forex", [("spot", 99), ("inr", 80)])
+  _ = board.publish("metals", Map.of_pairs([("spot", 99)]), board.now - 1s)
+  _ = board.advance(board.now + 60s)
+  _ = board.publish("metals", Map.of_pairs([("spot", 99)]), board.now - 30s)
+  expect board.spot_after(100) == :withdrawn(:suspect)
+}
+
+test "a level outlasts a BASE that keeps the feed, and no other redefinition" {
+  for (definition, is_kept) in [
+    ("BASE spot FROM metals QUIET 1s", true),
+    ("BASE spot FROM forex QUIET 30s", false),
+    ("SET spot 90", false),
+    ("DEFINE spot = 90 ROUND up TO 1", false),
+  ] {
+    var board = open_shop(["spot"])
+    _ = board.advance(board.now + 10s)
+    board.amend([guarded, definition])
+    board.amend([guarded])
+    expect board.spot_after(500) == if is_kept { :withdrawn(:suspect) } else { :rate(500) }
+  }
+}
+
+test "a figure that passes a changed limit becomes the level, unless it has gone quiet" {
+  var board = open_shop(["spot"])
+  board.amend([guarded])
+  expect board.spot_after(108) == :withdrawn(:suspect)
+  board.amend(["LIMIT spot 1 TO 1000 JUMP 20%"])
+  board.amend([guarded])
+  expect board.reading("spot") == :rate(108) and board.spot_after(90) == :withdrawn(:suspect)
+
+  _ = board.advance(board.now + 30s)
+  board.amend([])
+  board.amend([guarded])
+  expect board.spot_after(90) == :withdrawn(:suspect)
+}
+
+test "a figure that was good stays the level when a later range excludes it" {
+  var board = open_shop(["spot"])
+  board.amend(["LIMIT spot 500 TO 1000 JUMP 10%"])
+  expect board.reading("spot") == :withdrawn(:suspect)
+  expect board.spot_after(900) == :withdrawn(:suspect)
+}
+
+test "a formula may jump" {
+  var board = open_shop(["ring"])
+  board.amend(["LIMIT ring 0 TO 100000 JUMP 1%"])
+  board.tick("metals", [("spot", 900)])
+  expect board.reading("ring") == :rate(79200)
+}

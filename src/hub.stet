@@ -25,12 +25,13 @@ pub type Live {
   beats: Int = 0,
 }
   // A watcher goes by the version, so it would miss a change that didn't raise it. With the same
-  // book and figures, a topic has the same reading (`history_leaves_no_trace`).
+  // book, figures and levels, a topic has the same reading (`history_leaves_no_trace`).
   claim every method {
     @version > old @version
       or (@version == old @version
         and identical(@board.plan.book, old @board.plan.book)
-        and @board.figures == old @board.figures)
+        and @board.figures == old @board.figures
+        and @board.levels == old @board.levels)
   }
 
 fn Live.visit_tables(edit self, edit visitor: Visitor) { @audience.visit_tables(edit visitor) }
