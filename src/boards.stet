@@ -5,7 +5,7 @@ part board_promises
 import ./amounts { Amount }
 import ./books { Book, Topic }
 import ./formulas
-import ./limits
+import ./limits { Doubt }
 import ./names { Name }
 import ./plans { Plan }
 import ./readings { Reading }
@@ -75,6 +75,33 @@ pub fn Board.reading(self, name: Name) -> Reading {
   claim if @plan.book.position(name) is none { result is :withdrawn(:undefined) }
 
   @readings[@plan.book.position(name) else return :withdrawn(:undefined)]
+}
+
+pub data Suspect { name: Name, figure: Amount, doubt: Doubt }
+
+// The base topics that are suspect, whether or not they're watched, in the book's order.
+pub fn Board.suspects(self) -> List<Suspect> {
+  claim every at, topic in @plan.book.topics {
+    if @figures[at] is some(figure) and not limits.passes(topic.limit, figure.amount, @levels[at]) {
+      any suspect in result { suspect.name == topic.name }
+    }
+  }
+
+  claim every suspect in result {
+    @plan.book.position(suspect.name) is some(at)
+      and @figures[at] is some(figure)
+      and suspect.figure == figure.amount
+      and limits.doubt(@plan.book.topics[at].limit, figure.amount, @levels[at]) == suspect.doubt
+  }
+
+  var suspects = List<Suspect>()
+  for at, topic in @plan.book.topics {
+    figure = @figures[at] else continue
+    doubt = limits.doubt(topic.limit, figure.amount, @levels[at]) else continue
+    suspects.push(Suspect { name: topic.name, figure: figure.amount, doubt })
+  }
+
+  suspects
 }
 
 // When `advance` will next have a figure to withdraw.

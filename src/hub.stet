@@ -4,7 +4,7 @@ import shared_state { SharedState, Table, Tx, Visitor }
 import tasks
 import ./amounts { Amount }
 import ./audience { Audience, WatcherId }
-import ./boards { Board }
+import ./boards { Board, Suspect }
 import ./books { Book }
 import ./catalog { database }
 import ./names { Name }
@@ -159,6 +159,20 @@ pub fn status() -> Status {
     watched: live.board.plan.watched.size,
     calculations: live.board.calculations,
   })
+}
+
+// ## Suspect figures
+
+pub fn suspects() -> List<Suspect> {
+  shared_state.change(Hub, (live, tx) => live.suspects(edit tx))
+}
+
+// A figure that's too old is quiet and not suspect, however late the timer is.
+fn Live.suspects(edit self, edit tx: Tx) -> List<Suspect> {
+  claim @is_up_to_date()
+
+  @catch_up(edit tx)
+  @board.suspects()
 }
 
 // ## Definitions

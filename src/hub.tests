@@ -1,4 +1,5 @@
 // No timer runs in these tests, so it's as late as it could be.
+import ./limits { Limit }
 import ./protocol
 
 fn book_with(quiet_after: Str) -> Frozen<Book> {
@@ -12,7 +13,9 @@ fn book_with(quiet_after: Str) -> Frozen<Book> {
     (name, definition)
   })
 
-  Frozen.of(Book.of(Map.of_pairs(pairs)))
+  Frozen.of(
+    Book.of(Map.of_pairs(pairs), Map.of_pairs([("spot", Limit { low: 1, high: 1000, jump: 10 })]))
+  )
 }
 
 // `cost` is watched, and is still on the board although the time for `spot` is up.
@@ -52,4 +55,12 @@ test "a longer time doesn't save a figure that's already overdue" {
   var tx = Tx.for_test(), live = overdue(edit tx)
   live.adopt(edit tx, book_with("3600s"), 1)
   expect live.board.reading("cost") == :withdrawn(:quiet)
+}
+
+test "an overdue figure isn't listed as suspect" {
+  var tx = Tx.for_test(), live = overdue(edit tx)
+  _ = live.publish(edit tx, "metals", Map.of_pairs([("spot", 900)]), Clock.monotonic())
+  expect live.suspects(edit tx).size == 1
+  _ = tasks.sleep(30s)
+  expect live.suspects(edit tx).is_empty()
 }

@@ -76,6 +76,7 @@ test "only the office changes or lists definitions" {
         "LIMIT x 1 TO 2",
         "LIST",
         "STATUS",
+        "SUSPECTS",
       ] {
         expect send(connection, request) == "ERR forbidden"
       }
@@ -830,6 +831,29 @@ test "a limit that's malformed, or is for an undefined topic, is refused" {
     expect send("office", "LIMIT b 1 TO 2") == "ERR unknown_topic b"
     expect send("office", "LIMIT b NONE") == "ERR unknown_topic b"
     expect send("office", "LIST") == "OK 1\nSET a 1.00"
+  })
+}
+
+test "the office is told of each suspect base topic, watched or not, in byte order" {
+  with_shop(() => {
+    publish_all()
+    expect_ok("office", [
+      "LIMIT spot 1 TO 1000 JUMP 1%",
+      "LIMIT silver 0.5 TO 2 JUMP 1%",
+      "LIMIT inr 1 TO 100 JUMP 1%",
+      "LIMIT ring 0 TO 1",
+    ])
+    expect open_counter("bandra", "ring") == ["WITHDRAWN ring suspect"]
+    expect send("office", "SUSPECTS") == "OK 0"
+
+    expect send("metals", "TICK spot=91.125 tin=1 silver=-1") == "OK skipped tin"
+    expect_ok("forex", ["TICK inr=800"])
+    expect send("office", "SUSPECTS")
+      == "OK 3\ninr 800.00 range\nsilver -1.00 range\nspot 91.125 jump 90.00"
+    expect send("office", "SUSPECTS spot") == "ERR syntax expected SUSPECTS"
+
+    wait(30s)
+    expect send("office", "SUSPECTS") == "OK 1\ninr 800.00 range"
   })
 }
 

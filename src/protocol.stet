@@ -1,5 +1,6 @@
 // Reads requests and writes replies. README.md describes the protocol.
 import ./amounts { Amount }
+import ./boards { Suspect }
 import ./books { Book }
 import ./definitions { Definition, Seconds }
 import ./formulas
@@ -17,6 +18,7 @@ pub type Request =
   | limit(name: Name, limit: Limit?)
   | list
   | status
+  | suspects
   | tick(figures: Map<Name, Amount>)
   | watch(names: List<Name>)
 
@@ -37,6 +39,7 @@ pub fn parse(line: [u8]) -> Request {
       :limit(parse_name(name), parse_limit(low, high, parse_percent(jump)))
     ["LIST"] => :list
     ["STATUS"] => :status
+    ["SUSPECTS"] => :suspects
     ["WATCH", ..] => :watch(parse_watch_list(words[1..]))
     ["TICK", _, ..] => :tick(parse_figures(words[1..]))
     [command, ..] if usage(command) is some(form) => fail Rejection.syntax("expected {form}")
@@ -45,15 +48,16 @@ pub fn parse(line: [u8]) -> Request {
 }
 
 table usage(command: Str) -> Str? {
-  "BASE"   => "BASE topic FROM feed QUIET seconds"
-  "SET"    => "SET topic amount"
-  "DEFINE" => "DEFINE topic = expression ROUND mode TO step"
-  "DROP"   => "DROP topic"
-  "LIMIT"  => "LIMIT topic low TO high [JUMP percent], or LIMIT topic NONE"
-  "LIST"   => "LIST"
-  "STATUS" => "STATUS"
-  "TICK"   => "TICK topic=amount ..."
-  else     => none
+  "BASE"     => "BASE topic FROM feed QUIET seconds"
+  "SET"      => "SET topic amount"
+  "DEFINE"   => "DEFINE topic = expression ROUND mode TO step"
+  "DROP"     => "DROP topic"
+  "LIMIT"    => "LIMIT topic low TO high [JUMP percent], or LIMIT topic NONE"
+  "LIST"     => "LIST"
+  "STATUS"   => "STATUS"
+  "SUSPECTS" => "SUSPECTS"
+  "TICK"     => "TICK topic=amount ..."
+  else       => none
 }
 
 fn parse_name(word: Str) -> Name {
@@ -149,6 +153,19 @@ pub fn tick_reply(skipped: [Name]) -> Text {
 
 pub fn status_reply(status: Status) -> Text {
   "OK topics={status.topics} watched={status.watched} calculations={status.calculations}"
+}
+
+pub fn suspects_reply(suspects: [Suspect]) -> Text {
+  var text = "OK {suspects.size}"
+  for suspect in suspects.sorted_by(suspect => suspect.name[..]) {
+    text.add("\n{suspect.name} {amounts.format(suspect.figure)} ")
+    text.add(match suspect.doubt {
+      :range => "range"
+      :jump(level) => "jump {amounts.format(level)}"
+    })
+  }
+
+  text
 }
 
 // Lists each definition and limit as the request that makes it, in an order in which they can be

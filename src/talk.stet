@@ -98,8 +98,12 @@ fn respond(
   claim if client.role is not :office { saved_state.Database.change never called }
   claim before hub.publish(feed, _, _) { client.role is :feed and feed == client.name }
 
-  // Only the office is sent the definitions, and a feed can't watch anything.
-  claim if client.role is not :office { protocol.listing never called }
+  // Only the office is sent the definitions or the suspect figures, and a feed can't watch
+  // anything.
+  claim if client.role is not :office {
+    protocol.listing never called and hub.suspects never called
+  }
+
   claim if client.role is :feed { hub.watch never called }
 
   // The office gets OK only when the store has confirmed its change, and it has then waited for the
@@ -130,6 +134,7 @@ fn respond(
     }
     :list => protocol.listing(database.state().book())
     :status => protocol.status_reply(hub.status())
+    :suspects => protocol.suspects_reply(hub.suspects())
     :watch(names) => {
       watcher.watch(names)
       "OK"
