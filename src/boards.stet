@@ -247,6 +247,36 @@ fn Board.own_position(self, feed: Str, name: Name) -> Size? {
   if @plan.book.topics[at].definition.feed() == feed { at } else { none }
 }
 
+// Makes `amount` the topic's level, and judges its figure against that.
+pub fn Board.trust(edit self, name: Name, amount: Amount) fails Rejection {
+  // It never supplies a figure, or changes one's age.
+  claim identical(@plan, old @plan) and @figures == old @figures and @now == old @now
+  claim succeeds
+    == (@plan.book.position(name) is some(at)
+      and @plan.book.topics[at].definition is :base(_, _)
+      and limits.is_in_range(@plan.book.topics[at].limit, amount))
+  claim if fails { identical(self, old self) }
+  claim if succeeds {
+    every at, topic in @plan.book.topics {
+      @levels[at]
+        == if topic.name == name {
+          level_after(topic, @figures[at], amount)
+        } else {
+          (old @levels)[at]
+        }
+    }
+  }
+
+  at = @plan.book.position(name) else fail Rejection.unknown_topic(name)
+  topic = @plan.book.topics[at]
+  if topic.definition is not :base(_, _) { fail Rejection.not_base(name) }
+  if not limits.allows(topic.limit, amount) { fail Rejection.outside_limit(name) }
+
+  var levels = copy @levels
+  levels[at] = amount
+  @update(@plan, @figures, levels)
+}
+
 // `watched` is all that anyone is watching.
 pub fn Board.watch(edit self, take watched: Set<Name>) {
   claim identical(@plan.watched, old watched) and identical(@plan.book, old @plan.book)

@@ -291,3 +291,36 @@ test "a formula may jump" {
   board.tick("metals", [("spot", 900)])
   expect board.reading("ring") == :rate(79200)
 }
+
+test "TRUST judges even a good figure again, and one that passes becomes the level" {
+  var board = open_shop(["spot"])
+  board.amend([guarded])
+  board.trust("spot", 200)
+  expect board.reading("spot") == :withdrawn(:suspect)
+  expect board.spot_after(90) == :withdrawn(:suspect)
+
+  board.trust("spot", 100)
+  expect board.reading("spot") == :rate(90) and board.spot_after(100) == :withdrawn(:suspect)
+}
+
+test "an amount that's trusted with no figure and no limit is the level for later ones" {
+  var board = open_shop(["spot"])
+  _ = board.advance(board.now + 30s)
+  board.trust("spot", 200)
+  expect board.reading("spot") == :withdrawn(:quiet)
+  board.amend([guarded])
+  expect board.spot_after(90) == :withdrawn(:suspect) and board.spot_after(220) == :rate(220)
+}
+
+test "TRUST is only for a base topic, and doesn't get round its range" {
+  var board = open_shop(["spot"])
+  board.amend([guarded, "LIMIT margin 0 TO 1"])
+  expect board.trust("tin", 1) fails :unknown_topic("tin")
+  expect board.trust("margin", 2) fails :not_base("margin")
+  expect board.trust("ring", 1) fails :not_base("ring")
+  expect board.trust("spot", 1001) fails :outside_limit("spot")
+
+  expect board.spot_after(1001) == :withdrawn(:suspect)
+  board.trust("spot", 1000)
+  expect board.reading("spot") == :withdrawn(:suspect)
+}

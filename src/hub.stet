@@ -175,6 +175,21 @@ fn Live.suspects(edit self, edit tx: Tx) -> List<Suspect> {
   @board.suspects()
 }
 
+pub fn trust(name: Name, amount: Amount) {
+  // The board is given the topic and the amount as they came.
+  claim before boards.Board.trust(_, topic, level) { topic == name and level == amount }
+
+  shared_state.change(Hub, (live, tx) => live.trust(edit tx, name, amount))
+}
+
+fn Live.trust(edit self, edit tx: Tx, name: Name, amount: Amount) {
+  claim @is_up_to_date()
+
+  @catch_up(edit tx)
+  @board.trust(name, amount)
+  @announce(edit tx)
+}
+
 // ## Definitions
 
 // Keeps the board in step with the saved definitions, until it's canceled. It's done here and not

@@ -64,3 +64,11 @@ test "an overdue figure isn't listed as suspect" {
   _ = tasks.sleep(30s)
   expect live.suspects(edit tx).is_empty()
 }
+
+test "TRUST doesn't bring back an overdue figure, or make it the level" {
+  var tx = Tx.for_test(), live = overdue(edit tx)
+  live.trust(edit tx, "spot", 99)
+  expect live.board.reading("cost") == :withdrawn(:quiet)
+  _ = live.publish(edit tx, "metals", Map.of_pairs([("spot", 108)]), Clock.monotonic())
+  expect live.board.reading("cost") == :rate(8640)
+}

@@ -17,23 +17,26 @@ import ./hub { Hub }
 import ./places { Places, Share }
 import ./talk
 
-// However late the timer is, the board is brought up to the clock's time before a tick, new
-// definitions or a new watch list, and in the same change.
+// However late the timer is, the board is brought up to the clock's time before a tick, a
+// `TRUST`, new definitions or a new watch list, and in the same change.
 claim before boards.Board.publish inside shared_state.change { hub.Live.catch_up returned _ }
+claim before boards.Board.trust inside shared_state.change { hub.Live.catch_up returned _ }
 claim before boards.Board.adopt inside shared_state.change { hub.Live.catch_up returned _ }
 
 claim before audience.Audience.set_list(_, _, names) inside shared_state.change {
   names.is_empty() or hub.Live.catch_up returned _
 }
 
-// The board's figures and definitions change only in `Live`'s methods, which have to announce it.
+// The board's figures, levels and book change only in `Live`'s methods, which have to announce it.
 claim never uses boards.Board.advance except [hub.Live.catch_up]
 claim never uses boards.Board.adopt except [hub.Live.adopt]
 claim never uses boards.Board.publish except [hub.Live.publish]
+claim never uses boards.Board.trust except [hub.Live.trust]
 
 // Nothing gets round `talk.respond`, whose claims say who may do what.
 claim never uses saved_state.Database.change except [talk.respond]
 claim never uses boards.Board.publish except [talk.respond]
+claim never uses boards.Board.trust except [talk.respond]
 
 data Options is cli.Cli {
   listen: net.Address,  // where feeds, counters and the back office connect

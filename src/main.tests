@@ -77,6 +77,7 @@ test "only the office changes or lists definitions" {
         "LIST",
         "STATUS",
         "SUSPECTS",
+        "TRUST x 1",
       ] {
         expect send(connection, request) == "ERR forbidden"
       }
@@ -855,6 +856,170 @@ test "the office is told of each suspect base topic, watched or not, in byte ord
     wait(30s)
     expect send("office", "SUSPECTS") == "OK 1\ninr 800.00 range"
   })
+}
+
+const gold_22k: Str = "DEFINE gold.22k = gold.24k * 22 / 24 * (1 + margin) ROUND ceiling TO 1"
+
+// Sends a request that gets OK, and expects one batch for it. `gold` and `silver` are each an
+// amount, or the reason for a withdrawal.
+fn expect_shown(connection: Str, request: Str, gold: Str, silver: Str) {
+  expect_ok(connection, [request])
+  expect receive("bandra") == [gold_and_silver(gold, silver)]
+}
+
+fn gold_and_silver(gold: Str, silver: Str) -> Text {
+  [("gold.22k", gold), ("silver.usd", silver)]
+    .map(
+      ((name, shown)) => "{if shown[0].is_digit() { "RATE" } else { "WITHDRAWN" }} {name} {shown}"
+    )
+    .join(", ")
+}
+
+test "a wrong figure, margin or formula never becomes a selling price" {
+  with_server(() => {
+    expect_ok("office", [
+      "BASE gold.usd FROM metals QUIET 60s",
+      "BASE usd.inr FROM forex QUIET 3600s",
+      "SET duty 0.06",
+      "SET margin 0.035",
+      "DEFINE gold.24k = gold.usd * usd.inr / 31.1034768 * (1 + duty) ROUND half_up TO 0.01",
+      gold_22k,
+      "BASE silver.usd FROM metals QUIET 60s",
+      "LIMIT gold.usd 1500 TO 5000 JUMP 2%",
+      "LIMIT margin 0 TO 0.1",
+      "LIMIT gold.22k 5000 TO 12000",
+    ])
+    sign_in_feed("metals")
+    sign_in_feed("forex")
+    expect_ok("metals", ["TICK gold.usd=2650.25 silver.usd=31.10"])
+    expect_ok("forex", ["TICK usd.inr=83.4125"])
+    expect open_counter("bandra", "gold.22k silver.usd") == [gold_and_silver("7148.00", "31.10")]
+
+    a_figure_is_outside_its_range()
+    a_figure_jumps()
+    the_market_moves()
+    it_moves_back_during_a_quiet_spell()
+    mistakes_are_refused()
+    a_formula_is_wrong()
+    the_office_overrides_the_feed()
+    the_broker_restarts()
+  })
+}
+
+fn a_figure_is_outside_its_range() {
+  expect_shown("metals", "TICK gold.usd=265.025 silver.usd=31.20", "suspect", "31.20")
+  expect send("office", "SUSPECTS") == "OK 1\ngold.usd 265.025 range"
+  expect_shown("metals", "TICK gold.usd=2650", "7148.00", "31.20")
+  expect send("office", "SUSPECTS") == "OK 0"
+}
+
+fn a_figure_jumps() {
+  expect_shown("metals", "TICK gold.usd=2703.00000001", "suspect", "31.20")
+  expect_shown("metals", "TICK gold.usd=2703", "7290.00", "31.20")
+  expect_shown("metals", "TICK gold.usd=2648.94", "7145.00", "31.20")
+}
+
+fn the_market_moves() {
+  expect_shown("metals", "TICK gold.usd=2800", "suspect", "31.20")
+  close("metals")
+  sign_in_feed("metals")
+  ticked = checkpoint().at
+  expect_ok("metals", ["TICK gold.usd=2801"])
+  expect receive("bandra").is_empty()
+  expect send("office", "SUSPECTS") == "OK 1\ngold.usd 2801.00 jump 2648.94"
+
+  wait_until(ticked + 40_000)
+  expect_shown("office", "TRUST gold.usd 2800", "7555.00", "31.20")
+  wait_until(ticked + 60_000)
+  expect receive("bandra").last() == gold_and_silver("quiet", "quiet")
+}
+
+fn it_moves_back_during_a_quiet_spell() {
+  ticked = checkpoint().at
+  expect_shown("metals", "TICK gold.usd=2650", "suspect", "quiet")
+  expect send("office", "SUSPECTS") == "OK 1\ngold.usd 2650.00 jump 2801.00"
+  wait_until(ticked + 60_000)
+  expect receive("bandra") == [gold_and_silver("quiet", "quiet")]
+  expect send("office", "SUSPECTS") == "OK 0"
+
+  expect_ok("office", ["TRUST gold.usd 2650"])
+  expect receive("bandra").is_empty()
+  expect_shown("metals", "TICK gold.usd=2651 silver.usd=31.30", "7150.00", "31.30")
+}
+
+fn mistakes_are_refused() {
+  for (request, error) in [
+    ("SET margin 0.35", "outside_limit margin"),
+    ("LIMIT margin 0.05 TO 0.1", "outside_limit margin"),
+    ("TRUST gold.usd 265", "outside_limit gold.usd"),
+    ("TRUST margin 0.05", "not_base margin"),
+    ("LIMIT zinc.usd 1 TO 2", "unknown_topic zinc.usd"),
+    ("LIMIT gold.usd 2 TO 1", "syntax the low is above the high"),
+    (
+      "LIMIT gold.usd 1 TO 2 JUMP 0%",
+      "syntax expected a percentage, such as 2%, above 0 and up to 100",
+    ),
+    ("TRUST gold.usd", "syntax expected TRUST topic amount"),
+  ] {
+    expect send("office", request) == "ERR {error}"
+  }
+
+  expect receive("bandra").is_empty()
+  for connection in ["metals", "bandra"] {
+    for request in ["TRUST gold.usd 2651", "LIMIT gold.usd NONE", "SUSPECTS"] {
+      expect send(connection, request) == "ERR forbidden"
+    }
+  }
+
+  expect receive("bandra").is_empty()
+}
+
+fn a_formula_is_wrong() {
+  expect_shown(
+    "office",
+    "DEFINE gold.22k = gold.24k * 22 / 24 * margin ROUND ceiling TO 1",
+    "suspect",
+    "31.30",
+  )
+  expect send("office", "SUSPECTS") == "OK 0"
+  expect_shown("office", "LIMIT gold.22k NONE", "242.00", "31.30")
+  expect_shown("office", gold_22k, "7150.00", "31.30")
+  expect_ok("office", ["LIMIT gold.22k 7150 TO 7150", "LIMIT gold.22k 5000 TO 12000"])
+  expect receive("bandra").is_empty()
+}
+
+fn the_office_overrides_the_feed() {
+  expect send("office", "SET gold.usd 265") == "ERR outside_limit gold.usd"
+  expect_shown("office", "SET gold.usd 2900", "7822.00", "31.30")
+  expect_shown("office", "BASE gold.usd FROM metals QUIET 60s", "quiet", "31.30")
+  expect_shown("metals", "TICK gold.usd=3000", "8091.00", "31.30")
+  expect_shown("metals", "TICK gold.usd=3100", "suspect", "31.30")
+  expect_shown("office", "LIMIT gold.usd 1500 TO 5000 JUMP 5%", "8361.00", "31.30")
+}
+
+fn the_broker_restarts() {
+  kill()
+  start([])
+  for connection in ["office", "metals", "forex", "bandra"] { close(connection) }
+  sign_in_office("office")
+  listed = send("office", "LIST")
+  expect listed.lines()[0] == "OK 10"
+    and listed.lines()[8..] == [
+      "LIMIT gold.22k 5000.00 TO 12000.00",
+      "LIMIT gold.usd 1500.00 TO 5000.00 JUMP 5.00%",
+      "LIMIT margin 0.00 TO 0.10",
+    ]
+
+  sign_in_feed("metals")
+  sign_in_feed("forex")
+  expect_ok("forex", ["TICK usd.inr=83.4125"])
+  expect open_counter("bandra", "gold.22k silver.usd") == [gold_and_silver("quiet", "quiet")]
+  expect_shown("metals", "TICK gold.usd=0", "suspect", "quiet")
+  expect_shown("metals", "TICK gold.usd=2650.25", "7148.00", "quiet")
+
+  expect_ok("office", ["DROP gold.22k", gold_22k])
+  remaining = send("office", "LIST")
+  expect remaining.starts_with("OK 9\n") and not remaining.contains("LIMIT gold.22k")
 }
 
 // ## Races and failures

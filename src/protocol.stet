@@ -19,6 +19,7 @@ pub type Request =
   | list
   | status
   | suspects
+  | trust(name: Name, amount: Amount)
   | tick(figures: Map<Name, Amount>)
   | watch(names: List<Name>)
 
@@ -40,6 +41,7 @@ pub fn parse(line: [u8]) -> Request {
     ["LIST"] => :list
     ["STATUS"] => :status
     ["SUSPECTS"] => :suspects
+    ["TRUST", name, amount] => :trust(parse_name(name), parse_amount(amount))
     ["WATCH", ..] => :watch(parse_watch_list(words[1..]))
     ["TICK", _, ..] => :tick(parse_figures(words[1..]))
     [command, ..] if usage(command) is some(form) => fail Rejection.syntax("expected {form}")
@@ -56,6 +58,7 @@ table usage(command: Str) -> Str? {
   "LIST"     => "LIST"
   "STATUS"   => "STATUS"
   "SUSPECTS" => "SUSPECTS"
+  "TRUST"    => "TRUST topic amount"
   "TICK"     => "TICK topic=amount ..."
   else       => none
 }

@@ -15,6 +15,7 @@ pub type Rejection =
   | not_yours(name: Name)  // The first topic of a tick that has none of its feed's own.
   | too_many_topics
   | outside_limit(name: Name)
+  | not_base(name: Name)
 
 pub fn Rejection.reply(self) -> Text {
   match self {
@@ -31,5 +32,6 @@ pub fn Rejection.reply(self) -> Text {
     :not_yours(name) => "ERR not_yours {name}"
     :too_many_topics => "ERR too_many_topics"
     :outside_limit(name) => "ERR outside_limit {name}"
+    :not_base(name) => "ERR not_base {name}"
   }
 }

@@ -94,8 +94,10 @@ fn respond(
   edit watcher: Watcher,
   keyring: Keyring,
 ) -> Text {
-  // Only the office changes a definition or a limit, and only a feed publishes, under its own name.
+  // Only the office changes a definition or a limit, or trusts an amount. Only a feed publishes,
+  // under its own name.
   claim if client.role is not :office { saved_state.Database.change never called }
+  claim if client.role is not :office { hub.trust never called }
   claim before hub.publish(feed, _, _) { client.role is :feed and feed == client.name }
 
   // Only the office is sent the definitions or the suspect figures, and a feed can't watch
@@ -135,6 +137,10 @@ fn respond(
     :list => protocol.listing(database.state().book())
     :status => protocol.status_reply(hub.status())
     :suspects => protocol.suspects_reply(hub.suspects())
+    :trust(name, amount) => {
+      hub.trust(name, amount)
+      "OK"
+    }
     :watch(names) => {
       watcher.watch(names)
       "OK"
