@@ -38,7 +38,7 @@
 - A topic that's moved to another feed is withdrawn until that feed publishes it.
 - A formula can name only topics that are already defined, and so can `WATCH`. A counter keeps watching a dropped topic, and gets its rate again if it's defined again.
 - A formula is withdrawn whenever an input is, even one that's multiplied by zero. It gives the reason of the first such input in its text.
-- Definitions and limits change one at a time, so counters may get a batch between two changes. The office gets `OK` once a change is saved and on the board. While that one change waits for the disk, its connection gets no batch or heartbeat.
+- Definitions and limits change one at a time, so counters may get a batch between two changes. The office gets `OK` once a change is saved and on the board. Changes from several office connections take turns, in the order that they came. While that one change waits for its turn or the disk, its connection gets no batch or heartbeat.
 - A client has 30 seconds to sign in, and can then stay silent for as long as it likes. One is disconnected if the broker's writes to it are stuck for 15 seconds.
 - The broker lets in one connection for each 512 KB of its memory limit, if it has the file descriptors. Others get `ERR full`.
 - Signed-in counters, whatever their tokens, share seven eighths of those connections, rounded down. Past that, a counter's otherwise good `HELLO` gets `ERR full` and is closed, and nobody who's signed in is put out. A place is free again once its connection ends. Feeds and the office, even one that watches, may use any free connection.

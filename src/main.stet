@@ -4,6 +4,7 @@
 // COUNTER_TOKENS each hold `name:token` pairs, with commas between them.
 import cli
 import net
+import semaphore { Semaphore }
 import shared_state
 import system
 import tasks
@@ -15,7 +16,7 @@ import ./boards
 import ./catalog { database }
 import ./hub { Hub }
 import ./places { Places, Share }
-import ./talk
+import ./talk { CatalogLock }
 
 // However late the timer is, the board is brought up to the clock's time before a tick, a
 // `TRUST`, new definitions or a new watch list, and in the same change.
@@ -63,7 +64,9 @@ fn run(limits: listener.Options) {
   keyring = access.keyring_from_env()
   data: Path = options.data?.path() else "data"
   with saved_state.Store = database.open_in(data) {
-    with Hub = hub.new(), Places = Share(limits.effective_max_connections()) {
+    with Hub = hub.new(),
+        Places = Share(limits.effective_max_connections()),
+        CatalogLock = Semaphore(1) {
       database.upkeep().run(() => serve(options.listen, limits, keyring))
     }
   }

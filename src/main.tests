@@ -1089,6 +1089,32 @@ test "a tick's figures arrive together while the office overrides one and anothe
   })
 }
 
+// The store can save two changes together. The board has to follow each of them, even if the second
+// undoes the first. In either order, the first of these lets the next figure through.
+test "a change that another office undoes at once still has its effect on the level" {
+  (change, undoing) = each(
+    ("SET spot 200", "BASE spot FROM metals QUIET 30s"),
+    ("LIMIT spot NONE", "LIMIT spot 1 TO 1000 JUMP 1%"),
+  )
+  with_shop(() => {
+    sign_in_office("office-2")
+    expect_ok("office", ["LIMIT spot 1 TO 1000 JUMP 1%"])
+    for price in [90, 200] { expect_ok("metals", ["TICK spot={price}"]) }
+    replies = simulate(
+      only: [],
+      () => tasks.map(
+        [("office", change), ("office-2", undoing)],
+        ((connection, request)) => send(connection, request),
+      ),
+    )
+
+    expect replies == ["OK", "OK"]
+    expect_ok("office", [undoing])
+    expect_ok("metals", ["TICK spot=200"])
+    expect open_counter("bandra", "spot") == ["RATE spot 200.00"]
+  })
+}
+
 // Opens the counter "slow" on a list so long that a few unread batches hold up the broker's writes.
 // Each of its topics is a copy of `spot`.
 fn open_slow_counter() -> List<Text> {

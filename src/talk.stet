@@ -2,12 +2,14 @@
 // Between requests, it sends the batches that the client is watching for.
 import error
 import net
+import semaphore { Semaphore }
+import tasks
 import server/listener
 import server/rules
 import server/saved_state
 import ./access { Client, Keyring }
 import ./arrivals { Arrivals }
-import ./catalog { database }
+import ./catalog { Catalog, database }
 import ./hub
 import ./places { Places }
 import ./protocol { Request }
@@ -16,6 +18,9 @@ import ./watchers { Watcher }
 
 const max_hello_size = 1 << 10
 const max_line_size = 16 << 10
+
+// The office's connections take turns to change the catalog.
+pub shared port CatalogLock = Semaphore
 
 pub const options: listener.Options = listener.Options {
   idle_timeout: 30s,  // This is only until the client has signed in.
@@ -76,6 +81,7 @@ fn serve_client(edit connection: listener.Connection, client: Client, keyring: K
         // The client may be speaking another protocol, so its later lines mustn't run as commands.
         Rejection(:unknown_command) => return connection.send("ERR unknown_command\n")
         Rejection(reason) => reason.reply()
+        tasks.CancelReason(_) => "ERR not_saved"  // Its turn never came.
         error.Error(failure) => {
           Log.line("can't save a change: {failure}")
           if failure.had_no_effect() { "ERR not_saved" } else { "ERR maybe_saved" }
@@ -120,20 +126,10 @@ fn respond(
   match request {
     :define(name, definition) => {
       if definition is :base(feed, _) and not keyring.has_feed(feed) { fail Rejection.unknown_feed }
-      database.change(rules.no_caller(), (saved, _) => saved.define(name, definition))
-      hub.wait_for_catalog()
-      "OK"
+      save(saved => saved.define(name, definition))
     }
-    :drop(name) => {
-      database.change(rules.no_caller(), (saved, _) => saved.drop(name))
-      hub.wait_for_catalog()
-      "OK"
-    }
-    :limit(name, limit) => {
-      database.change(rules.no_caller(), (saved, _) => saved.set_limit(name, limit))
-      hub.wait_for_catalog()
-      "OK"
-    }
+    :drop(name) => save(saved => saved.drop(name))
+    :limit(name, limit) => save(saved => saved.set_limit(name, limit))
     :list => protocol.listing(database.state().book())
     :status => protocol.status_reply(hub.status())
     :suspects => protocol.suspects_reply(hub.suspects())
@@ -147,6 +143,17 @@ fn respond(
     }
     :tick(figures) => protocol.tick_reply(hub.publish(client.name, figures, arrived_at))
   }
+}
+
+// A change keeps its turn until it's on the board. Otherwise the store could save two together, and
+// the board would miss one that the next undoes, and with it a level that it moves or forgets.
+inline fn save(change: fn(edit Catalog) fails Rejection) -> Text {
+  semaphore.with_permit(CatalogLock, () => {
+    database.change(rules.no_caller(), (saved, _) => change(edit saved))
+    hub.wait_for_catalog()
+  })
+
+  "OK"
 }
 
 // The listener calls this whenever a connection ends, unless handle_connection returned normally.
