@@ -1089,6 +1089,38 @@ test "a tick's figures arrive together while the office overrides one and anothe
   })
 }
 
+test "however a feed's connections and the office interleave, a jump is shown only once trusted" {
+  with_shop(() => {
+    publish_all()
+    expect_ok("office", ["LIMIT spot 1 TO 1000 JUMP 10%"])
+    expect_ok("metals-2", ["HELLO feed secret-token-of-metals"])
+    sign_in_office("office-2")
+    _ = open_counter("bandra", "spot cost")
+    _ = simulate(
+      only: [],
+      () => tasks.map(
+        [
+          ("metals", "TICK spot=200\nTICK spot=9000\nTICK spot=200"),
+          ("metals-2", "TICK spot=500\nTICK spot=500"),
+          ("office", "BASE spot FROM metals QUIET 60s\nLIMIT spot 2 TO 999 JUMP 5%"),
+          ("office-2", "TRUST spot 200\nSUSPECTS"),
+        ],
+        ((connection, requests)) => send(connection, requests),
+      ),
+    )
+
+    wait(1s)
+    expect_ok("metals", ["TICK spot=200"])
+    batches = receive("bandra")
+    trusted = "RATE spot 200.00, RATE cost 16000.00"
+    for batch in batches {
+      expect batch == trusted or batch == "WITHDRAWN spot suspect, WITHDRAWN cost suspect"
+    }
+
+    expect batches.last() == trusted
+  })
+}
+
 // The store can save two changes together. The board has to follow each of them, even if the second
 // undoes the first. In either order, the first of these lets the next figure through.
 test "a change that another office undoes at once still has its effect on the level" {
@@ -1188,6 +1220,20 @@ test "whatever fails, a confirmed definition is kept, and counters see what's sa
     expect saved == "0.20" or (saved == "0.10" and reply != "OK")
     expect reply != "ERR not_saved" or saved == "0.10"
     expect open_counter("bandra", "margin") == ["RATE margin {saved}"]
+  })
+}
+
+test "whatever fails, a confirmed limit is kept, and counters go by what's saved" {
+  with_server(() => {
+    expect_ok("office", ["DEFINE a = 3 ROUND up TO 1"])
+    reply = simulate(() => send("office", "LIMIT a 1 TO 2"))
+    if reply == "" { wait(1m) }
+
+    sign_in_office("office-2")
+    is_saved = send("office-2", "LIST").ends_with("\nLIMIT a 1.00 TO 2.00")
+    expect if is_saved { reply != "ERR not_saved" } else { reply != "OK" }
+    expect open_counter("bandra", "a")
+      == [if is_saved { "WITHDRAWN a suspect" } else { "RATE a 3.00" }]
   })
 }
 

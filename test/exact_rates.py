@@ -1,9 +1,10 @@
 #!/usr/bin/env python3
 """Sends the built broker random requests, and checks each reply and batch against Python.
 
-Python keeps its own definitions and figures, decides which requests are refused, and works every
-rate out from scratch, with its own parser, fractions and rounding. So this also covers what the
-proofs leave out: reading a request, keeping track of who watches what, and writing a batch.
+Python keeps its own definitions, limits, figures and levels, decides which requests are refused,
+and works every rate out from scratch, with its own parser, fractions and rounding. So this also
+covers what the proofs leave out: reading a request, keeping track of who watches what, and writing
+a batch.
 """
 import collections
 import decimal
@@ -21,11 +22,14 @@ FEEDS = ["metals", "forex"]
 BASES = ["gold", "silver", "inr", "purity"]
 TOPICS = BASES + [f"rate_{number}" for number in range(30)]
 OUTCOMES = [
-    "quiet", "division_by_zero", "out_of_range", "undefined",
+    "quiet", "division_by_zero", "out_of_range", "undefined", "suspect",
     "TICK OK", "TICK skipped", "TICK not_yours",
     "DEFINE OK", "DEFINE cycle", "DEFINE unknown_topic",
     "DROP OK", "DROP in_use", "DROP unknown_topic",
     "BASE OK", "BASE unknown_feed", "SET OK", "WATCH OK", "WATCH unknown_topic",
+    "SET outside_limit", "LIMIT OK", "LIMIT outside_limit", "LIMIT unknown_topic",
+    "TRUST OK", "TRUST outside_limit", "TRUST not_base", "TRUST unknown_topic",
+    "range", "jump", "largest step", "formula outside",
 ]
 PORT = int(os.environ["PORT"])
 
@@ -49,6 +53,9 @@ class Client:
     def ask(self, request):
         print(request, file=self.file, flush=True)
         return self.line()
+
+    def listing(self, request):
+        return [self.line() for _ in range(int(self.ask(request).removeprefix("OK ")))]
 
     def send(self, request, errors=(), ok="OK"):
         """Expects one of the errors that apply, or `ok` if none does. Returns whether it was OK."""
@@ -114,11 +121,31 @@ def calculate(expression, mode, step, values):
     return rate if -(2**63) <= rate * 10**8 < 2**63 else "out_of_range"
 
 
+def shown(value):
+    digits = f"{decimal.Decimal(value.numerator) / value.denominator:.8f}"
+    return digits[:-6] + digits[-6:].rstrip("0")
+
+
 def row(name, value):
     if isinstance(value, str):
         return f"WITHDRAWN {name} {value}"
-    digits = f"{decimal.Decimal(value.numerator) / value.denominator:.8f}"
-    return f"RATE {name} {digits[:-6]}{digits[-6:].rstrip('0')}"
+    return f"RATE {name} {shown(value)}"
+
+
+def random_limit():
+    low, high = sorted(Fraction(random_amount()) for _ in range(2))
+    if rng.random() < 0.6:
+        low, high = Fraction(-5000), Fraction(5000)
+    percent = rng.choice([None, Fraction(2), Fraction("12.5"), Fraction(50), Fraction(100)])
+    return rng.choice([None, (low, high, percent)])
+
+
+def limit_request(name, limit):
+    if not limit:
+        return f"LIMIT {name} NONE"
+    low, high, percent = limit
+    jump = f" JUMP {shown(percent)}%" if percent else ""
+    return f"LIMIT {name} {shown(low)} TO {shown(high)}{jump}"
 
 
 class Shop:
@@ -129,6 +156,34 @@ class Shop:
         self.feeds = {name: Client("feed", name) for name in FEEDS}
         self.definitions = {}  # ("BASE", feed), ("SET", amount) or ("DEFINE", *formula)
         self.figures = {}
+        self.limits = {}  # (low, high, percent or None)
+        self.levels = {}
+        self.doubts = {}  # What SUSPECTS says of a figure, from when it was last judged.
+
+    def is_outside(self, name, amount):
+        return name in self.limits and not self.limits[name][0] <= amount <= self.limits[name][1]
+
+    def allowance(self, name):
+        """How far a figure may be from the level, or None if it can't jump."""
+        if name in self.levels and name in self.limits and self.limits[name][2]:
+            return abs(self.levels[name]) * self.limits[name][2] / 100
+
+    def judge(self, name):
+        if name not in self.figures:
+            return
+        figure, allowance = self.figures[name], self.allowance(name)
+        if self.is_outside(name, figure):
+            self.doubts[name] = "range"
+        elif allowance is not None and abs(figure - self.levels[name]) > allowance:
+            self.doubts[name] = f"jump {shown(self.levels[name])}"
+        else:
+            seen["largest step"] += bool(allowance) and abs(figure - self.levels[name]) == allowance
+            self.doubts.pop(name, None)
+            self.levels[name] = figure
+
+    def forget(self, name):
+        for known in self.figures, self.levels, self.doubts:
+            known.pop(name, None)
 
     def inputs(self, name):
         kind, text, *_ = self.definitions[name]
@@ -143,9 +198,12 @@ class Shop:
                 if other not in values:
                     work_out(other)
             if kind == "BASE":
-                values[name] = self.figures.get(name, "quiet")
+                values[name] = "suspect" if name in self.doubts else self.figures.get(name, "quiet")
             else:
                 values[name] = Fraction(*details) if kind == "SET" else calculate(*details, values)
+                if not isinstance(values[name], str) and self.is_outside(name, values[name]):
+                    values[name] = "suspect"
+                    seen["formula outside"] += 1
 
         for name in self.definitions:
             work_out(name)
@@ -161,7 +219,7 @@ class Shop:
 
     def store(self, name, definition):
         if self.definitions.get(name) != definition:
-            self.figures.pop(name, None)
+            self.forget(name)
         self.definitions[name] = definition
 
     def base(self, name, feed):
@@ -171,8 +229,9 @@ class Shop:
 
     def set(self, name):
         amount = random_amount()
-        self.office.send(f"SET {name} {amount}")
-        self.store(name, ("SET", amount))
+        errors = [f"outside_limit {name}"] if self.is_outside(name, Fraction(amount)) else []
+        if self.office.send(f"SET {name} {amount}", errors):
+            self.store(name, ("SET", amount))
 
     def define(self, name, choices):
         formula = random_expression(choices, 4), rng.choice(MODES), rng.choice(STEPS)
@@ -188,12 +247,53 @@ class Shop:
             errors = [f"unknown_topic {name}"]
         if self.office.send(f"DROP {name}", errors):
             del self.definitions[name]
+            self.limits.pop(name, None)
+            self.forget(name)
+
+    def limit(self, name, limit):
+        kind, *details = self.definitions.get(name, [None])
+        errors = [] if kind else [f"unknown_topic {name}"]
+        if kind == "SET" and limit and not limit[0] <= Fraction(*details) <= limit[1]:
+            errors = [f"outside_limit {name}"]
+        if self.office.send(limit_request(name, limit), errors):
+            self.limits.pop(name, None)
+            if limit:
+                self.limits[name] = limit
+            self.judge(name)
+
+    def trust(self, name):
+        amount = self.figures.get(name) if rng.random() < 0.5 else None
+        amount = amount or Fraction(random_amount())
+        errors = [f"outside_limit {name}"] if self.is_outside(name, amount) else []
+        if name not in self.definitions:
+            errors = [f"unknown_topic {name}"]
+        elif self.definitions[name][0] != "BASE":
+            errors = [f"not_base {name}"]
+        if self.office.send(f"TRUST {name} {shown(amount)}", errors):
+            self.levels[name] = amount
+            self.judge(name)
+
+    def check_lists(self):
+        suspects = sorted(self.doubts.items())
+        expected = [f"{name} {shown(self.figures[name])} {doubt}" for name, doubt in suspects]
+        assert self.office.listing("SUSPECTS") == expected, expected
+        seen.update(doubt.split()[0] for _, doubt in suspects)
+        expected = [limit_request(*pair) for pair in sorted(self.limits.items())]
+        assert self.office.listing("LIST")[len(self.definitions):] == expected, expected
+
+    def random_figure(self, name):
+        """Is often at the very edge of a jump, or just past it."""
+        allowance = self.allowance(name)
+        if allowance is None or rng.random() < 0.3:
+            return random_amount()
+        step = Fraction(int(allowance * 10**8) + rng.choice([0, 0, 0, 1]), 10**8)
+        return shown(self.levels[name] + rng.choice([step, -step]))
 
     def topics_of(self, feed):
         return [name for name in self.definitions if self.definitions[name] == ("BASE", feed)]
 
     def tick(self, feed, names):
-        tick = {name: random_amount() for name in names}
+        tick = {name: self.random_figure(name) for name in names}
         own = {name: Fraction(tick[name]) for name in self.topics_of(feed) if name in tick}
         skipped = [name for name in tick if name not in own]
         errors = [] if own else [f"not_yours {names[0]}"]
@@ -201,6 +301,8 @@ class Shop:
         request = " ".join(["TICK", *(f"{name}={amount}" for name, amount in tick.items())])
         if self.feeds[feed].send(request, errors, ok):
             self.figures.update(own)
+            for name in own:
+                self.judge(name)
             seen["TICK skipped"] += bool(skipped)
 
 
@@ -214,7 +316,8 @@ def take_random_step(shop, counters):
     def usually(names):
         return TOPICS if is_careless or not names else names
 
-    [kind] = rng.choices(["TICK", "DEFINE", "SET", "DROP", "BASE", "WATCH"], [50, 22, 6, 6, 4, 12])
+    kinds = ["TICK", "DEFINE", "SET", "DROP", "BASE", "WATCH", "LIMIT", "TRUST"]
+    [kind] = rng.choices(kinds, [50, 22, 6, 6, 4, 12, 15, 10])
     if kind == "TICK":
         own = shop.topics_of(feed)
         names = rng.sample(own, rng.randint(0, len(own)))
@@ -228,6 +331,10 @@ def take_random_step(shop, counters):
         shop.drop("typo" if is_careless else rng.choice(TOPICS))
     elif kind == "BASE":
         shop.base(rng.choice(usually(BASES)), rng.choice([feed] * 5 + ["nobody"]))
+    elif kind == "LIMIT":
+        shop.limit(rng.choice([name, rng.choice(BASES)]), random_limit())
+    elif kind == "TRUST":
+        shop.trust(rng.choice(usually(BASES)))
     else:
         names = rng.sample(usually(list(shop.definitions)), rng.choice([0, 1, 15, 15, 15]))
         rng.choice(counters).watch(names, shop.definitions)
@@ -241,11 +348,12 @@ def check():
         else:
             shop.define(name, TOPICS[:position])
 
-    for _ in range(4000):
+    for _ in range(8000):
         take_random_step(shop, counters)
         values = shop.values()
         for counter in counters:
             counter.check(values)
+        shop.check_lists()
         watched = {name for counter in counters for name in counter.watched}
         status = shop.office.ask("STATUS")
         assert status.startswith(f"OK topics={len(values)} watched={len(watched)} "), status
