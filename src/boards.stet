@@ -211,7 +211,7 @@ pub fn Board.publish(
     @levels[at] == level_after(topic, @figures[at], (old @levels)[at])
   }
 
-  var figures = copy @figures, skipped = List<Name>()
+  var figures = copy @figures, levels = copy @levels, skipped = List<Name>()
   for name, amount in tick {
     invariant every at, topic in @plan.book.topics {
       if tick.get(topic.name) is some(sent)
@@ -224,6 +224,10 @@ pub fn Board.publish(
       }
     }
 
+    invariant levels.size == @levels.size and every at, topic in @plan.book.topics {
+      levels[at] == level_after(topic, figures[at], @levels[at])
+    }
+
     at = @own_position(feed, name) else {
       skipped.push(name)
       continue
@@ -233,11 +237,15 @@ pub fn Board.publish(
     if @figures[at] is some(held) and held.arrived_at > arrived_at { continue }
 
     figure = Figure { amount, arrived_at }
-    if figure.time_left(@plan.book.topics[at], @now) > 0s { figures[at] = figure }
+    topic = @plan.book.topics[at]
+    if figure.time_left(topic, @now) > 0s {
+      figures[at] = figure
+      levels[at] = next_level(topic, figure, @levels[at])
+    }
   }
 
   if skipped.size == tick.size { fail Rejection.not_yours(skipped[0]) }
-  @update(@plan, figures, @levels)
+  @update(@plan, figures, levels)
   skipped
 }
 
@@ -273,7 +281,7 @@ pub fn Board.trust(edit self, name: Name, amount: Amount) fails Rejection {
   if not limits.allows(topic.limit, amount) { fail Rejection.outside_limit(name) }
 
   var levels = copy @levels
-  levels[at] = amount
+  levels[at] = next_level(topic, @figures[at], amount)
   @update(@plan, @figures, levels)
 }
 
@@ -323,7 +331,7 @@ pub fn Board.adopt(edit self, take book: Frozen<Book>) {
   }
 
   figures = book.topics.map(topic => @figure_for(topic))
-  levels = book.topics.map(topic => @level_for(topic))
+  levels = book.topics.map(topic => next_level(topic, @figure_for(topic), @level_for(topic)))
   plan = Frozen.of(Plan(book, @plan.watched))
   self = Board { ..Board(book, @now), calculations: @calculations }
   @update(plan, figures, levels)
@@ -356,12 +364,13 @@ fn Board.update(
     if figures[at] is some(figure) { is_fresh(figure, topic, @now) }
   }
 
-  claim identical(@plan, old plan) and @figures == old figures and @now == old @now
-  claim every at, topic in @plan.book.topics {
-    @levels[at] == level_after(topic, @figures[at], (old levels)[at])
+  proved require every at, topic in plan.book.topics {
+    levels[at] == level_after(topic, figures[at], levels[at])
   }
 
-  move_levels(plan.book, figures, edit levels)
+  claim identical(@plan, old plan) and @figures == old figures and @now == old @now
+  claim @levels == old levels
+
   var readings = List<Reading>(), calculations = @calculations
   for at, topic in plan.book.topics {
     invariant every done in 0..at {
@@ -407,19 +416,12 @@ fn Board.update(
   self = Board { plan, now: @now, figures, levels, readings, calculations }
 }
 
-// Makes each good figure its topic's level.
-fn move_levels(book: Book, figures: [Figure?], edit levels: List<Amount?>) {
-  proved require figures.size == book.topics.size, levels.size == figures.size
-  claim levels.size == figures.size and every at, topic in book.topics {
-    levels[at] == level_after(topic, figures[at], (old levels)[at])
-  }
+// A good figure becomes its topic's level.
+fn next_level(topic: Topic, figure: Figure?, level: Amount?) -> Amount? {
+  claim result == level_after(topic, figure, level)
 
-  for at, topic in book.topics {
-    if figures[at] is some(figure)
-        and limits.doubt(topic.limit, figure.amount, levels[at]) is none {
-      levels[at] = figure.amount
-    }
-  }
+  newest = figure else return level
+  if limits.doubt(topic.limit, newest.amount, level) is none { newest.amount } else { level }
 }
 
 // Withdraws a rate that's outside its topic's range.
