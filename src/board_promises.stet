@@ -9,13 +9,47 @@ pub proof fn no_rate_outlives_its_figure(board: Board, path: [Int]) {
   require board.plan.book.topics[path[path.size - 1]].definition is :base(_, _)
   require board.figures[path[path.size - 1]] is none
   claim board.readings[path[0]] is :withdrawn(_)
+
+  no_rate_is_built_on_a_withdrawn_topic(board, path)
+}
+
+// That goes for a suspect topic too, and for any other reason.
+pub proof fn no_rate_is_built_on_a_withdrawn_topic(board: Board, path: [Int]) {
+  require board.plan.book.is_chain(path), path.size >= 1
+  require board.readings[path[path.size - 1]] is :withdrawn(_)
+  claim board.readings[path[0]] is :withdrawn(_)
   decreases path.size
 
   if path.size > 1 {
     topic = board.plan.book.topics[path[0]]
     prove any input in topic.inputs { input == path[1] }
-    no_rate_outlives_its_figure(board, path[1..])
+    no_rate_is_built_on_a_withdrawn_topic(board, path[1..])
     prove readings_at(topic.inputs, board.readings).any(input => input is :withdrawn(_))
+  }
+}
+
+pub proof fn no_rate_is_outside_its_range(board: Board) {
+  claim every at, topic in board.plan.book.topics {
+    if board.readings[at] is :rate(rate) and topic.limit is some(limit) {
+      limit.low <= rate <= limit.high
+    }
+  }
+}
+
+// A suspect topic has failed its own limit, or has a suspect input. Inputs come earlier in the
+// book, so following them always ends at a topic that has failed its own.
+pub proof fn nothing_is_suspect_without_cause(board: Board, at: Int) {
+  require 0 <= at < board.readings.size, board.readings[at] is :withdrawn(:suspect)
+
+  spec topic = board.plan.book.topics[at]
+  spec inputs = readings_at(topic.inputs, board.readings)
+  claim match topic.definition {
+    :base(_, _) => board.figures[at] is some(figure)
+      and not limits.passes(topic.limit, figure.amount, board.levels[at])
+    :fixed(amount) => not limits.is_in_range(topic.limit, amount)
+    :derived(formula) => inputs.any(input => input is :withdrawn(:suspect)) or any rate: Amount {
+      formula.gives(inputs, :rate(rate)) and not limits.is_in_range(topic.limit, rate)
+    }
   }
 }
 
@@ -36,6 +70,12 @@ pub proof fn history_leaves_no_trace(first: Board, second: Board, at: Int) {
       history_leaves_no_trace(first, second, input)
     }
 
-    formulas.has_one_reading(formula, inputs, first.readings[at], second.readings[at])
+    prove every one: Reading {
+      every other: Reading {
+        if formula.gives(inputs, one) and formula.gives(inputs, other) { one == other }
+      }
+    } by {
+      formulas.has_one_reading(formula, inputs, one, other)
+    }
   }
 }

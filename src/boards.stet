@@ -211,6 +211,18 @@ pub fn Board.publish(
     @levels[at] == level_after(topic, @figures[at], (old @levels)[at])
   }
 
+  // Whatever a feed sends, no jump is shown. Nor does a withdrawn topic's level move, so a jump is
+  // still one when it's sent again.
+  claim every at, topic in @plan.book.topics {
+    if topic.definition is :base(_, _) and @readings[at] is :rate(rate) {
+      not limits.is_jump(topic.limit, rate, (old @levels)[at])
+    }
+  }
+
+  claim every at, reading in @readings {
+    if reading is :withdrawn(:suspect | :quiet) { @levels[at] == (old @levels)[at] }
+  }
+
   var figures = copy @figures, levels = copy @levels, skipped = List<Name>()
   for name, amount in tick {
     invariant every at, topic in @plan.book.topics {
