@@ -1,5 +1,5 @@
 # Derived gold rate board
-A broker where a jeweler's counters subscribe to rates that are calculated from other rates, and never see a half-updated set. Feeds publish base figures over TCP, and the back office defines formulas on them. On each tick the broker recalculates what's being watched, in dependency order, and sends each counter one consistent batch. When a feed goes quiet, the rates built on it are withdrawn.
+A broker where a jeweler's counters subscribe to rates that are calculated from other rates, and never see a half-updated set. Feeds publish base figures over TCP, and the back office defines formulas on them. On each tick the broker recalculates what's being watched, in dependency order, and sends each counter one consistent batch. When a feed goes quiet, the rates built on it are withdrawn. So are those built on a figure that fails the office's limits.
 
 ## Running it
 Build it with `stet build`. Then give each role its `name:token` pairs, with commas between them. These tokens are only for trying it, so make real ones from 16 random bytes. If any token is under 16 bytes, the broker exits with 2.
@@ -46,7 +46,7 @@ It gets the first of these batches at once, and the second a minute after the la
     RATE usd.inr 83.4125
     END
 
-Definitions are saved in the data folder. Figures aren't, so after a restart the rates wait for fresh ones. The connection isn't encrypted, so keep it on a private network or in a tunnel.
+Definitions and limits are saved in the data folder. Figures aren't, so after a restart the rates wait for fresh ones. The connection isn't encrypted, so keep it on a private network or in a tunnel.
 
 ## The protocol
 A request is one line of up to 16 KB. Its reply is `OK …` or `ERR word …`.
@@ -57,8 +57,11 @@ A request is one line of up to 16 KB. Its reply is `OK …` or `ERR word …`.
 | office | `BASE topic FROM feed QUIET 30s` | A figure that this feed publishes, and that's withdrawn when it's this many seconds old. |
 | office | `SET topic amount` | A figure that holds until it's changed, such as a margin. |
 | office | `DEFINE topic = expression ROUND mode TO step` | A formula. This, `BASE` and `SET` replace any earlier definition. |
-| office | `DROP topic` | Removes a topic that no formula names. |
-| office | `LIST` | `OK n`, and then n definitions, in an order in which they can be sent again. |
+| office | `DROP topic` | Removes a topic that no formula names, and its limit. |
+| office | `LIMIT topic low TO high`, optionally with `JUMP 2%` | Sets or replaces the topic's [limit](#limits). `LIMIT topic NONE` removes it. |
+| office | `SUSPECTS` | `OK n`, and then the n base topics that are suspect, watched or not, by name in byte order. |
+| office | `TRUST topic amount` | Makes the amount a base topic's level. |
+| office | `LIST` | `OK n`, and then n lines, in an order in which they can be sent again: the definitions, and then the limits by name in byte order. |
 | office | `STATUS` | Counts the topics, those being watched, and the calculations since the start. |
 | feed | `TICK topic=amount …` | Publishes the feed's own figures together, and skips the other topics. |
 | counter, office | `WATCH topic …` | Replaces this connection's list of up to 200 topics. An empty list stops the batches. |
@@ -68,35 +71,57 @@ A request is one line of up to 16 KB. Its reply is `OK …` or `ERR word …`.
 - An **expression** has topics, amounts, `+ - * /` and parentheses. It may have 50 terms, counting each leading minus as one, in 1,000 bytes. It's worked out exactly and then rounded once, to a multiple of the **step**: 0.01 for the paisa, or 10 for ten rupees. A formula that names another topic uses that topic's rounded rate.
 - A **mode** is `half_up`, `half_down`, `half_even`, `up` (away from zero), `down` (toward zero), `ceiling` or `floor`.
 - A **tick** skips each topic that's another feed's, a `SET` figure, a formula or undefined, and its reply names them in the tick's order, as in `OK skipped zinc.usd usd.inr`. With none skipped, it's plain `OK`. If no topic is the feed's own, it's `ERR not_yours` with the first. A mistake of syntax in any part refuses the whole tick.
-- A **batch** has every topic on the list, and replaces the batch before it, so show it when `END` arrives. Its number only goes up, until the broker restarts. That number belongs to the board, so the batch that answers a `WATCH` repeats the last one's if there has been no tick, withdrawal or change of definition in between. Show it all the same. A topic is withdrawn as `quiet`, `division_by_zero`, `out_of_range`, or `undefined` if it has been dropped.
+- A **batch** has every topic on the list, and replaces the batch before it, so show it when `END` arrives. Its number only goes up, until the broker restarts. That number belongs to the board, so the batch that answers a `WATCH` repeats the last one's if there has been no tick, withdrawal, `TRUST`, or change of definition or limit in between. Show it all the same. A topic is withdrawn as `quiet`, `division_by_zero`, `out_of_range`, `suspect`, or `undefined` if it has been dropped.
 - A watching client also gets **`ALIVE`** every five seconds, unless a batch takes its place. A counter should blank its rates if the connection closes, or if it hears nothing for 15 seconds.
 
 The broker allows one connection for each 512 KB of its memory limit, if it has the file descriptors. Counters may hold seven eighths of them, such as 112 of 128, so that there's room for the feeds and the office. Past that, a counter's `HELLO` gets `ERR full`.
 
-src/rejection.stet lists the errors, such as `ERR cycle a c b`. A refused request changes nothing. If the disk fails, a definition gets `ERR not_saved`, or `ERR maybe_saved`, after which it's safe to send it again. The broker closes the connection after a failed `HELLO`, `ERR unknown_command`, `ERR too_long` and `ERR full`.
+src/rejection.stet lists the errors, such as `ERR cycle a c b`. A refused request changes nothing. If the disk fails, a definition or a limit gets `ERR not_saved`, or `ERR maybe_saved`, after which it's safe to send it again. The broker closes the connection after a failed `HELLO`, `ERR unknown_command`, `ERR too_long` and `ERR full`.
 
 A rate can still be older than it looks, in two ways:
 - Counters don't confirm batches. So one that has stalled first reads the old batches and heartbeats that the network was holding, which can be thousands, before it gets the newest set.
 - Ticks carry no time. So the broker doesn't see a delay in the network, or from before the feed was signed in. Such a tick counts as fresh, and can replace a newer one from the feed's other connection.
 
+## Limits
+A limit keeps a wrong figure from becoming a selling price. It applies at once, and stays through every redefinition of its topic.
+
+    LIMIT gold.usd 1500 TO 5000 JUMP 2%
+    LIMIT margin 0 TO 0.1
+    LIMIT gold.22k 5000 TO 12000
+
+The range includes both ends. The percentage is an amount above 0 and up to 100.
+
+- A `SET` outside its topic's range gets `ERR outside_limit`, and so does a `LIMIT` that would exclude the present `SET` amount.
+- A formula whose rounded rate is outside its range is withdrawn as `suspect`. One that has no rate keeps its own reason, and formulas pass `suspect` on like any other.
+- A base topic is withdrawn as `suspect` while its newest figure is outside the range, or jumps. The tick's reply is as usual, and the figure ages like any other, so in the end the reason is `quiet`. The next good figure brings the rates back, and so does a changed limit that the newest figure passes.
+
+A base topic's **level** is its last figure that wasn't suspect, also from before it had a limit. A figure **jumps** if it differs from the level by more than the percentage of the level's absolute value. A suspect, skipped, stale or overtaken figure never moves the level. Each good figure does, so **only the range catches a drift by small steps.**
+
+The level outlasts a quiet spell, and a `BASE` that keeps the same feed. **Any other redefinition, a `DROP` or a restart forgets it,** and then only the range applies to the next figure.
+
+When the market really has moved, `SUSPECTS` gives a line such as `gold.usd 2801.00 jump 2648.94`, with the figure and the level. A figure outside the range is given as `gold.usd 265.025 range`. `TRUST gold.usd 2800` then sets the level, and the newest figure, if it's still fresh, is judged against that at once, even one that was good. If it passes, it's shown and becomes the level. `TRUST` never supplies a figure or changes its age. It gets `ERR not_base` for any other kind of topic, and `ERR outside_limit` for an amount outside the range.
+
 ## What's proved
-- **A batch never mixes old and new values.** Its rows come from one board, on which every calculated rate follows from the present values of its inputs. The same definitions and figures give the same rate, or the same reason for withdrawing it, whatever came before.
-- **Rates are exact.** A rate is its parsed formula's exact value, rounded once in the stated way, and so is less than one step from it. A formula whose inputs all have rates is withdrawn only if it divides by zero or its result doesn't fit. Any other is withdrawn for its first withdrawn input's reason. Parsing a formula, which puts its inputs in order, is only tested.
-- **No rate outlives its figures.** The board has no figure that's too old at the board's time, and a rate that's built on a missing figure, by any chain of formulas, is withdrawn. That time is brought up to the clock's before every tick, `WATCH` of a topic and change of definition, however late the timer is. The board also knows exactly when its next figure runs out. That the timer wakes then is only tested, and so is working out when a tick arrived, which its figures' ages count from.
+- **A batch never mixes old and new values.** Its rows come from one board, on which every calculated rate follows from the present values of its inputs. The same definitions, limits, figures and levels give the same rate, or the same reason for withdrawing it, whatever came before.
+- **Rates are exact.** A rate is its parsed formula's exact value, rounded once in the stated way, and so is less than one step from it. A formula whose inputs all have rates is withdrawn only if it divides by zero, or its result doesn't fit or is outside its range. Any other is withdrawn for its first withdrawn input's reason. Parsing a formula, which puts its inputs in order, is only tested.
+- **No rate outlives its figures.** The board has no figure that's too old at the board's time, and a rate that's built on a missing figure, by any chain of formulas, is withdrawn. That time is brought up to the clock's before every tick, `TRUST`, `SUSPECTS`, `WATCH` of a topic and change of definition or limit, however late the timer is. The board also knows exactly when its next figure runs out. That the timer wakes then is only tested, and so is working out when a tick arrived, which its figures' ages count from.
 - **No figure is withdrawn early.** As time passes or definitions change, the board keeps every figure that's still fresh and still its feed's. A tick never removes a figure, or replaces it with one that's dated earlier.
+- **No rate on the board is outside its range,** or built, by any chain, on a suspect topic. A topic is suspect only if it fails its own limit or has a suspect input. The book that's made from what's saved gives each topic its saved limit. That the board gets that book after each change, and before the next, is only tested.
+- **No tick gets a jump shown.** Jumps are worked out exactly, and a tick moves a level only to a figure that the board keeps and that passes its limit. Time and watchers leave the levels alone. New definitions keep a level exactly when the topic keeps its feed, and `TRUST` changes only its own topic's level, and no figure. The board lists every suspect base topic and no others. The text and order of the reply to `SUSPECTS` are only tested, and so is which error a refused `TRUST` or `LIMIT` gets.
+- **A saved limit never outlives its topic, or excludes its `SET` amount,** starting from an empty data folder or one with no limits. A redefinition leaves it as it is.
 - **No formula depends on itself,** by any chain, on the board or in what's saved. Starting from an empty data folder, no change can save a cycle or a formula that names an undefined topic. That a saved formula reads back the same is only tested.
-- **The catalog refuses nothing else,** apart from a 10,001st topic and a `DROP` of one that isn't there. A change that it accepts affects just its own topic, and the book that's made from it has every definition and no others. A library sorts the definitions, and its answer is checked on every call, so a wrong one would be a panic. That this never happens is only tested, and so is `ERR unknown_feed`.
-- **A change can't pass unnoticed.** Every saved edit raises the revision that the board follows. Each of the hub's changes to the board's definitions or figures raises the batch number, and none lowers it. A heartbeat is chosen only when the board still has the readings of that connection's last batch. Waking the board and the connections when those numbers rise is only tested.
+- **The catalog refuses nothing else,** apart from a 10,001st topic, a `DROP` or `LIMIT` of one that isn't there, and a `SET` amount and a range that exclude each other. A change that it accepts affects just its own topic, and the book that's made from it has every definition and no others. A library sorts the definitions, and its answer is checked on every call, so a wrong one would be a panic. That this never happens is only tested, and so is `ERR unknown_feed`.
+- **A change can't pass unnoticed.** Every saved edit raises the revision that the board follows. Each of the hub's changes to the board's definitions, limits, figures or levels raises the batch number, and none lowers it. A heartbeat is chosen only when the board still has the readings of that connection's last batch. Waking the board and the connections when those numbers rise is only tested.
 - **The topics that the board calculates** are exactly those that it's told are watched, and all that they're built on. Keeping track of who watches what is only tested, and so is skipping a formula whose inputs haven't changed.
-- **Only the office's requests change or list the definitions,** and a change gets `OK` only once the store has confirmed it. A feed can't watch anything. A client gets a role and a name only if the library's check of that role's tokens passed. That check itself is only tested, and so is refusing to start with missing, shared or short tokens.
+- **Only the office's requests change or list the definitions and limits,** or are carried out as `TRUST` or `SUSPECTS`. A change of definition or limit gets `OK` only once the store has confirmed it. A feed can't watch anything. A client gets a role and a name only if the library's check of that role's tokens passed. That check itself is only tested, and so is refusing to start with missing, shared or short tokens.
 - **Only a figure's own feed changes it or makes it fresh.** A tick is applied only under its own feed's name, and the board accepts it exactly when at least one of its topics is that feed's. In one step, it then sets all of that feed's figures in the tick that aren't stale or overtaken, and no others, and lists the other topics in order. That the reply gives that list is only tested.
 - **Counters keep to their share.** A counter is served only once it has got a place, and no other client takes one. A place is refused exactly when it would take the counters past seven eighths of the connections. Giving or freeing a place leaves the others alone. That a connection keeps its place until it ends, and then frees it, is only tested, and so is the number of connections that the share is taken from.
 
 The proofs about saving and roles assume that some unproved library code, such as the store's, works as its authors say.
 
-The rest is only tested. That includes reading requests, writing batches and when they're sent, the limits on slow connections, that confirmed definitions survive a crash, and that no token is logged or saved. The tests run the whole server on a simulated network, disk and clock, and compare its timers with a plain model. test/exact_rates.py sends the built program random ticks, definitions and watch lists, good and bad, from two feeds, the office and three counters, and checks each reply and batch against Python. slow/largest.stet, which has to be started by hand, runs it with 10,000 of the longest formulas, a tick that's full of skipped topics, and a feed that outruns it. test/crowd.stet fills it with counters under a small memory limit, and then signs in a feed and the office.
+The rest is only tested. That includes reading requests, writing batches and when they're sent, the limits on slow connections, that confirmed definitions and limits survive a crash, and that no token is logged or saved. The tests run the whole server on a simulated network, disk and clock, and compare its timers with a plain model. test/exact_rates.py sends the built program random ticks, definitions, limits, trusted amounts and watch lists, good and bad, from two feeds, the office and three counters, and checks each reply and batch against Python. slow/largest.stet, which has to be started by hand, runs it with 10,000 of the longest formulas, each with a limit, a tick that's full of skipped topics, a feed that outruns it, and 10,000 suspects. test/crowd.stet fills it with counters under a small memory limit, and then signs in a feed and the office.
 
 ## How it's built
-- **fractions**, **formulas**, **books**, **plans** and **boards** are the core, in that order, and nothing in them waits.
-- **catalog** saves the definitions. **hub** holds the live board and its timers, with **audience** for who is watching.
+- **fractions**, **formulas**, **limits**, **books**, **plans** and **boards** are the core, in that order, and nothing in them waits.
+- **catalog** saves the definitions and limits. **hub** holds the live board and its timers, with **audience** for who is watching.
 - **talk** handles a connection, with **protocol** for its lines, **access** for its role, **places** for the counters' share, **arrivals** for its ticks' ages and **watchers** for its batches.

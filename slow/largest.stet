@@ -1,7 +1,8 @@
 // Runs the built broker with a full book: one chain of the longest formulas, all of which every
-// tick recalculates, and many counters that each have the longest watch list.
+// tick recalculates, and many counters that each have the longest watch list. Every topic has a
+// limit. At the end they all become base topics, and are all suspect at once.
 //
-// It takes over a minute, so the gate doesn't run it. From the project's top:
+// It takes a few minutes, so the gate doesn't run it. From the project's top:
 //
 //     stet build && stet build slow/largest.stet --dev -o tmp/largest
 //     (top=$PWD; cd "$(mktemp -d)" && PROGRAM="$top/tmp/main" PORT=7000 "$top/tmp/largest")
@@ -29,6 +30,34 @@ fn define_topics(edit office: Client) {
   }
 
   office.ask("SET one_more 1", "ERR too_many_topics")
+}
+
+const widest: Str = "-92233720368.54775808 TO 92233720368.54775807 JUMP 99.99999999%"
+
+fn limit_topics(edit office: Client) {
+  for number in 0..topic_count { office.ask("LIMIT {topic(number)} {widest}", "OK") }
+}
+
+// A jump withdraws the whole chain, and TRUST brings it back.
+fn jump_and_trust(edit office: Client, edit feed: Client, edit client: Client) {
+  feed.ask("TICK t0=70000", "OK")
+  _ = client.line()
+  for number in watch_list(0) { client.expect_line("WITHDRAWN {topic(number)} suspect") }
+  client.expect_line("END")
+  office.ask("TRUST t0 70000", "OK")
+  expect_batch(edit client, 0, 70000)
+}
+
+fn names_in_order() -> List<Text> {
+  List.filled_by(topic_count, number => topic(number)).sorted()
+}
+
+fn make_all_suspect(edit office: Client, edit feed: Client) {
+  for name in names_in_order() {
+    office.ask("BASE {name} FROM market QUIET 3600s", "OK")
+    feed.ask("TICK {name}=92233720368.54775807", "OK")
+    office.ask("TRUST {name} -92233720368.54775808", "OK")
+  }
 }
 
 fn expect_batch(edit client: Client, counter: Int, rupees: Int) {
@@ -73,6 +102,7 @@ fn timed<E>(label: Str, work: fn() fails E) {
 fn exercise(port: net.Port) {
   var office = Client(port, "office"), feed = Client(port, "feed"), counters = List<Client>()
   timed("defining", () => define_topics(edit office))
+  timed("limiting", () => limit_topics(edit office))
 
   // The longest line that's allowed, with spaces to fill it.
   feed.ask("TICK t0=7000".pad_end(16 << 10), "OK")
@@ -94,12 +124,24 @@ fn exercise(port: net.Port) {
   })
 
   timed("listing", () => {
-    office.ask("LIST", "OK {topic_count}")
+    office.ask("LIST", "OK {2 * topic_count}")
     for _ in 0..topic_count { _ = office.line() }
+    for name in names_in_order() { office.expect_line("LIMIT {name} {widest}") }
   })
 
+  timed("trusting", () => jump_and_trust(edit office, edit feed, edit counters[0]))
+  office.ask("TRUST t0 8000", "OK")
   counters.clear()
   timed("outrunning", () => outrun(edit office, edit feed))
+
+  office = Client(port, "office")  // The old connection is still watching.
+  timed("making suspects", () => make_all_suspect(edit office, edit feed))
+  timed("listing suspects", () => {
+    office.ask("SUSPECTS", "OK {topic_count}")
+    for name in names_in_order() {
+      office.expect_line("{name} 92233720368.54775807 jump -92233720368.54775808")
+    }
+  })
 }
 
 fn main() { harness.with_broker([], exercise) }
