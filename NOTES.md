@@ -1,13 +1,13 @@
 # Notes
 
 ## Open questions about the spec
-- Does "the old reasons come first" also rank a formula's inputs? It's taken to be about the formula's own range, since `suspect` is passed on "like any other reason". So a formula whose first input is suspect and whose second is quiet is `suspect`.
-- Should a figure stop being the level when a later range excludes it? It's taken to stay, since it wasn't suspect when it came. So if a wrong 265 is shown, and the office then sets 1500 to 5000 with a `JUMP`, the right 2650 is a jump until the office sends `TRUST`.
+- Should a withdrawal wait for a connection's pace? It's taken not to, whatever its reason, since it isn't a change in price, and rule 3 would otherwise be broken for up to five minutes. The batch has the whole newest set, as rule 1 needs, so other prices on the list can move with it.
+- Should a rate that comes back wait for the pace? It's taken to wait, as a change in price, so that a feed that keeps failing and recovering can't bring new prices early. So after one bad figure, a counter at `EVERY 300s` is without that rate for five minutes, unless it sends `WATCH` again.
 
 ## Rules that must always hold
 1. A batch never mixes results from old and new values of the same input.
 2. A rate is its formula's exact value, rounded once, in the stated way.
-3. When a feed goes quiet, every rate built on it is withdrawn until fresh figures arrive.
+3. When a feed goes quiet, every rate built on it is withdrawn until fresh figures arrive. No pace delays a withdrawal.
 4. A formula that depends on itself is refused. What's saved never has one, or one that names an undefined topic.
 5. Only what someone is watching, and what that is built on, is recalculated.
 6. Only the back office changes a definition or a limit, or sets a level by `TRUST`, and only a figure's own feed changes it or makes it fresh.
@@ -17,6 +17,9 @@
 10. No batch has a rate that's outside its topic's limit at that moment, or one that's built, by any chain, on a suspect topic.
 11. A feed can't get a jump shown by repeating it, reconnecting or going quiet.
 12. Nothing that's within its limits, and built on nothing suspect, is withdrawn as `suspect`.
+13. A change in price never brings a paced connection a batch early.
+14. When a paced connection's time is up, it gets the newest set, even if no further tick comes.
+15. One connection's pace never delays another's batches.
 
 ## Other rules
 - A tick's figures for its feed's own base topics are applied, and every other topic is skipped and named in the reply. A skipped figure isn't kept for later. A stale or overtaken figure doesn't count as skipped.
@@ -24,12 +27,16 @@
 - Each figure goes quiet by itself. So a feed that keeps sending gold but stops sending silver has its silver rates withdrawn.
 - A topic with no limit has no bounds beyond those of an amount. So a faulty gold price of 0 reaches the counters unless the office has set one.
 - Figures are judged, and levels move, whether or not anyone is watching.
+- A level stays when a later range excludes it.
 - From a level of 0, every other figure is a jump.
 - A `JUMP` can be set on any topic, and is kept and listed while it doesn't act.
 - `TRUST` on a base topic with no limit gets `OK`. With no fresh figure, the amount stays the level for a later limit.
 - A formula's step may be finer than a paisa, down to eight places.
 - A tick brings a counter a batch only if one of its readings changed. One whose connection has filled up skips to the newest set, and two feeds' ticks that arrive together may share a batch.
 - The batch after a `WATCH` may repeat the last number.
+- Every batch restarts a paced connection's wait, including one that a withdrawal brought early. A new reason for a withdrawal doesn't wait either.
+- A paced counter keeps its last price while it waits, even if a new limit would exclude that price, so long as the topic still has a rate.
+- A misplaced or malformed `EVERY` is `ERR syntax`, even in a list that also has too many topics.
 - Counters don't confirm batches, and ticks carry no time. README.md gives the limits that follow.
 - A figure's age counts from when the end of its tick reached the broker, by a clock that a change of date doesn't move. Sending the same value again makes it fresh.
 - A tick that's found waiting, because the broker was busy or stopped, counts from when its connection was last seen empty, to within a quarter of a second. It still gets `OK`, but a figure that's already too old isn't shown. So a feed that keeps outrunning the broker has its rates withdrawn now and then.
@@ -37,8 +44,8 @@
 - A `QUIET` time is from one second to 366 days. Changing it applies to the figure that has already arrived, but never brings back one that was withdrawn.
 - A topic that's moved to another feed is withdrawn until that feed publishes it.
 - A formula can name only topics that are already defined, and so can `WATCH`. A counter keeps watching a dropped topic, and gets its rate again if it's defined again.
-- A formula is withdrawn whenever an input is, even one that's multiplied by zero. It gives the reason of the first such input in its text.
-- Definitions and limits change one at a time, so counters may get a batch between two changes. The office gets `OK` once a change is saved and on the board. Changes from several office connections take turns, in the order that they came. While that one change waits for its turn or the disk, its connection gets no batch or heartbeat.
+- A formula is withdrawn whenever an input is, even one that's multiplied by zero. It gives the reason of the first such input in its text, even if that's `suspect`.
+- Definitions and limits change one at a time, so counters may get a batch between two changes. The office gets `OK` once a change is saved and on the board. Changes from several office connections take turns, in the order that they came. While that one change waits for its turn or the disk, its connection gets no batch or heartbeat, even if its pace's time is up.
 - A client has 30 seconds to sign in, and can then stay silent for as long as it likes. One is disconnected if the broker's writes to it are stuck for 15 seconds.
 - The broker lets in one connection for each 512 KB of its memory limit, if it has the file descriptors. Others get `ERR full`.
 - Signed-in counters, whatever their tokens, share seven eighths of those connections, rounded down. Past that, a counter's otherwise good `HELLO` gets `ERR full` and is closed, and nobody who's signed in is put out. A place is free again once its connection ends. Feeds and the office, even one that watches, may use any free connection.
