@@ -87,6 +87,6 @@ pub fn Client.may(self, request: Request) -> Bool {
     :define(_, _) | :drop(_) | :limit(_, _) | :list | :status => @role is :office
     :suspects | :trust(_, _) => @role is :office
     :tick(_) => @role is :feed
-    :watch(_) => @role is :counter | :office
+    :watch(_, _) => @role is :counter | :office
   }
 }

@@ -1022,6 +1022,178 @@ fn the_broker_restarts() {
   expect remaining.starts_with("OK 9\n") and not remaining.contains("LIMIT gold.22k")
 }
 
+// ## Paces
+
+// Sends README.md's definitions and figures, and signs in the counters "a" and "b". The scenario is
+// given the time, in milliseconds, from which its own times count.
+fn with_gold_shop(scenario: fn(Int)) {
+  with_server(() => {
+    expect_ok("office", [
+      "BASE gold.usd FROM metals QUIET 3600s",
+      "BASE usd.inr FROM forex QUIET 3600s",
+      "SET duty 0.06",
+      "SET margin 0.035",
+      "DEFINE gold.24k = gold.usd * usd.inr / 31.1034768 * (1 + duty) ROUND half_up TO 0.01",
+      gold_22k,
+    ])
+    sign_in_feed("metals")
+    sign_in_feed("forex")
+    sign_in_counter("a")
+    sign_in_counter("b")
+    expect_ok("metals", ["TICK gold.usd=2650.25"])
+    expect_ok("forex", ["TICK usd.inr=83.4125"])
+    scenario(checkpoint().at)
+  })
+}
+
+// Returns all that the connection is sent until `ms`. The scene then takes 50 ms to settle.
+fn hear_until(connection: Str, ms: Int) -> Text {
+  write_bytes_until(connection, "", 1ms * (ms - checkpoint().at), _ => false).bytes().utf8_lossy()
+}
+
+// Returns at `ms` exactly, and leaves the last moments before it to the connection's next read.
+fn expect_no_batch_until(connection: Str, ms: Int) {
+  expect batches_in(hear_until(connection, ms - 100)) == []
+  wait_until(ms)
+}
+
+// Expects no batch until `ms`, and then this one, to within 50 ms.
+fn expect_batch_at(connection: Str, ms: Int, rows: Str) {
+  expect batches_in(hear_until(connection, ms - 1)) == []
+  expect batches_in(hear_until(connection, ms + 50)) == [rows]
+}
+
+fn both_golds(pure: Str, alloy: Str) -> Text { "RATE gold.24k {pure}, RATE gold.22k {alloy}" }
+
+// Sends a request that gets OK at `ms`, and expects counter "b" to get this price at once.
+fn change_price_at(ms: Int, connection: Str, request: Str, price: Str) {
+  wait_until(ms)
+  expect_ok(connection, [request])
+  expect batches_in(hear_until("b", ms + 200)) == ["RATE gold.22k {price}"]
+}
+
+fn tick_gold_at(ms: Int, figure: Str, price: Str) {
+  change_price_at(ms, "metals", "TICK gold.usd={figure}", price)
+}
+
+test "a paced counter's prices hold still, while another counter gets every change" {
+  with_gold_shop(began => {
+    changes_wait_for_the_pace(began)
+    a_change_is_undone_and_another_comes_late(began)
+    the_offices_changes_wait_too(began)
+    a_refused_watch_changes_nothing(began)
+    a_new_watch_replaces_the_pace(began)
+    the_pace_and_the_list_are_removed(began)
+  })
+}
+
+fn changes_wait_for_the_pace(began: Int) {
+  expect send("a", "WATCH gold.24k gold.22k EVERY 10s")
+    == "OK\nBATCH 8\nRATE gold.24k 7533.81\nRATE gold.22k 7148.00\nEND"
+  expect send("b", "WATCH gold.22k") == "OK\nBATCH 8\nRATE gold.22k 7148.00\nEND"
+  tick_gold_at(began + 2_000, "2651", "7150.00")
+  tick_gold_at(began + 5_000, "2655", "7161.00")
+  tick_gold_at(began + 8_000, "2660", "7175.00")
+  expect_batch_at("a", began + 10_000, both_golds("7561.53", "7175.00"))
+}
+
+fn a_change_is_undone_and_another_comes_late(began: Int) {
+  tick_gold_at(began + 12_000, "2670", "7201.00")
+  tick_gold_at(began + 14_000, "2660", "7175.00")
+  expect_no_batch_until("a", began + 23_000)
+  tick_gold_at(began + 23_000, "2650.25", "7148.00")
+  expect receive("a") == [both_golds("7533.81", "7148.00")]
+}
+
+fn the_offices_changes_wait_too(began: Int) {
+  change_price_at(began + 25_000, "office", "SET duty 0.10", "7418.00")
+  change_price_at(began + 26_000, "office", "SET margin 0.02", "7310.00")
+  expect_batch_at("a", began + 33_000, both_golds("7818.11", "7310.00"))
+}
+
+const bad_pace: Str = "ERR syntax expected EVERY and then only seconds, from 1s to 300s"
+
+fn a_refused_watch_changes_nothing(began: Int) {
+  expect_no_batch_until("a", began + 35_000)
+  for time in ["0s", "301s", "1.5s", "10"] {
+    expect send("a", "WATCH gold.22k EVERY {time}") == bad_pace
+  }
+
+  expect send("a", "WATCH EVERY 10s gold.22k") == bad_pace
+  expect send("a", "WATCH zinc.usd EVERY 1s") == "ERR unknown_topic zinc.usd"
+  tick_gold_at(began + 36_000, "2651", "7312.00")
+  expect_batch_at("a", began + 43_000, both_golds("7820.32", "7312.00"))
+}
+
+fn a_new_watch_replaces_the_pace(began: Int) {
+  tick_gold_at(began + 45_000, "2655", "7324.00")
+  expect_no_batch_until("a", began + 46_000)
+  expect batches_in(send("a", "WATCH gold.22k EVERY 60s")) == ["RATE gold.22k 7324.00"]
+  tick_gold_at(began + 47_000, "2660", "7337.00")
+  for second in 51..=101 by 5 { expect hear_until("a", began + 1000 * second) == "ALIVE\n" }
+  expect_batch_at("a", began + 106_000, "RATE gold.22k 7337.00")
+}
+
+fn the_pace_and_the_list_are_removed(began: Int) {
+  tick_gold_at(began + 107_000, "2651", "7312.00")
+  expect_no_batch_until("a", began + 108_000)
+  expect batches_in(send("a", "WATCH gold.22k")) == ["RATE gold.22k 7312.00"]
+  tick_gold_at(began + 109_000, "2650.25", "7310.00")
+  expect receive("a") == ["RATE gold.22k 7310.00"]
+  expect_no_batch_until("a", began + 110_000)
+  expect_ok("a", ["WATCH EVERY 10s"])
+  tick_gold_at(began + 111_000, "2651", "7312.00")
+  expect hear_until("a", began + 140_000) == ""
+}
+
+test "a pace is from 1 to 300 seconds, comes last, and isn't among the 200 topics" {
+  with_server(() => {
+    names = List.filled_by(200, i => "t{i}")
+    for name in names { expect_ok("office", ["SET {name} 1"]) }
+    watch = "WATCH {names.join(" ")}"
+    for rest in ["", "s", "-1s", "+1s", "1m", "10 s", "1s t0", "1s EVERY 1s", "{"9".repeat(30)}s"] {
+      expect send("office", "{watch} EVERY {rest}") == bad_pace
+    }
+
+    expect send("office", "{watch} more EVERY 1s") == "ERR too_many_topics"
+    expect send("office", "{watch} more EVERY 0s") == bad_pace
+    expect batches_in(send("office", "{watch} EVERY {each(1, 300)}s"))
+      == [names.map(name => "RATE {name} 1.00").join(", ")]
+  })
+}
+
+test "a withdrawal doesn't wait for the pace, and brings the newest set with it" {
+  (connection, request, reason) = each(
+    ("office", "BASE spot FROM forex QUIET 30s", "quiet"),
+    ("metals", "TICK spot=9000", "suspect"),
+    ("office", "LIMIT ring 1 TO 2", "suspect"),
+    ("office", "DEFINE ring = 1 / 0 ROUND up TO 1", "division_by_zero"),
+    ("office", "SET margin 90000000000", "out_of_range"),
+    ("office", "DROP ring", "undefined"),
+  )
+  with_shop(() => {
+    publish_all()
+    expect_ok("office", ["LIMIT spot 1 TO 1000"])
+    _ = open_counter("bandra", "ring inr EVERY 300s")
+    expect_ok("forex", ["TICK inr=81"])
+    expect receive("bandra") == []
+    expect_ok(connection, [request])
+    expect receive("bandra") == ["WITHDRAWN ring {reason}, RATE inr 81.00"]
+  })
+}
+
+test "a quiet feed's rate leaves a paced counter on time, and comes back at its pace" {
+  with_shop(() => {
+    ticked = checkpoint().at
+    expect_ok("metals", ["TICK spot=91"])
+    wait(25s)
+    expect open_counter("bandra", "spot EVERY 20s") == ["RATE spot 91.00"]
+    expect_batch_at("bandra", ticked + 30_000, "WITHDRAWN spot quiet")
+    expect_ok("metals", ["TICK spot=92"])
+    expect_batch_at("bandra", ticked + 50_000, "RATE spot 92.00")
+  })
+}
+
 // ## Races and failures
 
 type Hundredths = Decimal(2)

@@ -8,7 +8,7 @@ import ./hub { Batch, Status }
 import ./limits { Limit, Percent }
 import ./names { Name }
 import ./rejection { Rejection }
-import ./watchers { Push }
+import ./watchers { Pace, Push }
 
 const max_watched = 200
 
@@ -21,7 +21,7 @@ pub type Request =
   | suspects
   | trust(name: Name, amount: Amount)
   | tick(figures: Map<Name, Amount>)
-  | watch(names: List<Name>)
+  | watch(names: List<Name>, pace: Pace?)
 
 // ## Requests
 
@@ -42,7 +42,7 @@ pub fn parse(line: [u8]) -> Request {
     ["STATUS"] => :status
     ["SUSPECTS"] => :suspects
     ["TRUST", name, amount] => :trust(parse_name(name), parse_amount(amount))
-    ["WATCH", ..] => :watch(parse_watch_list(words[1..]))
+    ["WATCH", ..] => parse_watch(words[1..])
     ["TICK", _, ..] => :tick(parse_figures(words[1..]))
     [command, ..] if usage(command) is some(form) => fail Rejection.syntax("expected {form}")
     else => fail Rejection.unknown_command
@@ -81,6 +81,22 @@ fn parse_figures(words: [Str]) -> Map<Name, Amount> {
   }
 
   figures
+}
+
+fn parse_watch(words: [Str]) -> Request {
+  at = words.find("EVERY") else return :watch(parse_watch_list(words), none)
+  pace = parse_pace(words[at + 1..])
+  :watch(parse_watch_list(words[..at]), pace)
+}
+
+fn parse_pace(words: [Str]) -> Pace {
+  if words is [word]
+      and word.strip_suffix("s")?.parse_digits(10) is some(count)
+      and Pace.of(count) is some(pace) {
+    return pace
+  }
+
+  fail Rejection.syntax("expected EVERY and then only seconds, from 1s to 300s")
 }
 
 fn parse_watch_list(words: [Str]) -> List<Name> {

@@ -62,7 +62,9 @@ pub fn handle_connection(edit connection: listener.Connection, keyring: Keyring)
 fn serve_client(edit connection: listener.Connection, client: Client, keyring: Keyring) {
   var watcher = Watcher(), arrivals = Arrivals()
   loop {
-    if watcher.next_push() is some(push) { connection.send(protocol.push_lines(push)) }
+    if watcher.next_push(Clock.monotonic()) is some(push) {
+      connection.send(protocol.push_lines(push))
+    }
 
     connection.flush()  // The next request may be here already, and may wait for the disk.
     connection.mark_idle()
@@ -74,8 +76,7 @@ fn serve_client(edit connection: listener.Connection, client: Client, keyring: K
       Clock.monotonic()
     }
 
-    line =
-      connection.read_line_or(max_line_size, hub.changed, () => watcher.has_news()) else continue
+    line = read_line_or_news(edit connection, watcher) else continue
     reply = respond(client, protocol.parse(line), arrived_at, edit watcher, keyring) catch e {
       match e {
         // The client may be speaking another protocol, so its later lines mustn't run as commands.
@@ -91,6 +92,26 @@ fn serve_client(edit connection: listener.Connection, client: Client, keyring: K
 
     connection.send("{reply}\n")
   }
+}
+
+// Returns none if the watcher may have something to push before a whole line has arrived.
+fn read_line_or_news(edit connection: listener.Connection, watcher: Watcher) -> List<u8>? {
+  // `read_line_or` has no timer. So while a batch is held back, it's called only if it won't wait.
+  if watcher.due_at() is some(due) and not has_whole_line(connection) {
+    _ = connection.wait_for_more_input_or(
+      hub.changed,
+      due - Clock.monotonic(),
+      () => watcher.has_news(Clock.monotonic()),
+    )
+    return none
+  }
+
+  connection.read_line_or(max_line_size, hub.changed, () => watcher.has_news(Clock.monotonic()))
+}
+
+// It's also true if there's too much for one line, allowing for the CR of a CR LF.
+fn has_whole_line(connection: listener.Connection) -> Bool {
+  connection.buffered().has('\n') or connection.buffered_size() > max_line_size + 1
 }
 
 fn respond(
@@ -137,8 +158,8 @@ fn respond(
       hub.trust(name, amount)
       "OK"
     }
-    :watch(names) => {
-      watcher.watch(names)
+    :watch(names, pace) => {
+      watcher.watch(names, pace)
       "OK"
     }
     :tick(figures) => protocol.tick_reply(hub.publish(client.name, figures, arrived_at))

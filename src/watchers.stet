@@ -2,7 +2,8 @@
 //
 // A watcher has no queue of updates. When the board changes, it reads all of its topics at one
 // moment, and that's its next batch. So a slow counter holds nobody up, and once it has read
-// what its socket held, it skips to the newest set.
+// what its socket held, it skips to the newest set. One with a pace skips to it in the same way,
+// when its wait ends.
 import ./audience { WatcherId }
 import ./hub { Batch }
 import ./names { Name }
@@ -13,49 +14,85 @@ unique type Seat { id: WatcherId } cleanup hub.leave(id)
 
 pub type Push = batch(Batch) | heartbeat
 
+// The seconds after each batch in which a change in price doesn't bring another.
+pub type Pace = Int where 1 <= it <= 300
+
 pub unique type Watcher {
   seat: Seat,
   names: List<Name> = [],
   seen_version: Int? = none,
   seen_beats: Int = 0,
   sent: List<(Name, Reading)> = [],
+  pace: Pace? = none,
+  wait_ends: MonotonicTime = MonotonicTime.distant_past(),
+  is_behind: Bool = false,  // The board had other prices than `sent` when it was last read.
 }
 
 pub fn Watcher.new() -> Watcher { Watcher { seat: Seat { id: hub.join() } } }
 
-// Replaces the list of topics. A batch follows, even if it's the same list.
-pub fn Watcher.watch(edit self, take names: List<Name>) {
+// Replaces the list of topics and the pace. A batch follows, even if it's the same list.
+pub fn Watcher.watch(edit self, take names: List<Name>, pace: Pace?) {
   hub.watch(@seat.id, names)
   @names = names
   @seen_version = none
   @sent = []
+  @pace = pace
+  @wait_ends = MonotonicTime.distant_past()
+  @is_behind = false
 }
 
-pub fn Watcher.has_news(self) -> Bool {
-  not @names.is_empty() and (@seen_version != hub.version() or @seen_beats != hub.beats())
+// When the batch that's being held back has to go, if there is one.
+pub fn Watcher.due_at(self) -> MonotonicTime? {
+  if @is_behind { @wait_ends } else { none }
 }
 
-// A heartbeat is sent only when the client already has the board's readings of its topics, so it
-// never vouches for an old batch.
-pub fn Watcher.next_push(edit self) -> Push? {
+fn Watcher.is_due(self, now: MonotonicTime) -> Bool { @is_behind and now >= @wait_ends }
+
+pub fn Watcher.has_news(self, now: MonotonicTime) -> Bool {
+  not @names.is_empty()
+    and (@seen_version != hub.version() or @seen_beats != hub.beats() or @is_due(now))
+}
+
+// A heartbeat is sent only when the client already has the board's readings of its topics, apart
+// from prices that its pace holds back. So it never vouches for a rate that has been withdrawn.
+pub fn Watcher.next_push(edit self, now: MonotonicTime) -> Push? {
   claim before hub.batch(names) { names == old @names }
   claim match result {
     some(:batch(batch)) =>
       last hub.batch returned latest and identical(batch, latest) and @sent == batch.rows
     some(:heartbeat) =>
-      last hub.batch returned latest and latest.rows == @sent and @sent == old @sent
-    none => @sent == old @sent and every hub.batch returned latest { latest.rows == @sent }
+      last hub.batch returned latest and @may_go_without(latest, now) and @sent == old @sent
+    none => @sent == old @sent and every hub.batch returned latest { @may_go_without(latest, now) }
   }
 
-  if not @has_news() { return none }
+  if not @has_news(now) { return none }
   batch = hub.batch(@names)
   has_beat = @seen_beats != hub.beats()
   @seen_beats = hub.beats()
   @seen_version = batch.version
-  if batch.rows != @sent {
+  @is_behind = batch.rows != @sent
+  if @is_behind and (now >= @wait_ends or has_new_withdrawal(batch.rows, @sent)) {
     @sent = batch.rows
+    @is_behind = false
+    if @pace is some(pace) { @wait_ends = Clock.monotonic() + Duration.from_seconds(pace) }
     return :batch(batch)
   }
 
   if has_beat { :heartbeat } else { none }
+}
+
+// A withdrawal never waits for the pace, or the counter would go on selling at that rate.
+fn has_new_withdrawal(rows: [(Name, Reading)], sent: [(Name, Reading)]) -> Bool {
+  for at, row in rows {
+    if row.1 is :withdrawn(_) and row != sent[at] { return true }
+  }
+
+  false
+}
+
+// The client has this batch's readings already, or is still waiting and lacks only its prices.
+spec fn Watcher.may_go_without(self, batch: Batch, now: MonotonicTime) -> Bool {
+  batch.rows == @sent
+    or (now < @wait_ends
+      and every at, row in batch.rows { row.1 is :rate(_) or @sent.get(at) == row })
 }
