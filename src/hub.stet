@@ -86,12 +86,16 @@ fn Live.catch_up(edit self, edit tx: Tx) {
 
 spec fn Live.is_up_to_date(self) -> Bool { last Clock.monotonic returned now and @board.now == now }
 
+pub fn catch_up() {
+  shared_state.change(Hub, (live, tx) => live.catch_up(edit tx))
+}
+
 // Withdraws each figure when its time is up, until it's canceled.
 pub fn expire_figures() {
   while not tasks.is_canceled() {
     due = next_expiry()
     _ = changed.wait_until(due - Clock.monotonic(), () => next_expiry() < due)
-    shared_state.change(Hub, (live, tx) => live.catch_up(edit tx))
+    catch_up()
   }
 }
 

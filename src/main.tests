@@ -1194,6 +1194,19 @@ test "a quiet feed's rate leaves a paced counter on time, and comes back at its 
   })
 }
 
+// The freeze begins at each point between two heartbeats, so that any timer can be the first due.
+test "when a frozen broker wakes, a held price whose figure has run out isn't sent" {
+  with_shop(() => {
+    publish_all()
+    wait(1s * each(0..5))
+    _ = open_counter("bandra", "spot EVERY 1s")
+    expect_ok("metals", ["TICK spot=91"])
+    main_host().pause(40s)
+    simulate(only: [], () => wait(41s))
+    expect receive("bandra") == ["WITHDRAWN spot quiet"]
+  })
+}
+
 // ## Races and failures
 
 type Hundredths = Decimal(2)

@@ -57,6 +57,7 @@ pub fn Watcher.has_news(self, now: MonotonicTime) -> Bool {
 // from prices that its pace holds back. So it never vouches for a rate that has been withdrawn.
 pub fn Watcher.next_push(edit self, now: MonotonicTime) -> Push? {
   claim before hub.batch(names) { names == old @names }
+  claim before hub.batch(_) { not (old self).is_due(now) or hub.Live.catch_up returned _ }
   claim match result {
     some(:batch(batch)) =>
       last hub.batch returned latest and identical(batch, latest) and @sent == batch.rows
@@ -66,6 +67,11 @@ pub fn Watcher.next_push(edit self, now: MonotonicTime) -> Push? {
   }
 
   if not @has_news(now) { return none }
+
+  // If the broker was held up, this connection may have woken before the timer that withdraws old
+  // figures.
+  if @is_due(now) { hub.catch_up() }
+
   batch = hub.batch(@names)
   has_beat = @seen_beats != hub.beats()
   @seen_beats = hub.beats()
