@@ -1207,6 +1207,78 @@ test "when a frozen broker wakes, a held price whose figure has run out isn't se
   })
 }
 
+// Opens the counter "bandra" at a pace, with a price of 91 held back. Returns when that's due.
+fn hold_a_price(seconds: Int) -> Int {
+  expect_ok("office", ["BASE spot FROM metals QUIET 3600s"])
+  publish_all()
+  sign_in_counter("bandra")
+  due = checkpoint().at + 1000 * seconds
+  expect batches_in(send("bandra", "WATCH spot EVERY {seconds}s")) == ["RATE spot 90.00"]
+  expect_ok("metals", ["TICK spot=91"])
+  due
+}
+
+test "part of a line doesn't delay a held batch, and is carried out when it ends" {
+  with_shop(() => {
+    due = hold_a_price(10)
+    (start, end) = each(("WATCH in", "r"), ("{"WATCH inr".pad_end(16 << 10)}\r", ""))
+    _ = write_bytes("bandra", start, 100ms)
+    expect_batch_at("bandra", due, "RATE spot 91.00")
+    expect batches_in(send("bandra", end)) == ["RATE inr 80.00"]
+  })
+}
+
+test "while a batch is held, a line is still limited to 16 KB and 30 seconds" {
+  with_shop(() => {
+    _ = hold_a_price(each(10, 300))
+    if each(true, false) {
+      reply = write_bytes("bandra", "WATCH".pad_end((16 << 10) + 2), 1s)
+      expect reply.bytes() == "ERR too_long\n" and reply.is_closed()
+    } else {
+      piece = each("", " ")
+      _ = write_bytes("bandra", "WATCH", 100ms)
+      for _ in 0..4 {
+        expect not write_bytes_until("bandra", piece, 7s, _ => false).is_closed()
+      }
+
+      expect write_bytes_until("bandra", piece, 3s, _ => false).is_closed()
+    }
+  })
+}
+
+test "a held batch keeps neither a counter that hangs up, nor a broker that's shutting down" {
+  with_shop(() => {
+    _ = hold_a_price(300)
+    since = checkpoint()
+    if each(true, false) {
+      close("bandra")
+      expect send("office", "STATUS").contains(" watched=0 ")
+    } else {
+      send_sigterm()
+      expect since.exit_codes() == [0]
+    }
+
+    expect checkpoint().at - since.at < 1000
+  })
+}
+
+test "the office may watch at a pace, and its requests are answered while it waits" {
+  with_shop(() => {
+    due = checkpoint().at + 2_000
+    expect batches_in(send("office", "WATCH margin EVERY 2s")) == ["RATE margin 0.10"]
+    expect send("office", "SET margin 0.2\nSET margin 0.3\nSUSPECTS") == "OK\nOK\nOK 0"
+    expect_batch_at("office", due, "RATE margin 0.30")
+  })
+}
+
+test "an empty list drops the batch that was being held" {
+  with_shop(() => {
+    due = hold_a_price(2)
+    expect_ok("bandra", [each("WATCH", "WATCH EVERY 1s")])
+    expect hear_until("bandra", due + 10_000) == ""
+  })
+}
+
 // ## Races and failures
 
 type Hundredths = Decimal(2)
