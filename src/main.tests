@@ -1279,6 +1279,105 @@ test "an empty list drops the batch that was being held" {
   })
 }
 
+type Price = Int where 1 <= it <= 4
+type ShortPace = Int where 1 <= it <= 5
+type Branch = bandra | dadar
+type Move = tick(Price) | set_margin(Price) | watch(Branch, ShortPace?) | idle
+type Moves = List<Move> where it.size <= 20
+
+// Its times are in milliseconds.
+data ModelCounter { pace: Int = 0, last_at: Int = 0, batches: List<Text> = [] }
+
+fn ModelCounter.show(edit self, spot: Str, margin: Str, now: Int) {
+  @batches.push("{spot}, {margin}")
+  @last_at = now
+}
+
+fn ModelCounter.look(edit self, spot: Str, margin: Str, now: Int) {
+  last = @batches.last() else return
+  is_withdrawal = spot.starts_with("WITHDRAWN") and not last.starts_with(spot)
+  if last != "{spot}, {margin}" and (is_withdrawal or now - @last_at >= @pace) {
+    @show(spot, margin, now)
+  }
+}
+
+// A turn is a little over a second, so no move ties with an expiry or the end of a wait.
+const turn_ms = 1030
+
+test "through any prices, withdrawals and paces, two counters get a plain model's batches" (
+  moves: Moves,
+) {
+  with_shop(() => {
+    expect_ok("office", ["BASE spot FROM metals QUIET 4s", "LIMIT spot 1 TO 3"])
+    for branch in Branch.all { sign_in_counter(branch.name) }
+    var model = Branch.all.map(_ => ModelCounter {}), heard = Branch.all.map(_ => List<Text>())
+    var spot = "WITHDRAWN spot quiet", margin = "RATE margin 0.10", ticked_at = 0
+    began = checkpoint().at
+    opening: List<Move> = [:tick(1), :watch(:bandra, 3), :watch(:dadar, 2)]
+    for turn, move in opening + moves + List.filled(10, Move.idle) {
+      start = turn * turn_ms
+      wait_until(began + start)
+      match move {
+        :tick(price) => {
+          expect_ok("metals", ["TICK spot={price}"])
+          spot = if price > 3 { "WITHDRAWN spot suspect" } else { "RATE spot {price}.00" }
+          ticked_at = start
+        }
+        :set_margin(amount) => {
+          expect_ok("office", ["SET margin {amount}"])
+          margin = "RATE margin {amount}.00"
+        }
+        :watch(branch, pace) => {
+          ending = if pace is some(seconds) { " EVERY {seconds}s" } else { "" }
+          heard[Int(branch)] += batches_in(send(branch.name, "WATCH spot margin{ending}"))
+          model[Int(branch)].pace = 1000 * (pace else 0)
+          model[Int(branch)].show(spot, margin, start)
+        }
+        :idle => {}
+      }
+
+      for now in start..start + turn_ms by 10 {
+        if now - ticked_at >= 4000 { spot = "WITHDRAWN spot quiet" }
+        for edit counter in model { counter.look(spot, margin, now) }
+      }
+    }
+
+    for at, branch in Branch.all { expect heard[at] + receive(branch.name) == model[at].batches }
+  })
+}
+
+test "however feeds, the office and counters interleave, each counter keeps its own pace" {
+  with_shop(() => {
+    publish_all()
+    _ = open_counter("unpaced", "ring")
+    _ = open_counter("slow", "ring EVERY 20s")
+    for counter in ["bandra", "dadar"] { sign_in_counter(counter) }
+    began = checkpoint().at
+    _ = send("bandra", "WATCH ring EVERY 10s")
+    replies = simulate(
+      only: [],
+      () => tasks.map(
+        [
+          ("metals", "TICK spot=91\nTICK spot=92\nTICK spot=93"),
+          ("forex", "TICK inr=81\nTICK inr=82\nTICK inr=83"),
+          ("office", "SET margin 0.2\nSET margin 0.3"),
+          ("dadar", "WATCH ring EVERY 300s\nWATCH ring EVERY 1s"),
+        ],
+        ((connection, requests)) => send(connection, requests),
+      ),
+    )
+
+    newest = "RATE ring 10040.00"
+    wait(2s)
+    expect receive("unpaced").last() == newest
+    expect (batches_in(replies[3]) + receive("dadar")).last() == newest
+    expect_batch_at("bandra", began + 10_000, newest)
+    expect receive("slow") == []
+    wait(10s)
+    expect receive("slow") == [newest]
+  })
+}
+
 // ## Races and failures
 
 type Hundredths = Decimal(2)
