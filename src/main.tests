@@ -1194,6 +1194,17 @@ test "a quiet feed's rate leaves a paced counter on time, and comes back at its 
   })
 }
 
+test "a new reason for a withdrawal doesn't wait for the pace either" {
+  with_shop(() => {
+    expect_ok("office", ["LIMIT spot 1 TO 1000"])
+    _ = open_counter("bandra", "spot EVERY 300s")
+    expect_ok("metals", ["TICK spot=9000"])
+    expect receive("bandra") == ["WITHDRAWN spot suspect"]
+    wait(30s)
+    expect receive("bandra") == ["WITHDRAWN spot quiet"]
+  })
+}
+
 // The freeze begins at each point between two heartbeats, so that any timer can be the first due.
 test "when a frozen broker wakes, a held price whose figure has run out isn't sent" {
   with_shop(() => {
