@@ -27,11 +27,25 @@ pub unique type Watcher {
   wait_ends: MonotonicTime = MonotonicTime.distant_past(),
   is_behind: Bool = false,  // The board had other prices than `sent` when it was last read.
 }
+  // Nothing is held back from a connection with no pace.
+  claim if @pace is none {
+    @wait_ends == MonotonicTime.distant_past() and not @is_behind
+  }
 
 pub fn Watcher.new() -> Watcher { Watcher { seat: Seat { id: hub.join() } } }
 
 // Replaces the list of topics and the pace. A batch follows, even if it's the same list.
 pub fn Watcher.watch(edit self, take names: List<Name>, pace: Pace?) {
+  claim if succeeds {
+    @names == old names
+      and @pace == pace
+      and @sent.is_empty()
+      and @seen_version is none
+      and @wait_ends == MonotonicTime.distant_past()
+  } else {
+    identical(self, old self)
+  }
+
   hub.watch(@seat.id, names)
   @names = names
   @seen_version = none
@@ -65,6 +79,30 @@ pub fn Watcher.next_push(edit self, now: MonotonicTime) -> Push? {
       last hub.batch returned latest and @may_go_without(latest, now) and @sent == old @sent
     none => @sent == old @sent and every hub.batch returned latest { @may_go_without(latest, now) }
   }
+
+  // Only a withdrawal that the client hasn't had brings a batch early, and no set is sent twice.
+  claim if result is some(:batch(batch)) {
+    batch.rows != old @sent
+      and (now >= old @wait_ends
+        or any at, row in batch.rows { row.1 is :withdrawn(_) and (old @sent).get(at) != row })
+  }
+
+  // Each batch starts a whole wait, and nothing else moves it.
+  claim @pace == old @pace and @names == old @names
+  claim if result is some(:batch(_)) and @pace is some(pace) {
+    last Clock.monotonic returned sent_at and @wait_ends == sent_at + Duration.from_seconds(pace)
+  } else {
+    @wait_ends == old @wait_ends
+  }
+
+  // A price that's held back is due when the wait ends, and the board is then read again whether or
+  // not it has changed.
+  claim every hub.batch returned latest { latest.rows == @sent or @due_at() == @wait_ends }
+  claim if (old self).due_at() is some(due) and now >= due and not @names.is_empty() {
+    hub.batch returned _
+  }
+
+  claim hub.batch called or identical(self, old self)
 
   if not @has_news(now) { return none }
 
