@@ -1,6 +1,7 @@
 // Runs the built broker with a full book: one chain of the longest formulas, all of which every
-// tick recalculates, and many counters that each have the longest watch list. Every topic has a
-// limit. At the end they all become base topics, and are all suspect at once.
+// tick recalculates, and many counters that each have the longest watch list, first with no pace
+// and then with one. Every topic has a limit. At the end they all become base topics, and are all
+// suspect at once.
 //
 // It takes a few minutes, so the gate doesn't run it. From the project's top:
 //
@@ -19,6 +20,10 @@ fn topic(number: Int) -> Text { "t{number}" }
 
 fn watch_list(counter: Int) -> List<Int> {
   List.filled_by(watch_count, i => topic_count - 1 - (counter + 49 * i))
+}
+
+fn watch_request(counter: Int) -> Text {
+  "WATCH {watch_list(counter).map(number => topic(number)).join(" ")}"
 }
 
 fn define_topics(edit office: Client) {
@@ -69,6 +74,25 @@ fn expect_batch(edit client: Client, counter: Int, rupees: Int) {
   client.expect_line("END")
 }
 
+// The first counter keeps no pace, and gets each tick. The others get just the last.
+fn keep_a_pace(edit feed: Client, edit counters: List<Client>, rupees: Int) {
+  began = Clock.monotonic()
+  for counter in 1..counter_count {
+    counters[counter].ask("{watch_request(counter)} EVERY 20s", "OK")
+    expect_batch(edit counters[counter], counter, rupees)
+  }
+
+  for rise in 1..=3 {
+    feed.ask("TICK t0={rupees + rise}", "OK")
+    expect_batch(edit counters[0], 0, rupees + rise)
+  }
+
+  for counter in 1..counter_count {
+    expect_batch(edit counters[counter], counter, rupees + 3)
+    if Clock.monotonic() - began < 20s { panic("a batch came early") }
+  }
+}
+
 // One figure of the feed's own, after as many formulas' topics as fit on the line.
 fn skip_most(edit feed: Client) {
   others = List.filled_by(2_184, i => topic(i + 1))
@@ -110,7 +134,7 @@ fn exercise(port: net.Port) {
   timed("watching", () => {
     for counter in 0..counter_count {
       var client = Client(port, "counter")
-      client.ask("WATCH {watch_list(counter).map(number => topic(number)).join(" ")}", "OK")
+      client.ask(watch_request(counter), "OK")
       expect_batch(edit client, counter, 7000)
       counters.push(client)
     }
@@ -123,6 +147,7 @@ fn exercise(port: net.Port) {
     }
   })
 
+  timed("pacing", () => keep_a_pace(edit feed, edit counters, 7000 + tick_count))
   timed("listing", () => {
     office.ask("LIST", "OK {2 * topic_count}")
     for _ in 0..topic_count { _ = office.line() }
