@@ -64,7 +64,7 @@ A request is one line of up to 16 KB. Its reply is `OK …` or `ERR word …`.
 | office | `LIST` | `OK n`, and then n lines, in an order in which they can be sent again: the definitions, and then the limits by name in byte order. |
 | office | `STATUS` | Counts the topics, those being watched, and the calculations since the start. |
 | feed | `TICK topic=amount …` | Publishes the feed's own figures together, and skips the other topics. |
-| counter, office | `WATCH topic …` | Replaces this connection's list of up to 200 topics. An empty list stops the batches. |
+| counter, office | `WATCH topic …`, optionally with `EVERY 10s` | Replaces this connection's list of up to 200 topics, and its [pace](#paces). An empty list stops the batches. |
 
 - A **topic** is up to 64 of `a-z`, `0-9`, `.` and `_`, and begins with a letter. There can be 10,000.
 - An **amount** has up to eight decimal places, and lies within 92 billion of zero. It's shown with at least two places.
@@ -78,9 +78,22 @@ The broker allows one connection for each 512 KB of its memory limit, if it has 
 
 src/rejection.stet lists the errors, such as `ERR cycle a c b`. A refused request changes nothing. If the disk fails, a definition or a limit gets `ERR not_saved`, or `ERR maybe_saved`, after which it's safe to send it again. The broker closes the connection after a failed `HELLO`, `ERR unknown_command`, `ERR too_long` and `ERR full`.
 
-A rate can still be older than it looks, in two ways:
+Even with no pace, a rate can be older than it looks, in two ways:
 - Counters don't confirm batches. So one that has stalled first reads the old batches and heartbeats that the network was holding, which can be thousands, before it gets the newest set.
 - Ticks carry no time. So the broker doesn't see a delay in the network, or from before the feed was signed in. Such a tick counts as fresh, and can replace a newer one from the feed's other connection.
+
+## Paces
+On a busy day a price can change faster than a customer can read it. A counter, or the office, can end its `WATCH` with a **pace**, in whole seconds from 1 to 300:
+
+    WATCH gold.24k gold.22k EVERY 10s
+
+Any other use of `EVERY` is `ERR syntax`. The two words don't count among the 200 topics.
+
+- Each accepted `WATCH` gets a batch at once, unless its list is empty, and replaces the pace. Without `EVERY` there's none.
+- A change in price, from a feed or the office, brings no batch until that many seconds have passed since the connection's last one. It then gets one batch with the newest set, unless that's the same as its last. A change that comes later is sent at once.
+- **A withdrawal never waits,** whatever its reason. It brings the whole newest set at once, and the wait starts again. **A rate that comes back does wait,** like any other new price. Sending `WATCH` again gets it sooner.
+- `ALIVE` keeps coming during the wait, and doesn't restart it. So on a paced connection it doesn't mean that the prices are the newest.
+- A pace affects no other connection, and delays no reply.
 
 ## Limits
 A limit keeps a wrong figure from becoming a selling price. It applies at once, and stays through every redefinition of its topic.
@@ -99,19 +112,22 @@ A base topic's **level** is its last figure that wasn't suspect, also from befor
 
 The level outlasts a quiet spell, and a `BASE` that keeps the same feed. **Any other redefinition, a `DROP` or a restart forgets it,** and then only the range applies to the next figure.
 
+A level also stays when a later range excludes it, and **`TRUST` is then the way on.** If a wrong 265 was shown before the office set 1500 to 5000 with a `JUMP`, the right 2650 is a jump until the office sends `TRUST gold.usd 2650`.
+
 When the market really has moved, `SUSPECTS` gives a line such as `gold.usd 2801.00 jump 2648.94`, with the figure and the level. A figure outside the range is given as `gold.usd 265.025 range`. `TRUST gold.usd 2800` then sets the level, and the newest figure, if it's still fresh, is judged against that at once, even one that was good. If it passes, it's shown and becomes the level. `TRUST` never supplies a figure or changes its age. It gets `ERR not_base` for any other kind of topic, and `ERR outside_limit` for an amount outside the range.
 
 ## What's proved
 - **A batch never mixes old and new values.** Its rows come from one board, on which every calculated rate follows from the present values of its inputs. The same definitions, limits, figures and levels give the same rate, or the same reason for withdrawing it, whatever came before.
 - **Rates are exact.** A rate is its parsed formula's exact value, rounded once in the stated way, and so is less than one step from it. A formula whose inputs all have rates is withdrawn only if it divides by zero, or its result doesn't fit or is outside its range. Any other is withdrawn for its first withdrawn input's reason. Parsing a formula, which puts its inputs in order, is only tested.
-- **No rate outlives its figures.** The board has no figure that's too old at the board's time, and a rate that's built on a missing figure, by any chain of formulas, is withdrawn. That time is brought up to the clock's before every tick, `TRUST`, `SUSPECTS`, `WATCH` of a topic and change of definition or limit, however late the timer is. The board also knows exactly when its next figure runs out. That the timer wakes then is only tested, and so is working out when a tick arrived, which its figures' ages count from.
+- **No rate outlives its figures.** The board has no figure that's too old at the board's time, and a rate that's built on a missing figure, by any chain of formulas, is withdrawn. That time is brought up to the clock's before every tick, `TRUST`, `SUSPECTS`, `WATCH` of a topic and change of definition or limit, and before a held price that has fallen due is read, however late the timer is. The board also knows exactly when its next figure runs out. That the timer wakes then is only tested, and so is working out when a tick arrived, which its figures' ages count from.
 - **No figure is withdrawn early.** As time passes or definitions change, the board keeps every figure that's still fresh and still its feed's. A tick never removes a figure, or replaces it with one that's dated earlier.
 - **No rate on the board is outside its range,** or built, by any chain, on a suspect topic. A topic is suspect only if it fails its own limit or has a suspect input. The book that's made from what's saved gives each topic its saved limit. That the board gets that book after each change, and before the next, is only tested.
 - **No tick gets a jump shown.** Jumps are worked out exactly, and a tick moves a level only to a figure that the board keeps and that passes its limit. Time and watchers leave the levels alone. New definitions keep a level exactly when the topic keeps its feed, and `TRUST` changes only its own topic's level, and no figure. The board lists every suspect base topic and no others. The text and order of the reply to `SUSPECTS` are only tested, and so is which error a refused `TRUST` or `LIMIT` gets.
 - **A saved limit never outlives its topic, or excludes its `SET` amount,** starting from an empty data folder or one with no limits. A redefinition leaves it as it is.
 - **No formula depends on itself,** by any chain, on the board or in what's saved. Starting from an empty data folder, no change can save a cycle or a formula that names an undefined topic. That a saved formula reads back the same is only tested.
 - **The catalog refuses nothing else,** apart from a 10,001st topic, a `DROP` or `LIMIT` of one that isn't there, and a `SET` amount and a range that exclude each other. A change that it accepts affects just its own topic, and the book that's made from it has every definition and no others. A library sorts the definitions, and its answer is checked on every call, so a wrong one would be a panic. That this never happens is only tested, and so is `ERR unknown_feed`.
-- **A change can't pass unnoticed.** Every saved edit raises the revision that the board follows. Each of the hub's changes to the board's definitions, limits, figures or levels raises the batch number, and none lowers it. A heartbeat is chosen only when the board still has the readings of that connection's last batch. Waking the board and the connections when those numbers rise is only tested.
+- **A change can't pass unnoticed.** Every saved edit raises the revision that the board follows. Each of the hub's changes to the board's definitions, limits, figures or levels raises the batch number, and none lowers it. A heartbeat is chosen only when the board still has the readings of that connection's last batch, apart from prices that its pace is holding back. Waking the board and the connections when those numbers rise is only tested.
+- **A pace holds back only prices, and only until its wait ends.** Each batch that's chosen starts a whole wait, and only another batch or an accepted `WATCH` moves it. Before it ends, a batch is chosen exactly when the board that the connection reads has a withdrawal that it hasn't been sent. A price that's held falls due when the wait ends, and the connection's next look then chooses the newest set, if that differs, with or without a tick. Nothing is held from a connection with no pace. Reading `EVERY`, waking the connection on time and giving it the right time, and that no pace delays another connection, are only tested.
 - **The topics that the board calculates** are exactly those that it's told are watched, and all that they're built on. Keeping track of who watches what is only tested, and so is skipping a formula whose inputs haven't changed.
 - **Only the office's requests change or list the definitions and limits,** or are carried out as `TRUST` or `SUSPECTS`. A change of definition or limit gets `OK` only once the store has confirmed it. A feed can't watch anything. A client gets a role and a name only if the library's check of that role's tokens passed. That check itself is only tested, and so is refusing to start with missing, shared or short tokens.
 - **Only a figure's own feed changes it or makes it fresh.** A tick is applied only under its own feed's name, and the board accepts it exactly when at least one of its topics is that feed's. In one step, it then sets all of that feed's figures in the tick that aren't stale or overtaken, and no others, and lists the other topics in order. That the reply gives that list is only tested.
@@ -119,9 +135,9 @@ When the market really has moved, `SUSPECTS` gives a line such as `gold.usd 2801
 
 The proofs about saving and roles assume that some unproved library code, such as the store's, works as its authors say.
 
-The rest is only tested. That includes reading requests, writing batches and when they're sent, the limits on slow connections, that confirmed definitions and limits survive a crash, and that no token is logged or saved. The tests run the whole server on a simulated network, disk and clock, and compare its timers with a plain model. test/exact_rates.py sends the built program random ticks, definitions, limits, trusted amounts and watch lists, good and bad, from two feeds, the office and three counters, and checks each reply and batch against Python. slow/largest.stet, which has to be started by hand, runs it with 10,000 of the longest formulas, each with a limit, a tick that's full of skipped topics, a feed that outruns it, and 10,000 suspects. test/crowd.stet fills it with counters under a small memory limit, and then signs in a feed and the office.
+The rest is only tested. That includes reading requests, writing batches and when they're sent, the limits on slow connections, that confirmed definitions and limits survive a crash, and that no token is logged or saved. The tests run the whole server on a simulated network, disk and clock, and compare its timers and paces with plain models. test/exact_rates.py sends the built program random ticks, definitions, limits, trusted amounts and watch lists, good and bad, from two feeds, the office and three counters, and checks each reply and batch against Python. slow/largest.stet, which has to be started by hand, runs it with 10,000 of the longest formulas, each with a limit, a tick that's full of skipped topics, 199 paced counters, a feed that outruns it, and 10,000 suspects. test/crowd.stet fills it with counters under a small memory limit, and then signs in a feed and the office.
 
 ## How it's built
 - **fractions**, **formulas**, **limits**, **books**, **plans** and **boards** are the core, in that order, and nothing in them waits.
 - **catalog** saves the definitions and limits. **hub** holds the live board and its timers, with **audience** for who is watching.
-- **talk** handles a connection, with **protocol** for its lines, **access** for its role, **places** for the counters' share, **arrivals** for its ticks' ages and **watchers** for its batches.
+- **talk** handles a connection, with **protocol** for its lines, **access** for its role, **places** for the counters' share, **arrivals** for its ticks' ages and **watchers** for its batches and their pace.
