@@ -27,14 +27,13 @@
 - Each figure goes quiet by itself. So a feed that keeps sending gold but stops sending silver has its silver rates withdrawn.
 - A topic with no limit has no bounds beyond those of an amount. So a faulty gold price of 0 reaches the counters unless the office has set one.
 - Figures are judged, and levels move, whether or not anyone is watching.
-- A level stays when a later range excludes it.
 - From a level of 0, every other figure is a jump.
 - A `JUMP` can be set on any topic, and is kept and listed while it doesn't act.
 - `TRUST` on a base topic with no limit gets `OK`. With no fresh figure, the amount stays the level for a later limit.
 - A formula's step may be finer than a paisa, down to eight places.
 - A tick brings a counter a batch only if one of its readings changed. One whose connection has filled up skips to the newest set, and two feeds' ticks that arrive together may share a batch.
 - The batch after a `WATCH` may repeat the last number.
-- Every batch restarts a paced connection's wait, including one that a withdrawal brought early. A new reason for a withdrawal doesn't wait either.
+- A new reason for a withdrawal doesn't wait for a pace, any more than the withdrawal did.
 - A paced counter keeps its last price while it waits, even if a new limit would exclude that price, so long as the topic still has a rate.
 - A misplaced or malformed `EVERY` is `ERR syntax`, even in a list that also has too many topics.
 - Counters don't confirm batches, and ticks carry no time. README.md gives the limits that follow.
