@@ -117,21 +117,39 @@ A level also stays when a later range excludes it, and **`TRUST` is then the way
 When the market really has moved, `SUSPECTS` gives a line such as `gold.usd 2801.00 jump 2648.94`, with the figure and the level. A figure outside the range is given as `gold.usd 265.025 range`. `TRUST gold.usd 2800` then sets the level, and the newest figure, if it's still fresh, is judged against that at once, even one that was good. If it passes, it's shown and becomes the level. `TRUST` never supplies a figure or changes its age. It gets `ERR not_base` for any other kind of topic, and `ERR outside_limit` for an amount outside the range.
 
 ## What's proved
-- **A batch never mixes old and new values.** Its rows come from one board, on which every calculated rate follows from the present values of its inputs. The same definitions, limits, figures and levels give the same rate, or the same reason for withdrawing it, whatever came before.
-- **Rates are exact.** A rate is its parsed formula's exact value, rounded once in the stated way, and so is less than one step from it. A formula whose inputs all have rates is withdrawn only if it divides by zero, or its result doesn't fit or is outside its range. Any other is withdrawn for its first withdrawn input's reason. Parsing a formula, which puts its inputs in order, is only tested.
-- **No rate outlives its figures.** The board has no figure that's too old at the board's time, and a rate that's built on a missing figure, by any chain of formulas, is withdrawn. That time is brought up to the clock's before every tick, `TRUST`, `SUSPECTS`, `WATCH` of a topic and change of definition or limit, and before a held price that has fallen due is read, however late the timer is. The board also knows exactly when its next figure runs out. That the timer wakes then is only tested, and so is working out when a tick arrived, which its figures' ages count from.
+The **board** is the broker's present set of figures and rates. The proofs cover what's on it, and what a connection chooses to send when it looks at it. **That a connection looks after each change, and on time, is only tested,** so prompt delivery isn't proved, even of a withdrawal. A paced or stalled counter can still be showing a price that has left the board.
+
+Rates:
+- **A batch never mixes old and new values.** Its rows come from the board at one moment, and every rate there follows from the present values of its inputs. The same definitions, limits, figures and levels give the same rate, or the same reason for withdrawing it, whatever came before.
+- **Rates are exact.** A rate is its formula's exact value, rounded once in the stated way, and so is less than one step from it. A formula with a withdrawn input is withdrawn for the first such input's reason. Any other is withdrawn only if it divides by zero, or its result doesn't fit or is outside its range. Reading a formula's text, including which input comes first, is only tested.
+- **Only what's watched is calculated,** with all that it's built on. Keeping track of who watches what is only tested, and so is skipping a formula whose inputs haven't changed.
+
+Figures:
+- **No rate on the board outlives its figures.** When the board checks the time, it drops each figure that's too old, and withdraws every rate that's built on it. It checks before every tick, `TRUST`, `SUSPECTS`, `WATCH` of a topic, change of definition or limit, and held price that falls due. It also knows exactly when the next figure runs out. That a timer makes it check then is only tested, and so is working out when a tick arrived.
 - **No figure is withdrawn early.** As time passes or definitions change, the board keeps every figure that's still fresh and still its feed's. A tick never removes a figure, or replaces it with one that's dated earlier.
-- **No rate on the board is outside its range,** or built, by any chain, on a suspect topic. A topic is suspect only if it fails its own limit or has a suspect input. The book that's made from what's saved gives each topic its saved limit. That the board gets that book after each change, and before the next, is only tested.
-- **No tick gets a jump shown.** Jumps are worked out exactly, and a tick moves a level only to a figure that the board keeps and that passes its limit. Time and watchers leave the levels alone. New definitions keep a level exactly when the topic keeps its feed, and `TRUST` changes only its own topic's level, and no figure. The board lists every suspect base topic and no others. The text and order of the reply to `SUSPECTS` are only tested, and so is which error a refused `TRUST` or `LIMIT` gets.
-- **A saved limit never outlives its topic, or excludes its `SET` amount,** starting from an empty data folder or one with no limits. A redefinition leaves it as it is.
-- **No formula depends on itself,** by any chain, on the board or in what's saved. Starting from an empty data folder, no change can save a cycle or a formula that names an undefined topic. That a saved formula reads back the same is only tested.
-- **The catalog refuses nothing else,** apart from a 10,001st topic, a `DROP` or `LIMIT` of one that isn't there, and a `SET` amount and a range that exclude each other. A change that it accepts affects just its own topic, and the book that's made from it has every definition and no others. A library sorts the definitions, and its answer is checked on every call, so a wrong one would be a panic. That this never happens is only tested, and so is `ERR unknown_feed`.
-- **A change can't pass unnoticed.** Every saved edit raises the revision that the board follows. Each of the hub's changes to the board's definitions, limits, figures or levels raises the batch number, and none lowers it. A heartbeat is chosen only when the board still has the readings of that connection's last batch, apart from prices that its pace is holding back. Waking the board and the connections when those numbers rise is only tested.
-- **A pace holds back only prices, and only until its wait ends.** Each batch that's chosen starts a whole wait, and only another batch or an accepted `WATCH` moves it. Before it ends, a batch is chosen exactly when the board that the connection reads has a withdrawal that it hasn't been sent. A price that's held falls due when the wait ends, and the connection's next look then chooses the newest set, if that differs, with or without a tick. Nothing is held from a connection with no pace. Reading `EVERY`, waking the connection on time and giving it the right time, and that no pace delays another connection, are only tested.
-- **The topics that the board calculates** are exactly those that it's told are watched, and all that they're built on. Keeping track of who watches what is only tested, and so is skipping a formula whose inputs haven't changed.
-- **Only the office's requests change or list the definitions and limits,** or are carried out as `TRUST` or `SUSPECTS`. A change of definition or limit gets `OK` only once the store has confirmed it. A feed can't watch anything. A client gets a role and a name only if the library's check of that role's tokens passed. That check itself is only tested, and so is refusing to start with missing, shared or short tokens.
-- **Only a figure's own feed changes it or makes it fresh.** A tick is applied only under its own feed's name, and the board accepts it exactly when at least one of its topics is that feed's. In one step, it then sets all of that feed's figures in the tick that aren't stale or overtaken, and no others, and lists the other topics in order. That the reply gives that list is only tested.
-- **Counters keep to their share.** A counter is served only once it has got a place, and no other client takes one. A place is refused exactly when it would take the counters past seven eighths of the connections. Giving or freeing a place leaves the others alone. That a connection keeps its place until it ends, and then frees it, is only tested, and so is the number of connections that the share is taken from.
+- **Only a figure's own feed changes it or makes it fresh.** A tick is accepted exactly when at least one of its topics is its feed's. All of that feed's figures in it are then set together, unless they're too old or a later one has overtaken them. The other topics are skipped. That the reply names them is only tested.
+
+Limits:
+- **No rate on the board is outside its range,** or built, by any chain, on a suspect topic. A topic is suspect only if it fails its own limit or has a suspect input.
+- **No tick gets a jump shown, once its topic has a level.** After a restart it has none, so only the range applies. A tick moves a level only to a figure that passes the limit. Time and watchers leave levels alone, and a redefinition forgets one unless the topic keeps its feed. `TRUST` changes only its own topic's level, and no figure.
+- **`SUSPECTS` finds every suspect base topic,** and no others. The text and order of its reply are only tested, and so is which error a refused `TRUST` or `LIMIT` gets.
+
+Saved definitions and limits, starting from an empty data folder:
+- **No formula depends on itself,** by any chain, or names an undefined topic. That holds on the board too.
+- **A limit never outlives its topic, or excludes its `SET` amount.** A redefinition leaves it as it is.
+- **No other change is refused,** apart from a 10,001st topic, and a `DROP` or `LIMIT` of one that isn't there. Refusals for syntax, an unknown feed or a failing disk are only tested.
+- **A change affects just its own topic,** and gets `OK` only once the store has confirmed it.
+- **The board's copy has exactly the definitions and limits that were saved when it was made.** That the board gets a new copy after each change, and before the next, is only tested. So is that a saved formula reads back the same. A library puts the definitions in order, and its answer is checked on every call, so a wrong one would be a panic.
+
+Batches and paces:
+- **Each change to the board raises the batch number,** whether it's to a definition, limit, figure or level. Nothing lowers it.
+- **`ALIVE` hides no withdrawal.** It's chosen only if the board still agrees with the connection's last batch, apart from prices that its pace is holding back.
+- **A change in price never brings a paced batch early.** Each batch starts a whole wait, and only another batch or an accepted `WATCH` moves it.
+- **A connection that looks at the board holds back only prices, and only until its wait ends.** If it finds a new withdrawal, it chooses a batch at once. Its first look after the wait chooses the newest set, if that differs, with or without a tick. With no pace, it holds nothing back. Reading `EVERY`, timing the wait, and that no pace delays another connection, are only tested.
+
+Access:
+- **Only the office changes or lists definitions and limits,** or uses `TRUST` or `SUSPECTS`. A feed can't watch anything. A client gets a role and a name only if the library's check of that role's tokens passed. That check itself is only tested, and so is refusing to start with missing, shared or short tokens.
+- **Counters keep to their share.** A counter is served only once it has a place, and no other client takes one. A place is refused exactly when it would take the counters past seven eighths of the connections. Giving or freeing a place leaves the others alone. That a connection keeps its place until it ends, and then frees it, is only tested. So is the number of connections that the share is taken from.
 
 The proofs about saving and roles assume that some unproved library code, such as the store's, works as its authors say.
 
