@@ -1389,6 +1389,80 @@ test "however feeds, the office and counters interleave, each counter keeps its 
   })
 }
 
+// ## Lasting levels
+
+const gold_limit: Str = "LIMIT gold.usd 1500 TO 5000 JUMP 2%"
+
+// Starts the gold shop's broker once it has stopped, with the office and the feeds signed in.
+fn reopen_gold_shop() {
+  start([])
+  for connection in ["office", "metals", "forex", "bandra"] { close(connection) }
+  sign_in_office("office")
+  sign_in_feed("metals")
+  sign_in_feed("forex")
+  expect_ok("forex", ["TICK usd.inr=83.4125"])
+}
+
+fn expect_the_wrong_figure_to_jump(feed: Str) {
+  expect_ok(feed, ["TICK gold.usd=3650.25"])
+  expect receive("bandra") == ["WITHDRAWN gold.22k suspect"]
+  expect send("office", "SUSPECTS") == "OK 1\ngold.usd 3650.25 jump 2650.25"
+}
+
+test "a level outlasts a clean stop at once, and a crash six seconds later" {
+  with_gold_shop(_ => {
+    expect_ok("office", [gold_limit])
+    _ = open_counter("bandra", "gold.22k")
+    expect_the_wrong_figure_to_jump("metals")
+    if each(true, false) {
+      send_sigterm()
+    } else {
+      wait(6s)
+      kill()
+    }
+
+    reopen_gold_shop()
+    expect open_counter("bandra", "gold.22k") == ["WITHDRAWN gold.22k quiet"]
+    expect_the_wrong_figure_to_jump("metals")
+    expect_ok("metals", ["TICK gold.usd=2650.25"])
+    expect receive("bandra") == ["RATE gold.22k 7148.00"]
+  })
+}
+
+test "a level outlasts the office's override, even with a restart or another feed" {
+  with_gold_shop(_ => {
+    expect_ok("office", [gold_limit, "SET gold.usd 2660"])
+    if each(false, true) {
+      send_sigterm()
+      reopen_gold_shop()
+    }
+
+    feed = each("metals", "forex")
+    expect open_counter("bandra", "gold.22k") == ["RATE gold.22k 7175.00"]
+    expect_ok("office", ["BASE gold.usd FROM {feed} QUIET 3600s"])
+    expect receive("bandra") == ["WITHDRAWN gold.22k quiet"]
+    expect_the_wrong_figure_to_jump(feed)
+    expect_ok(feed, ["TICK gold.usd=2651"])
+    expect receive("bandra") == ["RATE gold.22k 7150.00"]
+  })
+}
+
+test "a level that DROP forgot doesn't come back after a crash" {
+  with_gold_shop(_ => {
+    silver = ["BASE silver.usd FROM metals QUIET 3600s", "LIMIT silver.usd 10 TO 100 JUMP 2%"]
+    expect_ok("office", silver)
+    expect_ok("metals", ["TICK silver.usd=31.10"])
+    expect open_counter("bandra", "silver.usd") == ["RATE silver.usd 31.10"]
+    wait(6s)
+    expect_ok("office", ["DROP silver.usd"])
+    expect_ok("office", silver)
+    kill()
+    reopen_gold_shop()
+    expect_ok("metals", ["TICK silver.usd=50"])
+    expect open_counter("bandra", "silver.usd") == ["RATE silver.usd 50.00"]
+  })
+}
+
 // ## Races and failures
 
 type Hundredths = Decimal(2)
