@@ -332,13 +332,12 @@ pub fn Board.adopt(edit self, take book: Frozen<Book>) {
     }
   }
 
-  // Any other level is forgotten. A figure that passes a changed limit becomes the level.
+  // A topic keeps its level for as long as it's in the book, however it's redefined. Only a figure
+  // that passes the new limit moves it.
   claim every at, topic in @plan.book.topics {
-    if topic.definition is :base(feed, _) and owns((old @plan).book, feed, topic.name) {
-      (old @plan).book.position(topic.name) is some(was_at)
-        and @levels[at] == level_after(topic, @figures[at], (old @levels)[was_at])
-    } else {
-      @levels[at] is none
+    match (old @plan).book.position(topic.name) {
+      some(was_at) => @levels[at] == level_after(topic, @figures[at], (old @levels)[was_at])
+      none => @levels[at] is none
     }
   }
 

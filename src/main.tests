@@ -1393,13 +1393,18 @@ test "however feeds, the office and counters interleave, each counter keeps its 
 
 const gold_limit: Str = "LIMIT gold.usd 1500 TO 5000 JUMP 2%"
 
-// Starts the gold shop's broker once it has stopped, with the office and the feeds signed in.
-fn reopen_gold_shop() {
+// Starts the broker once it has stopped, and signs in the office and the feeds again.
+fn start_again() {
   start([])
-  for connection in ["office", "metals", "forex", "bandra"] { close(connection) }
+  for connection in ["office", "metals", "forex"] { close(connection) }
   sign_in_office("office")
   sign_in_feed("metals")
   sign_in_feed("forex")
+}
+
+fn reopen_gold_shop() {
+  start_again()
+  close("bandra")
   expect_ok("forex", ["TICK usd.inr=83.4125"])
 }
 
@@ -1460,6 +1465,87 @@ test "a level that DROP forgot doesn't come back after a crash" {
     reopen_gold_shop()
     expect_ok("metals", ["TICK silver.usd=50"])
     expect open_counter("bandra", "silver.usd") == ["RATE silver.usd 50.00"]
+  })
+}
+
+type Stop = sigterm | kill | power_loss
+type Upset = tick(Price) | trust(Price) | set | define | move(Feed) | drop | restart(Stop)
+type Upsets = List<Upset> where it.size <= 10
+
+// Each price is within the limit's 1% of the next, and jumps from any other.
+const spot_limit: Str = "LIMIT spot 1 TO 1000 JUMP 1%"
+
+fn spot_figure(price: Price) -> Text { "{100 + price}.00" }
+
+// `feed` is none while the office is overriding the topic.
+data ModelLevel { feed: Feed? = :metals, level: Price? = none, may_be_unsaved: Bool = false }
+
+fn ModelLevel.tick(edit self, price: Price) {
+  request = "TICK spot={spot_figure(price)}"
+  feed = @feed else {
+    expect send("metals", request) == "ERR not_yours spot"
+    return
+  }
+
+  expect_ok(feed.name, [request])
+  if @level is some(level) and (price - level).abs() > 1 {
+    expect send("office", "SUSPECTS") == "OK 1\nspot {spot_figure(price)} jump {spot_figure(level)}"
+  } else {
+    expect batches_in(send("office", "WATCH spot\nWATCH")) == ["RATE spot {spot_figure(price)}"]
+    @level = price
+    @may_be_unsaved = true
+  }
+}
+
+fn ModelLevel.restart(edit self, stop: Stop) {
+  if stop is not :sigterm and @may_be_unsaved { wait(5s) }
+  match stop {
+    :sigterm => send_sigterm()
+    :kill => kill()
+    :power_loss => power_loss()
+  }
+
+  @may_be_unsaved = false
+  start_again()
+}
+
+fn ModelLevel.undergo(edit self, upset: Upset) {
+  match upset {
+    :tick(price) => @tick(price)
+    :trust(price) => if @feed is not none {
+      @restart(:sigterm)  // So that there's no figure to take the amount's place.
+      expect_ok("office", ["TRUST spot {spot_figure(price)}"])
+      @level = price
+      @may_be_unsaved = true
+    }
+    :set | :define => {
+      expect_ok("office", [
+        if upset is :set { "SET spot 7" } else { "DEFINE spot = 7 ROUND up TO 1" },
+      ])
+      @feed = none
+    }
+    :move(feed) => {
+      expect_ok("office", ["BASE spot FROM {feed.name} QUIET 3600s"])
+      @feed = feed
+    }
+    :drop => {
+      expect_ok("office", ["DROP spot", "BASE spot FROM metals QUIET 3600s", spot_limit])
+      self = ModelLevel {}
+    }
+    :restart(stop) => @restart(stop)
+  }
+}
+
+test "through any redefinitions, drops, stops and crashes, a level is a plain model's" (
+  upsets: Upsets,
+) {
+  with_server(() => {
+    expect_ok("office", ["BASE spot FROM metals QUIET 3600s", spot_limit])
+    for feed in Feed.all { sign_in_feed(feed.name) }
+    var model = ModelLevel {}
+    model.tick(1)
+    closing: List<Upset> = [:move(:metals), :tick(4), :tick(1)]
+    for upset in upsets + closing { model.undergo(upset) }
   })
 }
 
