@@ -20,7 +20,7 @@ fn Figure.time_left(self, topic: Topic, now: MonotonicTime) -> Duration {
 }
 
 // The lists go by position in the book. A base topic's level is its last figure that wasn't
-// suspect, and is what a jump is measured from.
+// suspect, and is what a jump is measured from. It's kept while the topic is defined another way.
 pub type Board {
   pub readonly plan: Frozen<Plan>,
   pub readonly now: MonotonicTime,
@@ -305,8 +305,8 @@ pub fn Board.watch(edit self, take watched: Set<Name>) {
   @update(Frozen.of(Plan(@plan.book, watched)), @figures, @levels)
 }
 
-// Switches to new definitions and limits. A level is kept if its topic still belongs to the same
-// feed, and so is a figure if the new definition allows its age.
+// Switches to new definitions and limits. A figure is kept if its topic still belongs to the same
+// feed, and the new definition allows its age.
 pub fn Board.adopt(edit self, take book: Frozen<Book>) {
   claim identical(@plan.book, old book) and identical(@plan.watched, old @plan.watched)
   claim @now == old @now
@@ -355,9 +355,7 @@ fn Board.figure_for(self, topic: Topic) -> Figure? {
   if has_same_feed and figure.time_left(topic, @now) > 0s { figure } else { none }
 }
 
-fn Board.level_for(self, topic: Topic) -> Amount? {
-  @levels[try @own_position(try topic.definition.feed(), topic.name)]
-}
+fn Board.level_for(self, topic: Topic) -> Amount? { @levels[try @plan.book.position(topic.name)] }
 
 // ## Recalculating
 

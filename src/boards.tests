@@ -249,18 +249,20 @@ test "a skipped, stale or overtaken figure doesn't move the level" {
   expect board.spot_after(100) == :withdrawn(:suspect)
 }
 
-test "a level outlasts a BASE that keeps the feed, and no other redefinition" {
-  for (definition, is_kept) in [
-    ("BASE spot FROM metals QUIET 1s", true),
-    ("BASE spot FROM forex QUIET 30s", false),
-    ("SET spot 90", false),
-    ("DEFINE spot = 90 ROUND up TO 1", false),
-  ] {
+test "a level outlasts every redefinition, and meanwhile neither acts nor moves" {
+  cases: List<(Str, Reading)> = [
+    ("BASE spot FROM metals QUIET 1s", :withdrawn(:quiet)),
+    ("BASE spot FROM forex QUIET 30s", :withdrawn(:quiet)),
+    ("SET spot 500", :rate(500)),
+    ("DEFINE spot = 500 ROUND up TO 1", :rate(500)),
+  ]
+  for (definition, meanwhile) in cases {
     var board = open_shop(["spot"])
     _ = board.advance(board.now + 10s)
     board.amend([guarded, definition])
+    expect board.reading("spot") == meanwhile
     board.amend([guarded])
-    expect board.spot_after(500) == if is_kept { :withdrawn(:suspect) } else { :rate(500) }
+    expect board.spot_after(500) == :withdrawn(:suspect) and board.spot_after(99) == :rate(99)
   }
 }
 

@@ -992,12 +992,14 @@ fn the_office_overrides_the_feed() {
   expect send("office", "SET gold.usd 265") == "ERR outside_limit gold.usd"
   expect_shown("office", "SET gold.usd 2900", "7822.00", "31.30")
   expect_shown("office", "BASE gold.usd FROM metals QUIET 60s", "quiet", "31.30")
-  expect_shown("metals", "TICK gold.usd=3000", "8091.00", "31.30")
+  expect_shown("metals", "TICK gold.usd=3000", "suspect", "31.30")
+  expect_shown("office", "TRUST gold.usd 3000", "8091.00", "31.30")
   expect_shown("metals", "TICK gold.usd=3100", "suspect", "31.30")
   expect_shown("office", "LIMIT gold.usd 1500 TO 5000 JUMP 5%", "8361.00", "31.30")
 }
 
 fn the_broker_restarts() {
+  wait(5s)
   kill()
   start([])
   for connection in ["office", "metals", "forex", "bandra"] { close(connection) }
@@ -1404,7 +1406,6 @@ fn start_again() {
 
 fn reopen_gold_shop() {
   start_again()
-  close("bandra")
   expect_ok("forex", ["TICK usd.inr=83.4125"])
 }
 
@@ -1427,6 +1428,7 @@ test "a level outlasts a clean stop at once, and a crash six seconds later" {
     }
 
     reopen_gold_shop()
+    close("bandra")
     expect open_counter("bandra", "gold.22k") == ["WITHDRAWN gold.22k quiet"]
     expect_the_wrong_figure_to_jump("metals")
     expect_ok("metals", ["TICK gold.usd=2650.25"])
@@ -1464,7 +1466,7 @@ test "a level that DROP forgot doesn't come back after a crash" {
     kill()
     reopen_gold_shop()
     expect_ok("metals", ["TICK silver.usd=50"])
-    expect open_counter("bandra", "silver.usd") == ["RATE silver.usd 50.00"]
+    expect open_counter("dadar", "silver.usd") == ["RATE silver.usd 50.00"]
   })
 }
 
@@ -1649,11 +1651,17 @@ test "however a feed's connections and the office interleave, a jump is shown on
 }
 
 // The store can save two changes together. The board has to follow each of them, even if the second
-// undoes the first. In either order, the first of these lets the next figure through.
-test "a change that another office undoes at once still has its effect on the level" {
-  (change, undoing) = each(
-    ("SET spot 200", "BASE spot FROM metals QUIET 30s"),
-    ("LIMIT spot NONE", "LIMIT spot 1 TO 1000 JUMP 1%"),
+// undoes the first. In either order, the `SET` removes the suspect figure, and `NONE` lets it
+// through.
+test "a change that another office undoes at once still has its effect on the figure or the level" {
+  (change, undoing, shown, shown_next) = each(
+    (
+      "SET spot 200",
+      "BASE spot FROM metals QUIET 30s",
+      "WITHDRAWN spot quiet",
+      "WITHDRAWN spot suspect",
+    ),
+    ("LIMIT spot NONE", "LIMIT spot 1 TO 1000 JUMP 1%", "RATE spot 200.00", "RATE spot 200.00"),
   )
   with_shop(() => {
     sign_in_office("office-2")
@@ -1669,8 +1677,9 @@ test "a change that another office undoes at once still has its effect on the le
 
     expect replies == ["OK", "OK"]
     expect_ok("office", [undoing])
+    expect open_counter("bandra", "spot") == [shown]
     expect_ok("metals", ["TICK spot=200"])
-    expect open_counter("bandra", "spot") == ["RATE spot 200.00"]
+    expect open_counter("dadar", "spot") == [shown_next]
   })
 }
 

@@ -181,8 +181,8 @@ class Shop:
             self.doubts.pop(name, None)
             self.levels[name] = figure
 
-    def forget(self, name):
-        for known in self.figures, self.levels, self.doubts:
+    def forget_figure(self, name):
+        for known in self.figures, self.doubts:
             known.pop(name, None)
 
     def inputs(self, name):
@@ -219,7 +219,7 @@ class Shop:
 
     def store(self, name, definition):
         if self.definitions.get(name) != definition:
-            self.forget(name)
+            self.forget_figure(name)
         self.definitions[name] = definition
 
     def base(self, name, feed):
@@ -248,7 +248,8 @@ class Shop:
         if self.office.send(f"DROP {name}", errors):
             del self.definitions[name]
             self.limits.pop(name, None)
-            self.forget(name)
+            self.levels.pop(name, None)
+            self.forget_figure(name)
 
     def limit(self, name, limit):
         kind, *details = self.definitions.get(name, [None])
