@@ -52,17 +52,21 @@ pub type Board {
     }
   }
 
-pub fn Board.new(take book: Frozen<Book>, now: MonotonicTime) -> Board {
+pub fn Board.new(
+  take book: Frozen<Book>,
+  now: MonotonicTime,
+  levels: Map<Name, Amount> = Map(),
+) -> Board {
   claim identical(result.plan.book, old book) and result.plan.watched.is_empty()
   claim result.now == now and every figure in result.figures { figure is none }
-  claim every level in result.levels { level is none }
+  claim every at, topic in result.plan.book.topics { result.levels[at] == levels.get(topic.name) }
 
   size = book.topics.size
   Board {
     plan: Frozen.of(Plan(book, Set())),
     now,
     figures: List.filled(size, none),
-    levels: List.filled(size, none),
+    levels: book.topics.map(topic => levels.get(topic.name)),
     readings: List.filled(size, :withdrawn(:not_watched)),
   }
 }
@@ -75,6 +79,22 @@ pub fn Board.reading(self, name: Name) -> Reading {
   claim if @plan.book.position(name) is none { result is :withdrawn(:undefined) }
 
   @readings[@plan.book.position(name) else return :withdrawn(:undefined)]
+}
+
+pub fn Board.levels_by_name(self) -> Map<Name, Amount> {
+  claim every at, topic in @plan.book.topics { result.get(topic.name) == @levels[at] }
+  claim every name, _ in result { @plan.book.position(name) is not none }
+
+  var levels = Map<Name, Amount>()
+  for at, topic in @plan.book.topics {
+    invariant every other, each in @plan.book.topics {
+      levels.get(each.name) == if other < at { @levels[other] } else { none }
+    }
+
+    if @levels[at] is some(level) { levels[topic.name] = level }
+  }
+
+  levels
 }
 
 pub data Suspect { name: Name, figure: Amount, doubt: Doubt }

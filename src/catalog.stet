@@ -1,6 +1,8 @@
-// The back office's definitions and limits, which are all that the broker saves.
+// All that the broker saves: the back office's definitions and limits, and the topics' levels.
+import semaphore { Semaphore }
 import server/saved_state
 import server/store
+import ./amounts { Amount }
 import ./books { Book }
 import ./definitions { Definition }
 import ./limits { Limit }
@@ -12,7 +14,8 @@ const max_topics = 10_000
 pub type Catalog {
   definitions: store.Table<Name, Definition> = store.Table(),
   limits: store.Table<Name, Limit> = store.Table(),
-  pub readonly revision: Int = 0,  // How many changes there have been.
+  levels: store.Table<Name, Amount> = store.Table(),  // The board may have newer ones.
+  pub readonly revision: Int = 0,                     // How many changes the office has made.
 }
 
 pub Catalog is store.Tables
@@ -25,6 +28,14 @@ pub Catalog is saved_state.Stored {
 
     // A limit never outlives its topic, or excludes its `SET` amount.
     proved require if before.keeps_its_limits() { after.keeps_its_limits() }
+
+    // Once a topic has a level, it has one for exactly as long as it's defined.
+    proved require if before.has_no_stray_level() { after.has_no_stray_level() }
+    proved require every name: Name {
+      if before.all_levels().has(name) and after.contents().has(name) {
+        after.all_levels().has(name)
+      }
+    }
 
     // The hub goes by the revision, so it would miss an edit that didn't raise it.
     proved require after.revision > before.revision
@@ -52,11 +63,22 @@ spec fn suits(limit: Limit?, definition: Definition) -> Bool {
   if definition is :fixed(amount) { limits.is_in_range(limit, amount) }
 }
 
+pub spec fn Catalog.all_levels(self) -> SpecMap<Name, Amount> { @levels.contents() }
+
+pub spec fn Catalog.has_no_stray_level(self) -> Bool {
+  every name: Name {
+    if @all_levels().has(name) { @contents().has(name) }
+  }
+}
+
 pub proof fn a_new_catalog_is_sound() {
-  claim Catalog {}.is_sound() and Catalog {}.keeps_its_limits()
+  claim Catalog {}.is_sound() and Catalog {}.keeps_its_limits() and Catalog {}.has_no_stray_level()
 }
 
 pub const database = saved_state.Database<Catalog>.new()
+
+// Changes to the catalog take turns.
+pub shared port CatalogLock = Semaphore
 
 fn Catalog.all(self) -> Map<Name, Definition> {
   claim every name: Name { identical(result.get(name), @contents().get(name)) }
@@ -76,7 +98,7 @@ pub fn Catalog.book(self) -> Book {
   }
 }
 
-// Adds a topic, or replaces its definition. Its limit stays.
+// Adds a topic, or replaces its definition. Its limit and its level stay.
 pub fn Catalog.define(edit self, name: Name, definition: Definition) {
   spec wanted = (old self).contents().with_entry(name, definition)
   claim succeeds
@@ -84,6 +106,7 @@ pub fn Catalog.define(edit self, name: Name, definition: Definition) {
       and wanted.size() <= 10_000
       and suits(@all_limits().get(name), definition))
   claim identical(@all_limits(), (old self).all_limits())
+  claim identical(@all_levels(), (old self).all_levels())
   claim if succeeds {
     @is_sound() and every topic: Name { identical(@contents().get(topic), wanted.get(topic)) }
   }
@@ -110,6 +133,7 @@ pub fn Catalog.drop(edit self, name: Name) {
     every topic: Name {
       identical(@contents().get(topic), was.without(name).get(topic))
         and @all_limits().get(topic) == (old self).all_limits().without(name).get(topic)
+        and @all_levels().get(topic) == (old self).all_levels().without(name).get(topic)
     }
   }
 
@@ -123,6 +147,7 @@ pub fn Catalog.drop(edit self, name: Name) {
 
   @definitions.remove(name)
   @limits.remove(name)
+  @levels.remove(name)
   @revision += 1
   proof books.a_closed_part_is_sound(@contents(), was)
 }
@@ -150,4 +175,34 @@ fn check_set_amount(name: Name, definition: Definition, limit: Limit?) {
   if definition is :fixed(amount) and not limits.allows(limit, amount) {
     fail Rejection.outside_limit(name)
   }
+}
+
+// ## Levels
+
+pub fn Catalog.saved_levels(self) -> Map<Name, Amount> {
+  claim every name: Name { result.get(name) == @all_levels().get(name) }
+
+  @levels.all().to_map()
+}
+
+// Takes the levels of a board that follows this `revision`. Returns false if the board was behind,
+// since it may then have a level that a `DROP` has forgotten.
+pub fn Catalog.set_levels(edit self, levels: Map<Name, Amount>, revision: Int) -> Bool {
+  claim result == (revision == @revision) and @revision == old @revision
+  claim every name: Name {
+    @all_levels().get(name)
+      == if result and levels.has(name) {
+        levels.get(name)
+      } else {
+        (old self).all_levels().get(name)
+      }
+  }
+
+  if revision != @revision { return false }
+  for name, level in levels {
+    if not @definitions.has(name) { panic("the board has only the catalog's topics") }
+    if @levels.get(name) != level { @levels.put(name, level) }
+  }
+
+  true
 }

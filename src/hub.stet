@@ -1,5 +1,5 @@
-// The live state that all connections share: the board, and who is watching what. None of it is
-// saved, so after a restart every rate waits for fresh figures.
+// The live state that all connections share: the board, and who is watching what. Only its levels
+// are saved, so after a restart every rate waits for fresh figures.
 import shared_state { SharedState, Table, Tx, Visitor }
 import tasks
 import ./amounts { Amount }
@@ -38,8 +38,8 @@ fn Live.visit_tables(edit self, edit visitor: Visitor) { @audience.visit_tables(
 
 pub fn new() -> SharedState<Live> {
   saved = database.state()
-  live = Live { board: Board(Frozen.of(saved.book()), Clock.monotonic()), revision: saved.revision }
-  shared_state.new(live, Live.visit_tables)
+  board = Board(Frozen.of(saved.book()), Clock.monotonic(), saved.saved_levels())
+  shared_state.new(Live { board, revision: saved.revision }, Live.visit_tables)
 }
 
 fn Live.announce(edit self, edit tx: Tx) {
@@ -192,6 +192,11 @@ fn Live.trust(edit self, edit tx: Tx, name: Name, amount: Amount) {
   @catch_up(edit tx)
   @board.trust(name, amount)
   @announce(edit tx)
+}
+
+// Returns the board's levels, and the revision of the catalog that they go with.
+pub fn levels() -> (Map<Name, Amount>, Int) {
+  shared_state.read(Hub, live => (live.board.levels_by_name(), live.revision))
 }
 
 // ## Definitions

@@ -13,10 +13,11 @@ import server/saved_state
 import ./access { Keyring }
 import ./audience
 import ./boards
-import ./catalog { database }
+import ./catalog { CatalogLock, database }
 import ./hub { Hub }
+import ./level_saver
 import ./places { Places, Share }
-import ./talk { CatalogLock }
+import ./talk
 
 // However late the timer is, the board is brought up to the clock's time before a tick, a
 // `TRUST`, new definitions or a new watch list, and in the same change.
@@ -35,7 +36,10 @@ claim never uses boards.Board.publish except [hub.Live.publish]
 claim never uses boards.Board.trust except [hub.Live.trust]
 
 // Nothing gets round `talk.respond`, whose claims say who may do what.
-claim never uses saved_state.Database.change except [talk.respond]
+claim never uses saved_state.Database.change except [talk.respond, level_saver.save]
+claim never uses catalog.Catalog.define except [talk.respond]
+claim never uses catalog.Catalog.drop except [talk.respond]
+claim never uses catalog.Catalog.set_limit except [talk.respond]
 claim never uses boards.Board.publish except [talk.respond]
 claim never uses boards.Board.trust except [talk.respond]
 
@@ -52,9 +56,13 @@ fn serve(address: net.Address, limits: listener.Options, keyring: Keyring) {
     port => Console.line("listening on {address.line_with_port(port)}"),
     connection => talk.handle_connection(edit connection, keyring),
     talk.send_goodbye,
-    background: () => _ = tasks.all(hub.follow_catalog, hub.expire_figures, hub.send_beats),
+    background: () => _ =
+      tasks.all(hub.follow_catalog, hub.expire_figures, hub.send_beats, level_saver.keep_saving),
   )
   if not has_listened { tasks.quit(1) }
+
+  // The connections have ended, so these levels are the last. The background work has ended too.
+  tasks.cancel_when(level_saver.save, hub.follow_catalog)
 }
 
 // The tests pass smaller limits, so that they can fill the broker.

@@ -1017,7 +1017,8 @@ fn the_broker_restarts() {
   expect_ok("forex", ["TICK usd.inr=83.4125"])
   expect open_counter("bandra", "gold.22k silver.usd") == [gold_and_silver("quiet", "quiet")]
   expect_shown("metals", "TICK gold.usd=0", "suspect", "quiet")
-  expect_shown("metals", "TICK gold.usd=2650.25", "7148.00", "quiet")
+  expect_shown("metals", "TICK gold.usd=3100", "8361.00", "quiet")
+  expect_shown("metals", "TICK gold.usd=2650.25", "suspect", "quiet")
 
   expect_ok("office", ["DROP gold.22k", gold_22k])
   remaining = send("office", "LIST")

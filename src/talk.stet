@@ -2,14 +2,14 @@
 // Between requests, it sends the batches that the client is watching for.
 import error
 import net
-import semaphore { Semaphore }
+import semaphore
 import tasks
 import server/listener
 import server/rules
 import server/saved_state
 import ./access { Client, Keyring }
 import ./arrivals { Arrivals }
-import ./catalog { Catalog, database }
+import ./catalog { Catalog, CatalogLock, database }
 import ./hub
 import ./places { Places }
 import ./protocol { Request }
@@ -18,9 +18,6 @@ import ./watchers { Watcher }
 
 const max_hello_size = 1 << 10
 const max_line_size = 16 << 10
-
-// The office's connections take turns to change the catalog.
-pub shared port CatalogLock = Semaphore
 
 pub const options: listener.Options = listener.Options {
   idle_timeout: 30s,  // This is only until the client has signed in.
