@@ -1552,6 +1552,93 @@ test "through any redefinitions, drops, stops and crashes, a level is a plain mo
   })
 }
 
+// Restarts the shop's broker, and returns the level of `spot`, if it has one.
+fn level_after_restart() -> Text? {
+  start_again()
+  expect_ok("office", [spot_limit])
+  expect_ok("metals", ["TICK spot=1000"])
+  Text(try send("office", "SUSPECTS").strip_prefix("OK 1\nspot 1000.00 jump "))
+}
+
+test "a feed that never pauses has its level saved within five seconds" {
+  with_shop(() => {
+    began = checkpoint().at
+    for tick in 1..=30 {
+      expect_ok("metals", ["TICK spot={tick}"])
+      wait_until(began + 500 * tick)
+    }
+
+    power_loss()
+    expect level_after_restart()?.strip_suffix(".00")?.to_int() is some(level) and level > 20
+  })
+}
+
+test "ticks go on while levels can't be saved, and the newest is saved once they can" {
+  with_shop(() => {
+    wait(70s)  // The store's first compaction blocks the whole broker, as NOTES.md says.
+    _ = open_counter("bandra", "spot")
+    set_disk_fault(each(:full, :error, :slow(50s)))
+    for price in 90..95 {
+      expect write_bytes("metals", "TICK spot={price}\n", 10ms).bytes() == "OK\n"
+      expect receive("bandra") == ["RATE spot {price}.00"]
+      wait(20s)
+    }
+
+    set_disk_fault(:ok)
+    wait(1m)
+    power_loss()
+    expect level_after_restart() == "94.00"
+  })
+}
+
+test "a stop that can't save the newest level isn't reported as clean" {
+  with_shop(() => {
+    expect_ok("metals", ["TICK spot=90"])
+    wait(5s)
+    (price, exit_code) = each((90, 0), (91, 1))
+    set_disk_fault(:full, optional: price == 90)
+    expect_ok("metals", ["TICK spot={price}"])
+    since = checkpoint()
+    send_sigterm()
+    expect since.exit_codes() == [exit_code]
+  })
+}
+
+test "a stop keeps the newest level, even while one of the office's changes is being saved" {
+  with_shop(() => {
+    set_disk_fault(:slow(each(1s, 3s, 6s)))
+    _ = write_bytes("office", "SET margin 0.2\n", 100ms)
+    expect_ok("metals", ["TICK spot=91"])
+    send_sigterm()
+    set_disk_fault(:ok)
+    expect level_after_restart() == "91.00"
+  })
+}
+
+test "however ticks, a DROP and the saving of levels interleave, the level is gone for good" {
+  with_shop(() => {
+    expect_ok("office", ["DROP ring", "DROP cost"])
+    expect_ok("metals", ["TICK spot=90"])
+    set_disk_fault(:slow(each(300ms, 2s)))
+    simulate(
+      only: [],
+      () => _ = tasks.all(
+        () => for price in 91..99 { _ = send("metals", "TICK spot={price}") },
+        () => {
+          wait(250ms * each(0..4))
+          expect_ok("office", ["DROP spot"])
+        },
+      ),
+    )
+
+    expect_ok("office", ["BASE spot FROM metals QUIET 30s"])
+    wait(5s)
+    kill()
+    set_disk_fault(:ok)
+    expect level_after_restart() is none
+  })
+}
+
 // ## Races and failures
 
 type Hundredths = Decimal(2)
