@@ -1964,6 +1964,33 @@ test "a shutdown doesn't wait for idle clients or watching counters" {
   })
 }
 
+// ## Senders that don't read
+
+// The broker is frozen meanwhile, so the connection has ended before any of it is read.
+fn send_and_hang_up(text: Str) {
+  main_host().pause(1s)
+  _ = write_bytes("hasty", text, 100ms)
+  close("hasty")
+  wait(2s)
+}
+
+test "whole lines are carried out after their sender has hung up, until one that closes" {
+  with_gold_shop(_ => {
+    _ = open_counter("bandra", "gold.22k")
+    ticks = ["2651", "2655", "2660", "27"].map(figure => "TICK gold.usd={figure}")
+    send_and_hang_up("HELLO feed secret-token-of-metals\n{ticks.join("\n")}")
+    expect receive("bandra").last() == "RATE gold.22k 7175.00"
+
+    changes = "SET duty 0.10\nSET margin 0.02\nNONSENSE\nSET margin 0.09\n"
+    send_and_hang_up("HELLO office secret-token-of-office\n{changes}")
+    expect receive("bandra").last() == "RATE gold.22k 7337.00"
+    expect send("office", "LIST").lines().has("SET margin 0.02")
+    kill()
+    start_again()
+    expect send("office", "LIST").lines().has("SET margin 0.02")
+  })
+}
+
 // ## Room for the feeds and the office
 
 // Starts a broker that allows this many connections, with nobody signed in.
