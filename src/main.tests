@@ -1991,6 +1991,71 @@ test "whole lines are carried out after their sender has hung up, until one that
   })
 }
 
+type Line = change | longest | refused | other | unknown | too_long
+type Lines = List<Line> where it.size <= 8
+
+// A change sets `spot` to the amount. The other line is one whose replies are longer.
+fn Line.text(self, is_feed: Bool, amount: Int) -> Text {
+  change = if is_feed { "TICK spot={amount}" } else { "SET spot {amount}" }
+  match self {
+    :change => change
+    :longest => "{change.pad_end(16 << 10)}\r"
+    :refused => "{change}x"
+    :other => if is_feed { "TICK silver=1 tin=1" } else { "WATCH spot EVERY 9s" }
+    :unknown => "NONSENSE"
+    :too_long => change.pad_end((16 << 10) + 1)
+  }
+}
+
+test "whatever a client sends, a counter sees the same whether or not that client stays" (
+  lines: Lines,
+  is_feed: Bool,
+  stays: Bool,
+) {
+  hello = if is_feed { "feed secret-token-of-metals" } else { "office secret-token-of-office" }
+  var text = "HELLO {hello}\n", expected = List<Text>(), is_closed = false
+  for at, line in lines {
+    if text.size > 40_000 { break }  // The rest might not fit in the network's 64 KB.
+    text.add("{line.text(is_feed, at)}\n")
+    if line is :unknown | :too_long { is_closed = true }
+    if line is :change | :longest and not is_closed { expected.push("RATE spot {at}.00") }
+  }
+
+  text.add(Line.change.text(is_feed, 99))
+  with_shop(() => {
+    _ = open_counter("bandra", "spot")
+    if stays { _ = write_bytes("patient", text, 1s) } else { send_and_hang_up(text) }
+    expect receive("bandra") == expected
+  })
+}
+
+test "a client that's disconnected for not reading still has its whole lines carried out" {
+  with_shop(() => {
+    _ = open_slow_counter()  // Its topics make each `LIST` long.
+    _ = open_counter("bandra", "margin")
+    main_host().pause(1s)
+    _ = write_bytes(
+      "office",
+      "{"LIST\n".repeat(40)}SET margin 0.2\nSET margin 0.3\nSET margin 4",
+      100ms,
+    )
+    wait(20s)
+    expect receive("bandra") == ["RATE margin 0.20", "RATE margin 0.30"]
+    expect write_bytes_until("office", "", 1s, _ => false).is_closed()
+  })
+}
+
+test "a tick that grew old as it waited is no fresher for its feed having hung up" {
+  with_shop(() => {
+    _ = open_counter("bandra", "spot")
+    main_host().pause(40s)
+    _ = write_bytes("metals", "TICK spot=91\n".repeat(500), 100ms)
+    close("metals")
+    wait(41s)
+    expect receive("bandra") == []
+  })
+}
+
 // ## Room for the feeds and the office
 
 // Starts a broker that allows this many connections, with nobody signed in.
