@@ -335,7 +335,7 @@ def take_random_step(shop, counters):
     elif kind == "LIMIT":
         shop.limit(rng.choice([name, rng.choice(BASES)]), random_limit())
     elif kind == "TRUST":
-        shop.trust(rng.choice(usually(BASES)))
+        shop.trust(rng.choice([*usually(BASES), "typo"]))
     else:
         names = rng.sample(usually(list(shop.definitions)), rng.choice([0, 1, 15, 15, 15]))
         rng.choice(counters).watch(names, shop.definitions)
