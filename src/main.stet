@@ -43,6 +43,9 @@ claim never uses catalog.Catalog.set_limit except [talk.respond]
 claim never uses boards.Board.publish except [talk.respond]
 claim never uses boards.Board.trust except [talk.respond]
 
+// A failure of this would lose the client's unread lines, so replies go through an `Outlet`.
+claim never uses listener.Connection.send
+
 data Options is cli.Cli {
   listen: net.Address,  // where feeds, counters and the back office connect
   data: cli.File?,      // the folder that holds the definitions (data by default)

@@ -1941,6 +1941,17 @@ test "a tick that arrives in pieces is applied whole, when its line ends" {
   })
 }
 
+test "each line has its own 30 seconds, even if every write ends in the middle of one" {
+  (connection, request) = each(("metals", "TICK spot=9"), ("office", "SET margin 9"))
+  with_shop(() => {
+    _ = write_bytes(connection, request, 1s)
+    for _ in 0..4 {
+      wait(20s)
+      expect write_bytes(connection, "\n{request}", 1s).bytes() == "OK\n"
+    }
+  })
+}
+
 test "a tick's age counts from the end of its line" {
   with_shop(() => {
     _ = open_counter("bandra", "spot")
@@ -2026,6 +2037,15 @@ test "whatever a client sends, a counter sees the same whether or not that clien
     _ = open_counter("bandra", "spot")
     if stays { _ = write_bytes("patient", text, 1s) } else { send_and_hang_up(text) }
     expect receive("bandra") == expected
+  })
+}
+
+test "lines that are still in the socket aren't lost to the reset that a reply brings" {
+  with_shop(() => {
+    _ = open_counter("bandra", "spot")
+    sign_in_office("hasty")
+    send_and_hang_up("SET spot 1\n{Line.longest.text(false, 2)}\nSET spot 3\n")
+    expect receive("bandra") == ["RATE spot 1.00", "RATE spot 2.00", "RATE spot 3.00"]
   })
 }
 
@@ -2115,6 +2135,7 @@ test "feeds and the office may use every connection" {
   hello = each("HELLO feed secret-token-of-metals", "HELLO office secret-token-of-office")
   with_room_for(8, () => {
     for number in 0..8 { expect_ok("client-{number}", [hello]) }
+    wait(each(0s, 1m))
     expect send("client-8", hello) == "ERR full"
   })
 }

@@ -11,6 +11,7 @@ import ./access { Client, Keyring }
 import ./arrivals { Arrivals }
 import ./catalog { Catalog, CatalogLock, database }
 import ./hub
+import ./outlets { Outlet }
 import ./places { Places }
 import ./protocol { Request }
 import ./rejection { Rejection }
@@ -18,12 +19,12 @@ import ./watchers { Watcher }
 
 const max_hello_size = 1 << 10
 const max_line_size = 16 << 10
+const read_ahead_size = 64 << 10
 
 pub const options: listener.Options = listener.Options {
   idle_timeout: 30s,  // This is only until the client has signed in.
   read_timeout: 30s,
   request_read_timeout: 30s,
-  write_timeout: 15s,  // A counter that has stopped reading is showing old rates.
   shutdown_timeout: 4s,
   files_per_connection: 0,
   memory_per_connection: 256 << 10,  // The longest list, with a batch that's stuck on its way out.
@@ -31,7 +32,7 @@ pub const options: listener.Options = listener.Options {
 
 pub fn handle_connection(edit connection: listener.Connection, keyring: Keyring) {
   // A counter is served only if it got a place, and nobody else takes one.
-  claim before serve_client(_, served, _) {
+  claim before serve_client(_, _, served, _) {
     if served.role is :counter {
       Places.reserve returned some(_)
     } else {
@@ -39,31 +40,42 @@ pub fn handle_connection(edit connection: listener.Connection, keyring: Keyring)
     }
   }
 
+  var outlet = Outlet(connection.socket)
   connection.mark_idle()  // A shutdown doesn't wait for a connection that is between requests.
   hello = connection.read_line(max_hello_size)
   client = access.sign_in(keyring, connection.socket, hello) catch reason {
-    return connection.send("{reason.reply()}\n")
+    return outlet.send("{reason.reply()}\n")
   }
 
   // A counter keeps its place until this function ends.
   place = if client.role is :counter { Places.reserve() } else { none }
-  if client.role is :counter and place is none { return connection.send("ERR full\n") }
+  if client.role is :counter and place is none { return outlet.send("ERR full\n") }
 
-  connection.send("OK\n")
+  read_ahead(edit connection)
+  outlet.send("OK\n")
 
   // A counter only listens, and a feed may publish once a day.
   connection.idle_timeout = forever
-  serve_client(edit connection, client, keyring)
+  serve_client(edit connection, edit outlet, client, keyring)
 }
 
-fn serve_client(edit connection: listener.Connection, client: Client, keyring: Keyring) {
+fn serve_client(
+  edit connection: listener.Connection,
+  edit outlet: Outlet,
+  client: Client,
+  keyring: Keyring,
+) {
   var watcher = Watcher(), arrivals = Arrivals()
   loop {
-    if watcher.next_push(Clock.monotonic()) is some(push) {
-      connection.send(protocol.push_lines(push))
+    if watcher.next_push(Clock.monotonic()) is some(push) { outlet.send(protocol.push_lines(push)) }
+
+    // A client that can't be written to is disconnected, but not before its lines are handled.
+    if outlet.is_broken
+        and not has_whole_line(connection)
+        and Net.peek(connection.socket) is :quiet {
+      fail listener.EndReason.aborted
     }
 
-    connection.flush()  // The next request may be here already, and may wait for the disk.
     connection.mark_idle()
 
     // Only a feed's lines go stale, and it has no pushes to wait for.
@@ -74,10 +86,11 @@ fn serve_client(edit connection: listener.Connection, client: Client, keyring: K
     }
 
     line = read_line_or_news(edit connection, watcher) else continue
+    read_ahead(edit connection)
     reply = respond(client, protocol.parse(line), arrived_at, edit watcher, keyring) catch e {
       match e {
         // The client may be speaking another protocol, so its later lines mustn't run as commands.
-        Rejection(:unknown_command) => return connection.send("ERR unknown_command\n")
+        Rejection(:unknown_command) => return outlet.send("ERR unknown_command\n")
         Rejection(reason) => reason.reply()
         tasks.CancelReason(_) => "ERR not_saved"  // Its turn never came.
         error.Error(failure) => {
@@ -87,7 +100,7 @@ fn serve_client(edit connection: listener.Connection, client: Client, keyring: K
       }
     }
 
-    connection.send("{reply}\n")
+    outlet.send("{reply}\n")
   }
 }
 
@@ -104,6 +117,15 @@ fn read_line_or_news(edit connection: listener.Connection, watcher: Watcher) -> 
   }
 
   connection.read_line_or(max_line_size, hub.changed, () => watcher.has_news(Clock.monotonic()))
+}
+
+// A reply to a client that has hung up resets the connection. Linux keeps the socket's unread input
+// after that, but some systems drop it, so it's read first.
+fn read_ahead(edit connection: listener.Connection) {
+  while connection.buffered_size() < read_ahead_size and Net.peek(connection.socket) is :has_input {
+    // The end of the input is met again once the lines before it have been read.
+    connection.fill_buffer() catch _ { return }
+  }
 }
 
 // It's also true if there's too much for one line, allowing for the CR of a CR LF.
