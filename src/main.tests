@@ -1185,6 +1185,35 @@ test "a withdrawal doesn't wait for the pace, and brings the newest set with it"
   })
 }
 
+test "an accepted limit brings a paced counter the newest set at once, and a refused one doesn't" {
+  with_gold_shop(_ => {
+    expect_ok("metals", ["TICK gold.usd=265.025"])
+    began = checkpoint().at
+    expect batches_in(send("a", "WATCH gold.22k EVERY 60s")) == ["RATE gold.22k 715.00"]
+    expect_ok("metals", ["TICK gold.usd=2650.25"])
+    expect send("office", "LIMIT margin 0.05 TO 0.1") == "ERR outside_limit margin"
+    expect_no_batch_until("a", began + 3_000)
+    expect_ok("office", [each("LIMIT gold.22k 5000 TO 12000", "LIMIT gold.usd 1500 TO 5000")])
+    expect receive("a") == ["RATE gold.22k 7148.00"]
+    expect_ok("metals", ["TICK gold.usd=2651"])
+    expect_batch_at("a", began + 63_000, "RATE gold.22k 7150.00")
+  })
+}
+
+test "a paced counter isn't left halfway through the office's changes" {
+  with_gold_shop(began => {
+    expect batches_in(send("a", "WATCH gold.22k EVERY 30s")) == ["RATE gold.22k 7148.00"]
+    expect_no_batch_until("a", began + 31_000)
+    expect send("office", "SET duty 0.10\nSET margin 0.02") == "OK\nOK"
+    expect receive("a").last() == "RATE gold.22k 7310.00"
+    expect_no_batch_until("a", began + 35_000)
+    expect_ok("office", ["SET making 500"])
+    expect_no_batch_until("a", began + 36_000)
+    expect_ok("metals", ["TICK gold.usd=2651"])
+    expect_batch_at("a", began + 61_000, "RATE gold.22k 7312.00")
+  })
+}
+
 test "a quiet feed's rate leaves a paced counter on time, and comes back at its pace" {
   with_shop(() => {
     ticked = checkpoint().at
