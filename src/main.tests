@@ -1322,10 +1322,21 @@ test "an empty list drops the batch that was being held" {
   })
 }
 
+// Requests from the office that change nothing that the counters watch.
+table Errand | request: Str                           | is_change: Bool {
+  base       | "BASE silver FROM metals QUIET 30s"    | true
+  define     | "DEFINE anklet = silver ROUND up TO 1" | true
+  drop       | "SET tin 1\nDROP tin"                  | true
+  limit      | "LIMIT inr NONE"                       | true
+  refused    | "DROP spot"                            | false
+  trust      | "TRUST inr 80"                         | false
+  list       | "LIST"                                 | false
+}
+
 type Price = Int where 1 <= it <= 4
 type ShortPace = Int where 1 <= it <= 5
 type Branch = bandra | dadar
-type Move = tick(Price) | set_margin(Price) | watch(Branch, ShortPace?) | idle
+type Move = tick(Price) | set_margin(Price) | ask(Errand) | watch(Branch, ShortPace?) | idle
 type Moves = List<Move> where it.size <= 20
 
 // Its times are in milliseconds.
@@ -1336,10 +1347,10 @@ fn ModelCounter.show(edit self, spot: Str, margin: Str, now: Int) {
   @last_at = now
 }
 
-fn ModelCounter.look(edit self, spot: Str, margin: Str, now: Int) {
+fn ModelCounter.look(edit self, spot: Str, margin: Str, now: Int, is_amended: Bool) {
   last = @batches.last() else return
   is_withdrawal = spot.starts_with("WITHDRAWN") and not last.starts_with(spot)
-  if last != "{spot}, {margin}" and (is_withdrawal or now - @last_at >= @pace) {
+  if last != "{spot}, {margin}" and (is_withdrawal or is_amended or now - @last_at >= @pace) {
     @show(spot, margin, now)
   }
 }
@@ -1360,6 +1371,7 @@ test "through any prices, withdrawals and paces, two counters get a plain model'
     for turn, move in opening + moves + List.filled(10, Move.idle) {
       start = turn * turn_ms
       wait_until(began + start)
+      is_amended = move is :set_margin(_) or (move is :ask(asked) and asked.is_change)
       match move {
         :tick(price) => {
           expect_ok("metals", ["TICK spot={price}"])
@@ -1370,6 +1382,8 @@ test "through any prices, withdrawals and paces, two counters get a plain model'
           expect_ok("office", ["SET margin {amount}"])
           margin = "RATE margin {amount}.00"
         }
+        :ask(errand) => expect send("office", errand.request)
+          .starts_with(if errand is :refused { "ERR" } else { "OK" })
         :watch(branch, pace) => {
           ending = if pace is some(seconds) { " EVERY {seconds}s" } else { "" }
           heard[Int(branch)] += batches_in(send(branch.name, "WATCH spot margin{ending}"))
@@ -1381,11 +1395,28 @@ test "through any prices, withdrawals and paces, two counters get a plain model'
 
       for now in start..start + turn_ms by 10 {
         if now - ticked_at >= 4000 { spot = "WITHDRAWN spot quiet" }
-        for edit counter in model { counter.look(spot, margin, now) }
+        for edit counter in model { counter.look(spot, margin, now, is_amended and now == start) }
       }
     }
 
     for at, branch in Branch.all { expect heard[at] + receive(branch.name) == model[at].batches }
+  })
+}
+
+// The counter's writes are stuck during both, so it first looks at the board after the tick.
+test "a tick that follows the office's change doesn't get past a pace with it" {
+  with_shop(() => {
+    publish_all()
+    sign_in_counter("bandra")
+    due = checkpoint().at + 10_000
+    expect batches_in(send("bandra", "WATCH spot EVERY 10s")) == ["RATE spot 90.00"]
+    main_host().pause(1s)
+    _ = write_bytes("bandra", "WATCH EVERY\n".repeat(2_000), 100ms)
+    wait(2s)
+    expect_ok("office", ["SET margin 0.2"])
+    expect_ok("metals", ["TICK spot=91"])
+    expect not hear_until("bandra", due - 1_000).contains("BATCH")
+    expect_batch_at("bandra", due, "RATE spot 91.00")
   })
 }
 
