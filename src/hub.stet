@@ -19,6 +19,7 @@ pub shared port Hub = SharedState<Live>
 
 pub type Live {
   board: Board,
+  amended: Frozen<Board>,  // The board as the office's last change left it.
   audience: Audience = Audience(),
   revision: Int,     // The revision of the catalog that the board follows.
   version: Int = 0,  // This goes up whenever a watched reading may have changed.
@@ -34,12 +35,16 @@ pub type Live {
         and @board.levels == old @board.levels)
   }
 
+fn Live.new(board: Board, revision: Int) -> Live {
+  Live { board, amended: Frozen.of(board), revision }
+}
+
 fn Live.visit_tables(edit self, edit visitor: Visitor) { @audience.visit_tables(edit visitor) }
 
 pub fn new() -> SharedState<Live> {
   saved = database.state()
   board = Board(Frozen.of(saved.book()), Clock.monotonic(), saved.saved_levels())
-  shared_state.new(Live { board, revision: saved.revision }, Live.visit_tables)
+  shared_state.new(Live(board, saved.revision), Live.visit_tables)
 }
 
 fn Live.announce(edit self, edit tx: Tx) {
@@ -144,15 +149,38 @@ fn Live.set_list(edit self, id: WatcherId, names: [Name]) {
 pub fn version() -> Int { shared_state.read(Hub, live => live.version) }
 
 // Only `Live.batch` makes one, so all of its rows come from the board at one moment.
-pub type Batch { pub readonly version: Int, pub readonly rows: List<(Name, Reading)> }
+pub type Batch {
+  pub readonly version: Int,
+  pub readonly rows: List<(Name, Reading)>,
+  pub readonly revision: Int,
+  // The rows as the office's last change left them, unless the reader has seen that change.
+  pub readonly amended_rows: List<(Name, Reading)>?,
+}
 
-pub fn batch(names: [Name]) -> Batch { shared_state.read(Hub, live => live.batch(names)) }
+pub fn batch(names: [Name], seen_revision: Int) -> Batch {
+  shared_state.read(Hub, live => live.batch(names, seen_revision))
+}
 
-fn Live.batch(self, names: [Name]) -> Batch {
+fn Live.batch(self, names: [Name], seen_revision: Int) -> Batch {
   claim result.version == @version and result.rows.size == names.size
   claim every i, row in result.rows { row.0 == names[i] and row.1 == @board.reading(names[i]) }
+  claim result.revision == @revision and match result.amended_rows {
+    some(rows) => seen_revision != @revision
+      and rows.size == names.size
+      and every i, row in rows { row.0 == names[i] and row.1 == @amended.reading(names[i]) }
+    none => seen_revision == @revision
+  }
 
-  Batch { version: @version, rows: names.map(name => (name, @board.reading(name))) }
+  Batch {
+    version: @version,
+    rows: rows_of(@board, names),
+    revision: @revision,
+    amended_rows: if seen_revision == @revision { none } else { rows_of(@amended, names) },
+  }
+}
+
+fn rows_of(board: Board, names: [Name]) -> List<(Name, Reading)> {
+  names.map(name => (name, board.reading(name)))
 }
 
 pub data Status { topics: Size, watched: Size, calculations: Int }
@@ -221,10 +249,11 @@ pub fn follow_catalog() {
 }
 
 fn Live.adopt(edit self, edit tx: Tx, book: Frozen<Book>, revision: Int) {
-  claim @is_up_to_date()
+  claim @is_up_to_date() and identical(@amended.value, @board) and @revision == revision
 
   @catch_up(edit tx)
   @board.adopt(book)
+  @amended = Frozen.of(@board)
   @revision = revision
   @announce(edit tx)
 }

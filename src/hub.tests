@@ -20,7 +20,7 @@ fn book_with(quiet_after: Str) -> Frozen<Book> {
 
 // `cost` is watched, and is still on the board although the time for `spot` is up.
 fn overdue(edit tx: Tx) -> Live {
-  var live = Live { board: Board(book_with("30s"), Clock.monotonic()), revision: 0 }
+  var live = Live(Board(book_with("30s"), Clock.monotonic()), 0)
   live.watch(edit tx, 1, ["cost"])
   _ = live.publish(edit tx, "metals", Map.of_pairs([("spot", 90)]), Clock.monotonic())
   _ = live.publish(edit tx, "forex", Map.of_pairs([("inr", 80)]), Clock.monotonic())
@@ -32,7 +32,7 @@ fn overdue(edit tx: Tx) -> Live {
 test "a tick isn't combined with another feed's overdue figure" {
   var tx = Tx.for_test(), live = overdue(edit tx)
   _ = live.publish(edit tx, "forex", Map.of_pairs([("inr", 81)]), Clock.monotonic())
-  expect live.batch(["cost", "inr"]).rows == [("cost", :withdrawn(:quiet)), ("inr", :rate(81))]
+  expect live.batch(["cost", "inr"], 0).rows == [("cost", :withdrawn(:quiet)), ("inr", :rate(81))]
 }
 
 test "a figure that arrives after a lull gets its full time" {
@@ -47,7 +47,7 @@ test "a new watcher gets no overdue figure, and the others are told that it has 
   var tx = Tx.for_test(), live = overdue(edit tx)
   before = live.version
   live.watch(edit tx, 2, [each("cost", "spot")])
-  expect live.batch(["cost", "spot"]).rows.all(row => row.1 == :withdrawn(:quiet))
+  expect live.batch(["cost", "spot"], 0).rows.all(row => row.1 == :withdrawn(:quiet))
   expect live.version > before
 }
 

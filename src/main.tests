@@ -1083,7 +1083,7 @@ test "a paced counter's prices hold still, while another counter gets every chan
   with_gold_shop(began => {
     changes_wait_for_the_pace(began)
     a_change_is_undone_and_another_comes_late(began)
-    the_offices_changes_wait_too(began)
+    the_offices_changes_dont_wait(began)
     a_refused_watch_changes_nothing(began)
     a_new_watch_replaces_the_pace(began)
     the_pace_and_the_list_are_removed(began)
@@ -1108,10 +1108,11 @@ fn a_change_is_undone_and_another_comes_late(began: Int) {
   expect receive("a") == [both_golds("7533.81", "7148.00")]
 }
 
-fn the_offices_changes_wait_too(began: Int) {
+fn the_offices_changes_dont_wait(began: Int) {
   change_price_at(began + 25_000, "office", "SET duty 0.10", "7418.00")
-  change_price_at(began + 26_000, "office", "SET margin 0.02", "7310.00")
-  expect_batch_at("a", began + 33_000, both_golds("7818.11", "7310.00"))
+  expect receive("a") == [both_golds("7818.11", "7418.00")]
+  change_price_at(began + 33_000, "office", "SET margin 0.02", "7310.00")
+  expect receive("a") == [both_golds("7818.11", "7310.00")]
 }
 
 const bad_pace: Str = "ERR syntax expected EVERY and then only seconds, from 1s to 300s"
@@ -1307,10 +1308,14 @@ test "a held batch keeps neither a counter that hangs up, nor a broker that's sh
 
 test "the office may watch at a pace, and its requests are answered while it waits" {
   with_shop(() => {
+    publish_all()
     due = checkpoint().at + 2_000
-    expect batches_in(send("office", "WATCH margin EVERY 2s")) == ["RATE margin 0.10"]
-    expect send("office", "SET margin 0.2\nSET margin 0.3\nSUSPECTS") == "OK\nOK\nOK 0"
-    expect_batch_at("office", due, "RATE margin 0.30")
+    expect batches_in(send("office", "WATCH spot EVERY 2s")) == ["RATE spot 90.00"]
+    expect_ok("metals", ["TICK spot=91"])
+    expect send("office", "TRUST spot 91\nSUSPECTS") == "OK\nOK 0"
+    expect_batch_at("office", due, "RATE spot 91.00")
+    expect batches_in(send("office", "SET spot 2\nSET spot 3"))
+      == ["RATE spot 2.00", "RATE spot 3.00"]
   })
 }
 
@@ -1423,11 +1428,10 @@ test "a tick that follows the office's change doesn't get past a pace with it" {
 test "however feeds, the office and counters interleave, each counter keeps its own pace" {
   with_shop(() => {
     publish_all()
-    _ = open_counter("unpaced", "ring")
-    _ = open_counter("slow", "ring EVERY 20s")
+    _ = open_counter("unpaced", "margin ring")
+    _ = open_counter("slow", "margin ring EVERY 20s")
     for counter in ["bandra", "dadar"] { sign_in_counter(counter) }
-    began = checkpoint().at
-    _ = send("bandra", "WATCH ring EVERY 10s")
+    _ = send("bandra", "WATCH margin ring EVERY 10s")
     replies = simulate(
       only: [],
       () => tasks.map(
@@ -1435,16 +1439,33 @@ test "however feeds, the office and counters interleave, each counter keeps its 
           ("metals", "TICK spot=91\nTICK spot=92\nTICK spot=93"),
           ("forex", "TICK inr=81\nTICK inr=82\nTICK inr=83"),
           ("office", "SET margin 0.2\nSET margin 0.3"),
-          ("dadar", "WATCH ring EVERY 300s\nWATCH ring EVERY 1s"),
+          ("dadar", "WATCH margin ring EVERY 300s\nWATCH margin ring EVERY 1s"),
         ],
         ((connection, requests)) => send(connection, requests),
       ),
     )
 
-    newest = "RATE ring 10040.00"
+    // Whichever ticks came before it, the last margin has reached every counter.
+    counters = ["unpaced", "slow", "bandra", "dadar"]
+    heard = counters.map(counter => receive(counter))
+    for batches in heard[..3] + [batches_in(replies[3]) + heard[3]] {
+      expect batches.last()?.starts_with("RATE margin 0.30") == true
+    }
+
+    // Only the office's two changes can have got past the longer paces.
+    expect heard[1].size <= 2 and heard[2].size <= 2
+
+    began = checkpoint().at
+    expect_ok("office", ["SET margin 0.4"])
+    for counter in counters {
+      expect receive(counter).last() == "RATE margin 0.40, RATE ring 10810.00"
+    }
+
+    expect_ok("forex", ["TICK inr=84"])
+    newest = "RATE margin 0.40, RATE ring 10940.00"
     wait(2s)
-    expect receive("unpaced").last() == newest
-    expect (batches_in(replies[3]) + receive("dadar")).last() == newest
+    expect receive("unpaced") == [newest]
+    expect receive("dadar").last() == newest
     expect_batch_at("bandra", began + 10_000, newest)
     expect receive("slow") == []
     wait(10s)

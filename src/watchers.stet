@@ -14,13 +14,14 @@ unique type Seat { id: WatcherId } cleanup hub.leave(id)
 
 pub type Push = batch(Batch) | heartbeat
 
-// The seconds after each batch in which a change in price doesn't bring another.
+// The seconds after each batch in which a new price from a tick or `TRUST` doesn't bring another.
 pub type Pace = Int where 1 <= it <= 300
 
 pub unique type Watcher {
   seat: Seat,
   names: List<Name> = [],
   seen_version: Int? = none,
+  seen_revision: Int = 0,
   seen_beats: Int = 0,
   sent: List<(Name, Reading)> = [],
   pace: Pace? = none,
@@ -70,8 +71,8 @@ pub fn Watcher.has_news(self, now: MonotonicTime) -> Bool {
 // A heartbeat is sent only when the client already has the board's readings of its topics, apart
 // from prices that its pace holds back. So it never vouches for a rate that has been withdrawn.
 pub fn Watcher.next_push(edit self, now: MonotonicTime) -> Push? {
-  claim before hub.batch(names) { names == old @names }
-  claim before hub.batch(_) { not (old self).is_due(now) or hub.Live.catch_up returned _ }
+  claim before hub.batch(names, revision) { names == old @names and revision == old @seen_revision }
+  claim before hub.batch(_, _) { not (old self).is_due(now) or hub.Live.catch_up returned _ }
   claim match result {
     some(:batch(batch)) =>
       last hub.batch returned latest and identical(batch, latest) and @sent == batch.rows
@@ -80,10 +81,13 @@ pub fn Watcher.next_push(edit self, now: MonotonicTime) -> Push? {
     none => @sent == old @sent and every hub.batch returned latest { @may_go_without(latest, now) }
   }
 
-  // Only a withdrawal that the client hasn't had brings a batch early, and no set is sent twice.
+  // Only the office's change, or a withdrawal that the client hasn't had, brings a batch early. No
+  // change counts twice, and no set is sent twice.
+  claim every hub.batch returned latest { @seen_revision == latest.revision }
   claim if result is some(:batch(batch)) {
     batch.rows != old @sent
       and (now >= old @wait_ends
+        or (batch.amended_rows is some(amended) and amended != old @sent)
         or any at, row in batch.rows { row.1 is :withdrawn(_) and (old @sent).get(at) != row })
   }
 
@@ -110,12 +114,14 @@ pub fn Watcher.next_push(edit self, now: MonotonicTime) -> Push? {
   // figures.
   if @is_due(now) { hub.catch_up() }
 
-  batch = hub.batch(@names)
+  batch = hub.batch(@names, @seen_revision)
   has_beat = @seen_beats != hub.beats()
   @seen_beats = hub.beats()
   @seen_version = batch.version
+  @seen_revision = batch.revision
   @is_behind = batch.rows != @sent
-  if @is_behind and (now >= @wait_ends or has_new_withdrawal(batch.rows, @sent)) {
+  if @is_behind
+      and (now >= @wait_ends or is_amended(batch, @sent) or has_new_withdrawal(batch.rows, @sent)) {
     @sent = batch.rows
     @is_behind = false
     if @pace is some(pace) { @wait_ends = Clock.monotonic() + Duration.from_seconds(pace) }
@@ -123,6 +129,12 @@ pub fn Watcher.next_push(edit self, now: MonotonicTime) -> Push? {
   }
 
   if has_beat { :heartbeat } else { none }
+}
+
+// The office's change ends a wait if the client was behind at that moment. The newest rows can't
+// tell, since a tick may have come between the change and this look at the board.
+fn is_amended(batch: Batch, sent: [(Name, Reading)]) -> Bool {
+  batch.amended_rows is some(rows) and rows != sent
 }
 
 // A withdrawal never waits for the pace, or the counter would go on selling at that rate.
@@ -134,9 +146,11 @@ fn has_new_withdrawal(rows: [(Name, Reading)], sent: [(Name, Reading)]) -> Bool 
   false
 }
 
-// The client has this batch's readings already, or is still waiting and lacks only its prices.
+// The client has this batch's readings already, or is still waiting and lacks only prices that came
+// after the office's last change.
 spec fn Watcher.may_go_without(self, batch: Batch, now: MonotonicTime) -> Bool {
   batch.rows == @sent
     or (now < @wait_ends
+      and (batch.amended_rows is none or batch.amended_rows == @sent)
       and every at, row in batch.rows { row.1 is :rate(_) or @sent.get(at) == row })
 }
