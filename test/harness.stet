@@ -44,7 +44,7 @@ pub fn Client.ask(edit self, request: Str, reply: Str) {
 }
 
 // Gives `exercise` the broker's port. `variables` are set for the broker along with its tokens.
-pub fn with_broker<E>(variables: [exec.EnvVar], exercise: fn(net.Port) fails E) {
+pub fn with_broker<E>(variables: [exec.EnvVar], exercise: fn(net.Port) fails E, is_killed: Bool = false) {
   program = Env.get("PROGRAM") else panic("PROGRAM isn't set")
   port = settings.port("PORT") else panic("PORT isn't set")
   command = exec.any_program(program, ["--listen", "127.0.0.1:{port}"])
@@ -62,5 +62,9 @@ pub fn with_broker<E>(variables: [exec.EnvVar], exercise: fn(net.Port) fails E) 
   if Exec.stream(broker, :output)?.next() is none { panic("the broker didn't start") }
 
   exercise(port)
-  if exec.stop(broker, :term, 10s) is not :exited(0) { panic("the broker didn't stop cleanly") }
+  if is_killed {
+    _ = exec.stop(broker, :kill, 10s)
+  } else if exec.stop(broker, :term, 10s) is not :exited(0) {
+    panic("the broker didn't stop cleanly")
+  }
 }
