@@ -43,6 +43,16 @@ pub fn Client.ask(edit self, request: Str, reply: Str) {
   @expect_line(reply)
 }
 
+// Sends up to a full book's lines, which all have to get OK within a minute.
+pub fn Client.load(edit self, lines: [Text]) {
+  began = Clock.monotonic()
+  for part in lines.chunks(100) {
+    @send("{part.join("\n")}\n")
+    for _ in part { @expect_line("OK") }
+    if Clock.monotonic() - began > 60s { panic("after a minute, it has got only to {part[0]}") }
+  }
+}
+
 // Gives `exercise` the broker's port. `variables` are set for the broker along with its tokens.
 pub fn with_broker<E>(variables: [exec.EnvVar], exercise: fn(net.Port) fails E, is_killed: Bool = false) {
   program = Env.get("PROGRAM") else panic("PROGRAM isn't set")

@@ -14,15 +14,6 @@ const shop: List<Text> = [
   "DEFINE gold.22k = gold.24k * 22 / 24 * (1 + margin) ROUND ceiling TO 1",
 ]
 
-fn load(edit office: Client, lines: [Text]) {
-  began = Clock.monotonic()
-  for part in lines.chunks(100) {
-    office.send("{part.join("\n")}\n")
-    for _ in part { office.expect_line("OK") }
-    if Clock.monotonic() - began > 60s { panic("after a minute, it has got only to {part[0]}") }
-  }
-}
-
 fn list(edit office: Client) -> List<Text> {
   count = shop.size + 2 * item_count
   office.ask("LIST", "OK {count}")
@@ -36,7 +27,7 @@ fn write_book(port: net.Port) -> List<Text> {
     lines.push("LIMIT item.{i} 1 TO 1000000")
   }
 
-  load(edit office, lines)
+  office.load(lines)
   list(edit office)
 }
 
@@ -56,7 +47,7 @@ fn main() {
   io.rename("data", "lost")
   harness.with_broker([], port => {
     var office = Client(port, "office")
-    load(edit office, listed)
+    office.load(listed)
   }, is_killed: true)
 
   harness.with_broker([], port => check_book(port, listed))
