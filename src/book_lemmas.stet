@@ -43,3 +43,16 @@ pub proof fn a_closed_part_is_sound(
 
   claim if is_sound(whole) and has_every_input(subset) { is_sound(subset) }
 }
+
+// Each member of a cycle is named by another, and nothing names a new topic.
+pub proof fn a_new_topic_closes_no_cycle(
+  all: SpecMap<Name, Definition>,
+  name: Name,
+  definition: Definition,
+) {
+  claim if is_sound(all)
+      and not all.has(name)
+      and every input in definition.inputs() { all.has(input) } {
+    is_sound(all.with_entry(name, definition))
+  }
+}

@@ -101,29 +101,48 @@ pub fn Catalog.book(self) -> Book {
 // Adds a topic, or replaces its definition. Its limit and its level stay.
 pub fn Catalog.define(edit self, name: Name, definition: Definition) {
   spec wanted = (old self).contents().with_entry(name, definition)
-  claim succeeds
-    == (books.is_sound(wanted)
-      and wanted.size() <= 10_000
-      and suits(@all_limits().get(name), definition))
+  claim if (old self).is_sound() {
+    @is_sound()
+      and succeeds
+        == (books.is_sound(wanted)
+          and wanted.size() <= 10_000
+          and suits(@all_limits().get(name), definition))
+  }
+
   claim identical(@all_limits(), (old self).all_limits())
   claim identical(@all_levels(), (old self).all_levels())
   claim if succeeds {
-    @is_sound() and every topic: Name { identical(@contents().get(topic), wanted.get(topic)) }
+    every topic: Name { identical(@contents().get(topic), wanted.get(topic)) }
   }
 
   claim if fails { identical(self, old self) }
 
   check_set_amount(name, definition, @limits.get(name))
-  var all = @all()
-  all[name] = definition
-  prove all.size == wanted.size()
-  proof books.a_closed_part_is_sound(SpecMap.of(all), wanted)
-  proof books.a_closed_part_is_sound(wanted, SpecMap.of(all))
-  if all.size > max_topics { fail Rejection.too_many_topics }
-  _ = Book.of(all)
+  size = @definitions.size() + if @definitions.has(name) { 0 } else { 1 }
+  if size > max_topics { fail Rejection.too_many_topics }
+  if not @is_plainly_sound(name, definition) {
+    var all = @all()
+    all[name] = definition
+    proof books.a_closed_part_is_sound(SpecMap.of(all), wanted)
+    proof books.a_closed_part_is_sound(wanted, SpecMap.of(all))
+    _ = Book.of(all)
+  }
+
   @definitions.put(name, definition)
   @revision += 1
   proof books.a_closed_part_is_sound(@contents(), wanted)
+}
+
+// Nothing names a new topic, so only an old one that gains an input can close a cycle. Checking the
+// whole book for any other definition would make a full one take minutes to load.
+fn Catalog.is_plainly_sound(self, name: Name, definition: Definition) -> Bool {
+  claim if result and @is_sound() { books.is_sound(@contents().with_entry(name, definition)) }
+
+  proof books.a_new_topic_closes_no_cycle(@contents(), name, definition)
+  match @definitions.get(name) {
+    some(earlier) => definition.inputs().all(input => earlier.inputs().has(input))
+    none => definition.inputs().all(input => @definitions.has(input))
+  }
 }
 
 pub fn Catalog.drop(edit self, name: Name) {

@@ -54,7 +54,11 @@ pub fn Client.load(edit self, lines: [Text]) {
 }
 
 // Gives `exercise` the broker's port. `variables` are set for the broker along with its tokens.
-pub fn with_broker<E>(variables: [exec.EnvVar], exercise: fn(net.Port) fails E, is_killed: Bool = false) {
+pub fn with_broker<E>(
+  variables: [exec.EnvVar],
+  exercise: fn(net.Port) fails E,
+  is_killed: Bool = false,
+) {
   program = Env.get("PROGRAM") else panic("PROGRAM isn't set")
   port = settings.port("PORT") else panic("PORT isn't set")
   command = exec.any_program(program, ["--listen", "127.0.0.1:{port}"])
