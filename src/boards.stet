@@ -361,21 +361,33 @@ pub fn Board.adopt(edit self, take book: Frozen<Book>) {
     }
   }
 
-  figures = book.topics.map(topic => @figure_for(topic))
-  levels = book.topics.map(topic => next_level(topic, @figure_for(topic), @level_for(topic)))
-  plan = Frozen.of(Plan(book, @plan.watched))
-  self = Board { ..Board(book, @now), calculations: @calculations }
-  @update(plan, figures, levels)
+  var figures = List<Figure?>.filled(book.topics.size, none)
+  var levels = List<Amount?>.filled(book.topics.size, none)
+  for was_at, was in @plan.book.topics {
+    invariant figures.size == book.topics.size and levels.size == figures.size
+    invariant every at, topic in book.topics {
+      if @plan.book.position(topic.name) is some(done) and done < was_at {
+        figures[at] == @figure_for(topic, done)
+          and levels[at] == level_after(topic, figures[at], @levels[done])
+      } else {
+        figures[at] is none and levels[at] is none
+      }
+    }
+
+    if @figures[was_at] is none and @levels[was_at] is none { continue }
+    at = book.position(was.name) else continue
+    figures[at] = @figure_for(book.topics[at], was_at)
+    levels[at] = next_level(book.topics[at], figures[at], @levels[was_at])
+  }
+
+  @update(Frozen.of(Plan(book, @plan.watched)), figures, levels, is_same_book: false)
 }
 
-fn Board.figure_for(self, topic: Topic) -> Figure? {
-  at = try @plan.book.position(topic.name)
+fn Board.figure_for(self, topic: Topic, at: Size) -> Figure? {
   figure = try @figures[at]
   has_same_feed = @plan.book.topics[at].definition.feed() == topic.definition.feed()
   if has_same_feed and figure.time_left(topic, @now) > 0s { figure } else { none }
 }
-
-fn Board.level_for(self, topic: Topic) -> Amount? { @levels[try @plan.book.position(topic.name)] }
 
 // ## Recalculating
 
@@ -386,9 +398,10 @@ fn Board.update(
   take plan: Frozen<Plan>,
   take figures: List<Figure?>,
   take levels: List<Amount?>,
+  is_same_book: Bool = true,
 ) {
-  proved require identical(plan.book, @plan.book), figures.size == @figures.size
-  proved require levels.size == figures.size
+  proved require if is_same_book { identical(plan.book, @plan.book) }
+  proved require figures.size == plan.book.topics.size, levels.size == figures.size
   proved require every at, topic in plan.book.topics {
     if figures[at] is some(figure) { is_fresh(figure, topic, @now) }
   }
@@ -401,6 +414,7 @@ fn Board.update(
   claim @levels == old levels
 
   var readings = List<Reading>(), calculations = @calculations
+  readings.reserve(figures.size)
   for at, topic in plan.book.topics {
     invariant every done in 0..at {
       if plan.is_needed[done] {
@@ -420,15 +434,16 @@ fn Board.update(
       }
       :fixed(amount) => screen(topic, :rate(amount))
       :derived(_)
-        if @plan.is_needed[at] and topic.inputs.all(input => readings[input] == @readings[input]) =>
-          @readings[at]
+        if is_same_book
+          and @plan.is_needed[at]
+          and topic.inputs.all(input => readings[input] == @readings[input]) => @readings[at]
       :derived(formula) => {
         calculations += 1
         screen(topic, formula.calculate(topic.inputs.map(input => readings[input])))
       }
     }
 
-    prove if topic.inputs.all(input => readings[input] == @readings[input]) {
+    prove if is_same_book and topic.inputs.all(input => readings[input] == @readings[input]) {
       readings_at(topic.inputs, readings) == readings_at(topic.inputs, @readings)
     }
 

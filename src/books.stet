@@ -10,7 +10,11 @@ import ./rejection { Rejection }
 // `inputs` has the position in the book of each topic that the definition names.
 pub data Topic { name: Name, definition: Definition, inputs: List<Size>, limit: Limit? }
 
-pub type Book { pub readonly topics: List<Topic> = [], positions: Map<Name, Size> = Map() }
+// The parts are frozen, so that a book shares them with the one that it was patched from.
+pub type Book {
+  pub readonly topics: List<Frozen<Topic>> = [],
+  positions: Frozen<Map<Name, Size>> = Frozen.of(Map()),
+}
   // A topic comes after every topic that its formula names.
   claim every at, topic in @topics {
     topic.inputs.size == topic.definition.inputs().size and every i, input in topic.inputs {
@@ -84,8 +88,44 @@ fn Book.add(edit self, name: Name, definition: Definition, limit: Limit?) {
     inputs.push(@positions.get(input) else panic("a topic is added after its inputs"))
   }
 
-  @positions[name] = @topics.size
-  @topics.push(Topic { name, definition, inputs, limit })
+  at = @topics.size
+  @positions.edit_value(positions => positions[name] = at)
+  @topics.push(Frozen.of(Topic { name, definition, inputs, limit }))
+}
+
+// Replaces a topic where it stands, or adds one at the end. Returns none unless its inputs all come
+// before that place.
+pub fn Book.with_topic(self, name: Name, definition: Definition, limit: Limit?) -> Book? {
+  claim if result is some(book) {
+    every other: Name { book.has(other) == (other == name or @has(other)) }
+  }
+
+  claim if result is some(book) {
+    every at, topic in book.topics {
+      if topic.name == name {
+        identical(topic.definition, definition) and topic.limit == limit
+      } else {
+        at < @topics.size and identical(topic, @topics[at])
+      }
+    }
+  }
+
+  at = @position(name) else @topics.size
+  var inputs = List<Size>()
+  for input in definition.inputs() {
+    position = try @position(input)
+    if position >= at { return none }
+    inputs.push(position)
+  }
+
+  var book = copy self
+  if at == @topics.size {
+    book.add(name, definition, limit)
+  } else {
+    book.topics[at] = Frozen.of(Topic { name, definition, inputs, limit })
+  }
+
+  book
 }
 
 pub fn Book.position(self, name: Name) -> Size? {
@@ -122,6 +162,8 @@ pub spec fn is_cycle(all: SpecMap<Name, Definition>, members: [Name]) -> Bool {
 pub spec fn names_input(all: SpecMap<Name, Definition>, user: Name, input: Name) -> Bool {
   all.get(user) is some(:derived(formula)) and formula.inputs.has(input)
 }
+
+pub spec fn Book.has(self, name: Name) -> Bool { @positions.has(name) }
 
 // Whether the book has all of these definitions, and no others.
 pub spec fn Book.has_exactly(self, all: SpecMap<Name, Definition>) -> Bool {

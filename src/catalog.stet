@@ -16,6 +16,7 @@ pub type Catalog {
   limits: store.Table<Name, Limit> = store.Table(),
   levels: store.Table<Name, Amount> = store.Table(),  // The board may have newer ones.
   pub readonly revision: Int = 0,                     // How many changes the office has made.
+  last_changed: Name? = none,                         // The topic of the last of them.
 }
 
 pub Catalog is store.Tables
@@ -42,6 +43,9 @@ pub Catalog is saved_state.Stored {
       or (after.revision == before.revision
         and identical(after.contents(), before.contents())
         and identical(after.all_limits(), before.all_limits()))
+
+    // From one revision to the next, the hub copies only the topic that was last changed.
+    proved require if after.revision == before.revision + 1 { after.is_one_change_from(before) }
   }
 }
 
@@ -61,6 +65,15 @@ pub spec fn Catalog.keeps_its_limits(self) -> Bool {
 
 spec fn suits(limit: Limit?, definition: Definition) -> Bool {
   if definition is :fixed(amount) { limits.is_in_range(limit, amount) }
+}
+
+spec fn Catalog.is_one_change_from(self, before: Catalog) -> Bool {
+  every name: Name {
+    if @last_changed != name {
+      identical(@contents().get(name), before.contents().get(name))
+        and @all_limits().get(name) == before.all_limits().get(name)
+    }
+  }
 }
 
 pub spec fn Catalog.all_levels(self) -> SpecMap<Name, Amount> { @levels.contents() }
@@ -98,6 +111,30 @@ pub fn Catalog.book(self) -> Book {
   }
 }
 
+// Has the same topics as `book`, though perhaps in another order. `earlier` is the book of that
+// `revision`, and if it's just one change behind, patching it is far quicker than starting again.
+pub fn Catalog.book_from(self, earlier: Book, revision: Int) -> Book {
+  claim every before: Catalog {
+    if revision + 1 != @revision or (before.matches(earlier) and @is_one_change_from(before)) {
+      @matches(result)
+    }
+  }
+
+  if revision + 1 == @revision
+      and @last_changed is some(name)
+      and @definitions.get(name) is some(definition)
+      and earlier.with_topic(name, definition, @limits.get(name)) is some(patched) {
+    return patched
+  }
+
+  @book()
+}
+
+spec fn Catalog.matches(self, book: Book) -> Bool {
+  book.has_exactly(@contents())
+    and every topic in book.topics { topic.limit == @all_limits().get(topic.name) }
+}
+
 // Adds a topic, or replaces its definition. Its limit and its level stay.
 pub fn Catalog.define(edit self, name: Name, definition: Definition) {
   spec wanted = (old self).contents().with_entry(name, definition)
@@ -129,7 +166,7 @@ pub fn Catalog.define(edit self, name: Name, definition: Definition) {
   }
 
   @definitions.put(name, definition)
-  @revision += 1
+  @note_change(name)
   proof books.a_closed_part_is_sound(@contents(), wanted)
 }
 
@@ -167,7 +204,7 @@ pub fn Catalog.drop(edit self, name: Name) {
   @definitions.remove(name)
   @limits.remove(name)
   @levels.remove(name)
-  @revision += 1
+  @note_change(name)
   proof books.a_closed_part_is_sound(@contents(), was)
 }
 
@@ -187,7 +224,12 @@ pub fn Catalog.set_limit(edit self, name: Name, limit: Limit?) {
   definition = @definitions.get(name) else fail Rejection.unknown_topic(name)
   check_set_amount(name, definition, limit)
   if limit is some(wanted) { @limits.put(name, wanted) } else { @limits.remove(name) }
+  @note_change(name)
+}
+
+fn Catalog.note_change(edit self, name: Name) {
   @revision += 1
+  @last_changed = name
 }
 
 fn check_set_amount(name: Name, definition: Definition, limit: Limit?) {

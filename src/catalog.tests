@@ -1,3 +1,5 @@
+import ./formulas
+
 test "a board that hasn't followed a DROP can't bring its level back" {
   var saved = Catalog {}
   levels: Map<Name, Amount> = Map.of_pairs([("spot", 90)])
@@ -8,4 +10,41 @@ test "a board that hasn't followed a DROP can't bring its level back" {
   saved.drop("spot")
   saved.define("spot", :base("metals", 30))
   expect not saved.set_levels(levels, followed) and saved.saved_levels().is_empty()
+}
+
+type Letter = a | b | c | d
+type Edit = set(Letter, u8) | define(Letter, Letter, Letter) | limit(Letter, u8?) | drop(Letter)
+
+fn Catalog.apply(edit self, change: Edit) {
+  match change {
+    :set(topic, amount) => @define(topic.name, :fixed(Amount(Int(amount))))
+    :define(topic, left, right) => {
+      formula = formulas.parse("{left.name} + {right.name} ROUND up TO 1")
+      @define(topic.name, :derived(Frozen.of(formula)))
+    }
+    :limit(topic, high) => @set_limit(topic.name, high.map(most => Limit {
+      low: 0,
+      high: Amount(Int(most)),
+      jump: none,
+    }))
+    :drop(topic) => @drop(topic.name)
+  }
+}
+
+fn topics_by_name(book: Book) -> List<(Name, Definition, Limit?)> {
+  book.topics.map(topic => (topic.name, topic.definition, topic.limit)).sorted_by(row => row.0[..])
+}
+
+test "a book that follows the catalog has its topics, even if it misses some revisions" (
+  changes: List<(Edit, Bool)>,
+) {
+  var saved = Catalog {}, book = saved.book(), revision = 0
+  for (change, is_followed) in changes {
+    saved.apply(change) catch _ { continue }
+    if is_followed {
+      book = saved.book_from(book, revision)
+      revision = saved.revision
+      expect topics_by_name(book) == topics_by_name(saved.book())
+    }
+  }
 }

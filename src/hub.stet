@@ -242,7 +242,8 @@ pub fn follow_catalog() {
     if not news.key.wait_until(forever, () => news.is_due()) { return }
 
     latest = database.state()
-    book = Frozen.of(latest.book())
+    earlier = shared_state.read(Hub, live => live.board.plan.book)
+    book = Frozen.of(latest.book_from(earlier, followed))
     revision = latest.revision
     shared_state.change(Hub, (live, tx) => live.adopt(edit tx, book, revision))
   }

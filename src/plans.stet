@@ -39,11 +39,32 @@ pub fn Plan.new(take book: Frozen<Book>, take watched: Set<Name>) -> Plan {
     every is_needed in result.is_needed { not is_needed }
   }
 
+  var is_needed = List.filled(book.topics.size, false)
+  for name in watched {
+    invariant is_needed.size == book.topics.size and every at, topic in book.topics {
+      is_needed[at] == (watched.has(topic.name) and not _rest.has(topic.name))
+    }
+
+    if book.position(name) is some(at) { is_needed[at] = true }
+  }
+
   // A topic's users all come after it, so going backward settles them first.
-  var is_needed = book.topics.map(topic => watched.has(topic.name))
   for at, topic in reverse book.topics {
+    invariant every done, user in book.topics {
+      if done >= at and is_needed[done] {
+        every input in user.inputs { is_needed[input] }
+      }
+    }
+
     if is_needed[at] {
-      for input in topic.inputs { is_needed[input] = true }
+      spec before = is_needed
+      for i, input in topic.inputs {
+        invariant is_needed.size == before.size and every other, was_needed in before {
+          is_needed[other] == (was_needed or any done in 0..i { topic.inputs[done] == other })
+        }
+
+        is_needed[input] = true
+      }
     }
   }
 
