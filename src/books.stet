@@ -38,13 +38,33 @@ pub fn Book.of(all: Map<Name, Definition>, limits: Map<Name, Limit> = Map()) -> 
 
   claim if fails :cycle(members) { is_cycle(SpecMap.of(all), members) }
 
-  var book = Book {}
+  // The positions are frozen last, since in a connection's task each edit after that would copy
+  // them.
+  var topics = List<Frozen<Topic>>(), positions = Map<Name, Size>()
   for name in dependency_order(all) {
-    invariant every topic in book.topics { identical(all.get(topic.name), some(topic.definition)) }
+    invariant every topic in topics {
+      identical(all.get(topic.name), some(topic.definition))
+        and topic.limit == limits.get(topic.name)
+    }
 
-    book.add(name, all[name], limits.get(name))
+    invariant every at, topic in topics {
+      topic.inputs.size == topic.definition.inputs().size and every i, input in topic.inputs {
+        input < at and topics[input].name == topic.definition.inputs()[i]
+      }
+    }
+
+    invariant every known, at in positions { at < topics.size and topics[at].name == known }
+    invariant every at, topic in topics { positions.get(topic.name) == at }
+
+    if positions.has(name) { panic("the order has each topic once") }
+    definition = all[name]
+    inputs =
+      find_inputs(definition, positions, topics.size) else panic("a topic comes after its inputs")
+    positions[name] = topics.size
+    topics.push(Frozen.of(Topic { name, definition, inputs, limit: limits.get(name) }))
   }
 
+  book = Book { topics, positions: Frozen.of(positions) }
   if book.topics.size != all.size { panic("the order has every topic") }
   proof pigeonhole(book.topics, topic => topic.name, SpecMap.of(all).keys())
   proof a_book_is_sound(book, SpecMap.of(all))
@@ -80,17 +100,22 @@ fn goes_round(all: Map<Name, Definition>, members: [Name]) -> Bool {
   }
 }
 
-fn Book.add(edit self, name: Name, definition: Definition, limit: Limit?) {
-  require not @positions.has(name)
+// Returns the positions of the definition's inputs, if they all come before `at`.
+fn find_inputs(definition: Definition, positions: Map<Name, Size>, at: Size) -> List<Size>? {
+  claim if result is some(found) {
+    found.size == definition.inputs().size and every i, position in found {
+      position < at and positions.get(definition.inputs()[i]) == position
+    }
+  }
 
   var inputs = List<Size>()
   for input in definition.inputs() {
-    inputs.push(@positions.get(input) else panic("a topic is added after its inputs"))
+    position = try positions.get(input)
+    if position >= at { return none }
+    inputs.push(position)
   }
 
-  at = @topics.size
-  @positions.edit_value(positions => positions[name] = at)
-  @topics.push(Frozen.of(Topic { name, definition, inputs, limit }))
+  inputs
 }
 
 // Replaces a topic where it stands, or adds one at the end. Returns none unless its inputs all come
@@ -111,18 +136,14 @@ pub fn Book.with_topic(self, name: Name, definition: Definition, limit: Limit?) 
   }
 
   at = @position(name) else @topics.size
-  var inputs = List<Size>()
-  for input in definition.inputs() {
-    position = try @position(input)
-    if position >= at { return none }
-    inputs.push(position)
-  }
-
+  inputs = try find_inputs(definition, @positions, at)
+  topic = Frozen.of(Topic { name, definition, inputs, limit })
   var book = copy self
   if at == @topics.size {
-    book.add(name, definition, limit)
+    book.positions.edit_value(positions => positions[name] = at)
+    book.topics.push(topic)
   } else {
-    book.topics[at] = Frozen.of(Topic { name, definition, inputs, limit })
+    book.topics[at] = topic
   }
 
   book

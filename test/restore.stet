@@ -33,7 +33,12 @@ fn write_book(port: net.Port) -> List<Text> {
 
 fn check_book(port: net.Port, listed: [Text]) {
   var office = Client(port, "office"), feed = Client(port, "feed")
-  if list(edit office) != listed { panic("the restored book is different") }
+  began = Clock.monotonic()
+  for _ in 0..50 {
+    if list(edit office) != listed { panic("the restored book is different") }
+  }
+
+  if Clock.monotonic() - began > 20s { panic("listing is slow, which holds up the ticks") }
   feed.ask("TICK gold.usd=2650.25 usd.inr=83.4125", "OK")
   office.ask("WATCH item.7 item.9993", "OK")
   _ = office.line()
