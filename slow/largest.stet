@@ -3,7 +3,7 @@
 // and then with one. Every topic has a limit. At the end they all become base topics, and are all
 // suspect at once.
 //
-// It takes a few minutes, so the gate doesn't run it. From the project's top:
+// It takes about a minute, so the gate doesn't run it. From the project's top:
 //
 //     stet build && stet build slow/largest.stet --dev -o tmp/largest
 //     (top=$PWD; cd "$(mktemp -d)" && PROGRAM="$top/tmp/main" PORT=7000 "$top/tmp/largest")
@@ -117,6 +117,20 @@ fn outrun(edit office: Client, edit feed: Client) {
   for _ in 0..500 { feed.expect_line("OK") }
 }
 
+// The feed always has a few ticks on their way, for longer than its figure lasts. None of them
+// waits long, so each has to be shown.
+fn stay_ahead(edit office: Client, edit feed: Client) {
+  last = topic(topic_count - 1)
+  feed.send("TICK t0=9001\nTICK t0=9002\n")
+  for rupees in 9003..=9060 { feed.ask("TICK t0={rupees}", "OK") }
+  for _ in 0..2 { feed.expect_line("OK") }
+  loop {
+    line = office.line()
+    if line == "RATE {last} 9159.99" { break }
+    if line == "WITHDRAWN {last} quiet" { panic("a fresh tick was taken to be old") }
+  }
+}
+
 fn timed<E>(label: Str, work: fn() fails E) {
   start = Clock.monotonic()
   work()
@@ -158,6 +172,7 @@ fn exercise(port: net.Port) {
   office.ask("TRUST t0 8000", "OK")
   counters.clear()
   timed("outrunning", () => outrun(edit office, edit feed))
+  timed("staying ahead", () => stay_ahead(edit office, edit feed))
 
   office = Client(port, "office")  // The old connection is still watching.
   timed("making suspects", () => make_all_suspect(edit office, edit feed))

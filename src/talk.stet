@@ -70,9 +70,8 @@ fn serve_client(
     if watcher.next_push(Clock.monotonic()) is some(push) { outlet.send(protocol.push_lines(push)) }
 
     // A client that can't be written to is disconnected, but not before its lines are handled.
-    if outlet.is_broken
-        and not has_whole_line(connection)
-        and Net.peek(connection.socket) is :quiet {
+    needs_input = not has_whole_line(connection)
+    if outlet.is_broken and needs_input and Net.peek(connection.socket) is :quiet {
       fail listener.EndReason.aborted
     }
 
@@ -86,7 +85,10 @@ fn serve_client(
     }
 
     line = read_line_or_news(edit connection, watcher) else continue
-    read_ahead(edit connection)
+
+    // A buffer's ticks all count as old as its first, so it mustn't be topped up for ever.
+    if needs_input { read_ahead(edit connection) }
+
     reply = respond(client, protocol.parse(line), arrived_at, edit watcher, keyring) catch e {
       match e {
         // The client may be speaking another protocol, so its later lines mustn't run as commands.
