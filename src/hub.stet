@@ -35,6 +35,11 @@ pub type Live {
         and @board.levels == old @board.levels)
   }
 
+  // Nothing else can pass for one of the office's changes, which end a paced watcher's wait.
+  claim every method {
+    Board.adopt called or (@revision == old @revision and identical(@amended, old @amended))
+  }
+
 fn Live.new(board: Board, revision: Int) -> Live {
   Live { board, amended: Frozen.of(board), revision }
 }
