@@ -46,7 +46,7 @@ It gets the first of these batches at once, and the second a minute after the la
     RATE usd.inr 83.4125
     END
 
-Definitions and limits are saved in the data folder. Figures aren't, so after a restart the rates wait for fresh ones. The connection isn't encrypted, so keep it on a private network or in a tunnel.
+Definitions, limits and [levels](#limits) are saved in the data folder. Figures aren't, so after a restart the rates wait for fresh ones. The connection isn't encrypted, so keep it on a private network or in a tunnel.
 
 ## The protocol
 A request is one line of up to 16 KB. Its reply is `OK …` or `ERR word …`.
@@ -61,7 +61,7 @@ A request is one line of up to 16 KB. Its reply is `OK …` or `ERR word …`.
 | office | `LIMIT topic low TO high`, optionally with `JUMP 2%` | Sets or replaces the topic's [limit](#limits). `LIMIT topic NONE` removes it. |
 | office | `SUSPECTS` | `OK n`, and then the n base topics that are suspect, watched or not, by name in byte order. |
 | office | `TRUST topic amount` | Makes the amount a base topic's level. |
-| office | `LIST` | `OK n`, and then n lines, in an order in which they can be sent again: the definitions, and then the limits by name in byte order. |
+| office | `LIST` | `OK n`, and then n lines, in an order in which they can be sent again: the definitions, and then the limits by name in byte order. Sending a full book's to an empty broker takes seconds. |
 | office | `STATUS` | Counts the topics, those being watched, and the calculations since the start. |
 | feed | `TICK topic=amount …` | Publishes the feed's own figures together, and skips the other topics. |
 | counter, office | `WATCH topic …`, optionally with `EVERY 10s` | Replaces this connection's list of up to 200 topics, and its [pace](#paces). An empty list stops the batches. |
@@ -78,6 +78,8 @@ The broker allows one connection for each 512 KB of its memory limit, if it has 
 
 src/rejection.stet lists the errors, such as `ERR cycle a c b`. A refused request changes nothing. If the disk fails, a definition or a limit gets `ERR not_saved`, or `ERR maybe_saved`, after which it's safe to send it again. The broker closes the connection after a failed `HELLO`, `ERR unknown_command`, `ERR too_long` and `ERR full`.
 
+Every whole line that reaches the broker is handled, in order, even if its sender has hung up or doesn't read the replies. A line that's cut off isn't, and nor is any after an error that closes the connection. **The network may still lose lines, so only a reply confirms one.** That's likeliest when a client closes just after sending a lot.
+
 Even with no pace, a rate can be older than it looks, in two ways:
 - Counters don't confirm batches. So one that has stalled first reads the old batches and heartbeats that the network was holding, which can be thousands, before it gets the newest set.
 - Ticks carry no time. So the broker doesn't see a delay in the network, or from before the feed was signed in. Such a tick counts as fresh, and can replace a newer one from the feed's other connection.
@@ -90,8 +92,9 @@ On a busy day a price can change faster than a customer can read it. A counter, 
 Any other use of `EVERY` is `ERR syntax`. The two words don't count among the 200 topics.
 
 - Each accepted `WATCH` gets a batch at once, unless its list is empty, and replaces the pace. Without `EVERY` there's none.
-- A change in price, from a feed or the office, brings no batch until that many seconds have passed since the connection's last one. It then gets one batch with the newest set, unless that's the same as its last. A change that comes later is sent at once.
-- **A withdrawal never waits,** whatever its reason. It brings the whole newest set at once, and the wait starts again. **A rate that comes back does wait,** like any other new price. Sending `WATCH` again gets it sooner.
+- A change in price from a tick or `TRUST` brings no batch until that many seconds have passed since the connection's last one. It then gets one batch with the newest set, unless that's the same as its last. A change that comes later is sent at once.
+- **A withdrawal never waits,** whatever its reason. It brings the whole newest set at once, and the wait starts again. **A rate that a tick or `TRUST` brings back does wait,** like any other new price. Sending `WATCH` again gets it sooner.
+- **A definition or a limit never waits.** When a `BASE`, `SET`, `DEFINE`, `DROP` or `LIMIT` is accepted, on any topic, each connection whose last batch differs from the newest set gets that set at once, and its wait starts again. Any other's wait goes on. A refused request ends no wait.
 - `ALIVE` keeps coming during the wait, and doesn't restart it. So on a paced connection it doesn't mean that the prices are the newest.
 - A pace affects no other connection, and delays no reply.
 
@@ -110,7 +113,9 @@ The range includes both ends. The percentage is an amount above 0 and up to 100.
 
 A base topic's **level** is its last figure that wasn't suspect, also from before it had a limit. A figure **jumps** if it differs from the level by more than the percentage of the level's absolute value. A suspect, skipped, stale or overtaken figure never moves the level. Each good figure does, so **only the range catches a drift by small steps.**
 
-The level outlasts a quiet spell, and a `BASE` that keeps the same feed. **Any other redefinition, a `DROP` or a restart forgets it,** and then only the range applies to the next figure.
+The level outlasts a quiet spell, a restart and every redefinition, even to another feed. It acts and moves only while its topic is a base topic. **Only `DROP` forgets it,** and for good once that gets `OK`. With no level, only the range applies to the next figure. Data from before levels were saved opens with none.
+
+Levels are saved in the background, so a tick doesn't wait for that. A clean stop keeps the newest, and if they can't be saved then, the broker doesn't exit with 0. **A crash may lose the last five seconds of a level's moves, or more if the disk is failing.** That includes a move by `TRUST`.
 
 A level also stays when a later range excludes it, and **`TRUST` is then the way on.** If a wrong 265 was shown before the office set 1500 to 5000 with a `JUMP`, the right 2650 is a jump until the office sends `TRUST gold.usd 2650`.
 
@@ -131,7 +136,8 @@ Figures:
 
 Limits:
 - **No rate on the board is outside its range,** or built, by any chain, on a suspect topic. A topic is suspect only if it fails its own limit or has a suspect input.
-- **No tick gets a jump shown, once its topic has a level.** After a restart it has none, so only the range applies. A tick moves a level only to a figure that passes the limit. Time and watchers leave levels alone, and a redefinition forgets one unless the topic keeps its feed. `TRUST` changes only its own topic's level, and no figure.
+- **No tick gets a jump shown, once its topic has a level.** A tick moves a level only to a figure that passes the limit. Time and watchers leave levels alone, and no redefinition loses one. `TRUST` changes only its own topic's level, and no figure.
+- **A saved level is removed exactly when its topic is dropped,** and levels from before the office's last change are never saved after it. That the board's levels are saved on time and at a stop, and are put back on it at the start, is only tested.
 - **`SUSPECTS` finds every suspect base topic,** and no others. The text and order of its reply are only tested, and so is which error a refused `TRUST` or `LIMIT` gets.
 
 Saved definitions and limits, starting from an empty data folder:
@@ -139,13 +145,13 @@ Saved definitions and limits, starting from an empty data folder:
 - **A limit never outlives its topic, or excludes its `SET` amount.** A redefinition leaves it as it is.
 - **No other change is refused,** apart from a 10,001st topic, and a `DROP` or `LIMIT` of one that isn't there. Refusals for syntax, an unknown feed or a failing disk are only tested.
 - **A change affects just its own topic,** and gets `OK` only once the store has confirmed it.
-- **The board's copy has exactly the definitions and limits that were saved when it was made.** That the board gets a new copy after each change, and before the next, is only tested. So is that a saved formula reads back the same. A library puts the definitions in order, and its answer is checked on every call, so a wrong one would be a panic.
+- **The board's copy has exactly the definitions and limits that were saved when it was made,** provided that a copy that's made by patching is given the one before it. That the board does so, and gets a new copy after each change and before the next, is only tested. So is that a saved formula reads back the same. A library puts the definitions in order, and its answer is checked on every call, so a wrong one would be a panic.
 
 Batches and paces:
 - **Each change to the board raises the batch number,** whether it's to a definition, limit, figure or level. Nothing lowers it.
 - **`ALIVE` hides no withdrawal.** It's chosen only if the board still agrees with the connection's last batch, apart from prices that its pace is holding back.
-- **A change in price never brings a paced batch early.** Each batch starts a whole wait, and only another batch or an accepted `WATCH` moves it.
-- **A connection that looks at the board holds back only prices, and only until its wait ends.** If it finds a new withdrawal, it chooses a batch at once. Its first look after the wait chooses the newest set, if that differs, with or without a tick. With no pace, it holds nothing back. Reading `EVERY`, timing the wait, and that no pace delays another connection, are only tested.
+- **A new price from a tick alone never brings a paced batch early.** Only a withdrawal does, or a change of definition or limit that left the board different from the connection's last batch. Each batch starts a whole wait, and only another batch or an accepted `WATCH` moves it.
+- **A connection that looks at the board holds back only prices, and only until its wait ends.** If it finds a new withdrawal, or such a change, it chooses the newest set at once, unless it has that already. Its first look after the wait chooses the newest set, if that differs, with or without a tick. With no pace, it holds nothing back. Reading `EVERY`, timing the wait, and that no pace delays another connection, are only tested.
 
 Access:
 - **Only the office changes or lists definitions and limits,** or uses `TRUST` or `SUSPECTS`. A feed can't watch anything. A client gets a role and a name only if the library's check of that role's tokens passed. That check itself is only tested, and so is refusing to start with missing, shared or short tokens.
@@ -153,9 +159,9 @@ Access:
 
 The proofs about saving and roles assume that some unproved library code, such as the store's, works as its authors say.
 
-The rest is only tested. That includes reading requests, writing batches and when they're sent, the limits on slow connections, that confirmed definitions and limits survive a crash, and that no token is logged or saved. The tests run the whole server on a simulated network, disk and clock, and compare its timers and paces with plain models. test/exact_rates.py sends the built program random ticks, definitions, limits, trusted amounts and watch lists, good and bad, from two feeds, the office and three counters, and checks each reply and batch against Python. slow/largest.stet, which has to be started by hand, runs it with 10,000 of the longest formulas, each with a limit, a tick that's full of skipped topics, 199 paced counters, a feed that outruns it, and 10,000 suspects. test/crowd.stet fills it with counters under a small memory limit, and then signs in a feed and the office.
+The rest is only tested. That includes reading requests, handling those whose sender has gone, writing batches and when they're sent, the limits on slow connections, that confirmed definitions and limits survive a crash, and that no token is logged or saved. The tests run the whole server on a simulated network, disk and clock, and compare its timers, paces and levels with plain models. test/exact_rates.py sends the built program random ticks, definitions, limits, trusted amounts and watch lists, good and bad, from two feeds, the office and three counters, and checks each reply and batch against Python. slow/largest.stet, which has to be started by hand, runs it with 10,000 of the longest formulas, each with a limit, a tick that's full of skipped topics, 199 paced counters, a feed that outruns it, and 10,000 suspects. test/crowd.stet fills it with counters under a small memory limit, and then signs in a feed and the office. test/hang_ups.stet closes and resets real connections that have lines unread. test/restore.stet and test/full_books.stet load full books, each within a minute.
 
 ## How it's built
 - **fractions**, **formulas**, **limits**, **books**, **plans** and **boards** are the core, in that order, and nothing in them waits.
-- **catalog** saves the definitions and limits. **hub** holds the live board and its timers, with **audience** for who is watching.
-- **talk** handles a connection, with **protocol** for its lines, **access** for its role, **places** for the counters' share, **arrivals** for its ticks' ages and **watchers** for its batches and their pace.
+- **catalog** saves the definitions, limits and levels. **hub** holds the live board and its timers, with **audience** for who is watching. **level_saver** copies the board's levels to the catalog.
+- **talk** handles a connection, with **protocol** for its lines, **outlets** for its writes, **access** for its role, **places** for the counters' share, **arrivals** for its ticks' ages and **watchers** for its batches and their pace.
