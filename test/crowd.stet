@@ -1,7 +1,6 @@
 // Fills a broker that has little memory with the costliest counters there can be: each has the
 // longest list of the longest names, and then stops reading. Whoever was let in has to fit, and
 // there has to be room left for the feeds and the office.
-import exec
 import net
 import ./harness { Client }
 
@@ -30,6 +29,4 @@ fn exercise(port: net.Port) {
   late_office.ask("SET margin 0.2", "OK")
 }
 
-fn main() {
-  harness.with_broker([exec.EnvVar { name: "STET_MEMORY", value: "64M" }], exercise)
-}
+fn main() { harness.with_broker(harness.memory("64M"), exercise) }

@@ -4,6 +4,29 @@ import net
 import settings
 import server/listener
 
+// README.md's six definitions.
+pub const shop: List<Text> = [
+  "BASE gold.usd FROM market QUIET 3600s",
+  "BASE usd.inr FROM market QUIET 3600s",
+  "SET duty 0.06",
+  "SET margin 0.035",
+  "DEFINE gold.24k = gold.usd * usd.inr / 31.1034768 * (1 + duty) ROUND half_up TO 0.01",
+  "DEFINE gold.22k = gold.24k * 22 / 24 * (1 + margin) ROUND ceiling TO 1",
+]
+
+pub const item_count = 9_994
+
+// The lines that fill the rest of the shop's book with short formulas, each with a limit.
+pub fn limited_items() -> List<Text> {
+  var lines = List<Text>()
+  for i in 0..item_count {
+    lines.push("DEFINE item.{i} = gold.22k * 8.{i} + {i} ROUND ceiling TO 1")
+    lines.push("LIMIT item.{i} 1 TO 1000000")
+  }
+
+  lines
+}
+
 // The Conn closes the socket when it's dropped.
 pub unique type Client { socket: net.Conn, connection: listener.Connection }
 
@@ -43,6 +66,13 @@ pub fn Client.ask(edit self, request: Str, reply: Str) {
   @expect_line(reply)
 }
 
+// The next batch has to have just these rows.
+pub fn Client.expect_batch(edit self, rows: [Str]) {
+  if not @line().starts_with("BATCH ") { panic("expected a batch") }
+  for row in rows { @expect_line(row) }
+  @expect_line("END")
+}
+
 // Sends up to a full book's lines, which all have to get OK within a minute.
 pub fn Client.load(edit self, lines: [Text]) {
   began = Clock.monotonic()
@@ -53,21 +83,40 @@ pub fn Client.load(edit self, lines: [Text]) {
   }
 }
 
+pub fn memory(size: Setting) -> List<exec.EnvVar> {
+  [exec.EnvVar { name: "STET_MEMORY", value: size }]
+}
+
+const tokens: List<exec.EnvVar> = [
+  exec.EnvVar { name: "OFFICE_TOKENS", value: "meera:secret-token-of-office" },
+  exec.EnvVar { name: "FEED_TOKENS", value: "market:secret-token-of-feed" },
+  exec.EnvVar { name: "COUNTER_TOKENS", value: "shops:secret-token-of-counter" },
+]
+
+fn broker_port() -> net.Port { settings.port("PORT") else panic("PORT isn't set") }
+
+fn broker_command() -> exec.Command {
+  program = Env.get("PROGRAM") else panic("PROGRAM isn't set")
+  exec.any_program(program, ["--listen", "127.0.0.1:{broker_port()}"])
+}
+
+// Returns what the broker says as it exits with 2, which has to be before it listens.
+pub fn complaint(variables: [exec.EnvVar]) -> Text {
+  ended = exec.run(broker_command(), exec.Start { settings: tokens + variables }, timeout: 30s)
+  if ended.status is not :exited(2) or not ended.unchecked_output.is_empty() {
+    panic("the broker didn't refuse to start")
+  }
+
+  ended.error.utf8_lossy()
+}
+
 // Gives `exercise` the broker's port. `variables` are set for the broker along with its tokens.
 pub fn with_broker<E>(
   variables: [exec.EnvVar],
   exercise: fn(net.Port) fails E,
   is_killed: Bool = false,
 ) {
-  program = Env.get("PROGRAM") else panic("PROGRAM isn't set")
-  port = settings.port("PORT") else panic("PORT isn't set")
-  command = exec.any_program(program, ["--listen", "127.0.0.1:{port}"])
-  tokens: List<exec.EnvVar> = [
-    exec.EnvVar { name: "OFFICE_TOKENS", value: "meera:secret-token-of-office" },
-    exec.EnvVar { name: "FEED_TOKENS", value: "market:secret-token-of-feed" },
-    exec.EnvVar { name: "COUNTER_TOKENS", value: "shops:secret-token-of-counter" },
-  ]
-  :started(broker) = exec.start(command, exec.Start {
+  :started(broker) = exec.start(broker_command(), exec.Start {
     output: :pipe,
     error: :inherit,
     settings: tokens + variables,
@@ -75,7 +124,7 @@ pub fn with_broker<E>(
 
   if Exec.stream(broker, :output)?.next() is none { panic("the broker didn't start") }
 
-  exercise(port)
+  exercise(broker_port())
   if is_killed {
     _ = exec.stop(broker, :kill, 10s)
   } else if exec.stop(broker, :term, 10s) is not :exited(0) {

@@ -1,18 +1,7 @@
 // Restores a full book from what `LIST` gave, which has to take seconds and not minutes.
 import io
 import net
-import ./harness { Client }
-
-const item_count = 9_994
-
-const shop: List<Text> = [
-  "BASE gold.usd FROM market QUIET 3600s",
-  "BASE usd.inr FROM market QUIET 3600s",
-  "SET duty 0.06",
-  "SET margin 0.035",
-  "DEFINE gold.24k = gold.usd * usd.inr / 31.1034768 * (1 + duty) ROUND half_up TO 0.01",
-  "DEFINE gold.22k = gold.24k * 22 / 24 * (1 + margin) ROUND ceiling TO 1",
-]
+import ./harness { Client, item_count, shop }
 
 fn list(edit office: Client) -> List<Text> {
   count = shop.size + 2 * item_count
@@ -21,13 +10,8 @@ fn list(edit office: Client) -> List<Text> {
 }
 
 fn write_book(port: net.Port) -> List<Text> {
-  var office = Client(port, "office"), lines = copy shop
-  for i in 0..item_count {
-    lines.push("DEFINE item.{i} = gold.22k * 8.{i} + {i} ROUND ceiling TO 1")
-    lines.push("LIMIT item.{i} 1 TO 1000000")
-  }
-
-  office.load(lines)
+  var office = Client(port, "office")
+  office.load(shop + harness.limited_items())
   list(edit office)
 }
 

@@ -1,0 +1,118 @@
+// Sends brokers with little memory a book that's too large for it. Each has to refuse the rest in
+// time to go on selling, also after a crash.
+import io
+import net
+import ./harness { Client, memory, shop }
+import ./ledger { Ledger }
+
+const formula_count = 9_944
+
+fn publish_first_figures(port: net.Port) -> Client {
+  var feed = Client(port, "feed")
+  feed.ask("TICK gold.usd=2650.25 usd.inr=83.4125", "OK")
+  feed
+}
+
+// Returns a counter that's watching gold.22k.
+fn open_shop(port: net.Port, edit book: Ledger, edit office: Client) -> Client {
+  for line in shop { book.make(edit office, line) }
+  _ = publish_first_figures(port)
+  watching(port, "gold.22k", ["RATE gold.22k 7148.00"])
+}
+
+fn watching(port: net.Port, topics: Str, rows: [Str]) -> Client {
+  var counter = Client(port, "counter")
+  counter.ask("WATCH {topics}", "OK")
+  counter.expect_batch(rows)
+  counter
+}
+
+fn send_wide_book(edit book: Ledger, edit office: Client, at_least: Int) {
+  inputs = List.filled_by(50, i => "input.topic.{i.zero_pad(3)}")
+  for input in inputs { book.make(edit office, "SET {input} 1") }
+  for i in 0..formula_count {
+    if not book.offer(edit office, "DEFINE f.{i} = {inputs.join(" + ")} ROUND up TO 1") {
+      if i < at_least { panic("only {i} formulas were accepted") }
+      return
+    }
+  }
+}
+
+fn sell_before_crash(port: net.Port, edit book: Ledger, at_least: Int, replaces: Bool) {
+  var office = Client(port, "office"), feed = Client(port, "feed")
+  var counter = open_shop(port, edit book, edit office)
+  if replaces {
+    for i in 0..formula_count { book.make(edit office, "SET f.{i} 1") }
+  }
+
+  send_wide_book(edit book, edit office, at_least)
+  book.expect_listed(edit office)
+  book.make(edit office, "DROP f.0")
+  feed.ask("TICK gold.usd=2651", "OK")
+  counter.expect_batch(["RATE gold.22k 7150.00"])
+  book.make(edit office, "SET margin 0.02")
+  counter.expect_batch(["RATE gold.22k 7047.00"])
+  _ = watching(port, "gold.24k f.7", ["RATE gold.24k 7535.95", "RATE f.7 50.00"])
+}
+
+fn sell_after_crash(port: net.Port, edit book: Ledger) {
+  var office = Client(port, "office"), feed = publish_first_figures(port)
+  var counter = watching(port, "gold.22k f.7", ["RATE gold.22k 7045.00", "RATE f.7 50.00"])
+  book.expect_listed(edit office)
+  book.make(edit office, "DROP f.1")
+  feed.ask("TICK gold.usd=2651", "OK")
+  counter.expect_batch(["RATE gold.22k 7047.00", "RATE f.7 50.00"])
+}
+
+fn overfill(size: Setting, at_least: Int, replaces: Bool = false) {
+  var book = Ledger()
+  harness.with_broker(
+    memory(size),
+    port => sell_before_crash(port, edit book, at_least, replaces),
+    is_killed: true,
+  )
+  harness.with_broker(memory(size), port => sell_after_crash(port, edit book))
+  io.remove_tree("data")
+}
+
+fn start_with_too_little() {
+  var book = Ledger()
+  harness.with_broker(memory("256M"), port => {
+    var office = Client(port, "office")
+    _ = open_shop(port, edit book, edit office)
+    send_wide_book(edit book, edit office, formula_count)
+  })
+
+  if not harness.complaint(memory("32M")).contains("memory") {
+    panic("the broker didn't say why it won't start")
+  }
+
+  harness.with_broker(memory("256M"), port => {
+    var office = Client(port, "office")
+    book.expect_listed(edit office)
+    _ = watching(port, "f.9943", ["RATE f.9943 50.00"])
+  })
+
+  io.remove_tree("data")
+}
+
+fn fit_short_formulas(port: net.Port) {
+  var book = Ledger(), office = Client(port, "office"), feed = Client(port, "feed")
+  var counter = open_shop(port, edit book, edit office)
+  office.load(harness.limited_items())
+  office.ask("LIST", "OK 19994")
+  for _ in 0..19_994 { _ = office.line() }
+  _ = watching(port, "item.7", ["RATE item.7 62195.00"])
+  office.ask("DROP item.0", "OK")
+  feed.ask("TICK gold.usd=2651", "OK")
+  counter.expect_batch(["RATE gold.22k 7150.00"])
+}
+
+fn main() {
+  overfill("64M", 3_000)
+  overfill("96M", 3_000)
+  overfill("32M", 1_400)
+  overfill("64M", 2_000, replaces: true)
+  start_with_too_little()
+  harness.with_broker(memory("32M"), fit_short_formulas)
+}
