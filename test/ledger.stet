@@ -5,6 +5,8 @@ pub type Ledger { lines: Map<Text, Text> = Map() }
 
 pub fn Ledger.new() -> Ledger { Ledger {} }
 
+pub fn Ledger.size(self) -> Size { @lines.size }
+
 // Returns false if the broker has no room for the change.
 pub fn Ledger.offer(edit self, edit office: Client, request: Str) -> Bool {
   office.send("{request}\n")
