@@ -1,34 +1,40 @@
 // Lemmas that show when a set of definitions is sound.
 part of books
 
-// Along a cycle the positions in the book would keep falling, and so could never come round.
-proof fn a_book_is_sound(book: Book, all: SpecMap<Name, Definition>) {
-  require book.has_exactly(all)
-  claim is_sound(all)
+// Along a cycle the ranks would keep falling, and so could never come round.
+proof fn what_is_ranked_is_sound(all: Map<Name, Definition>, ranks: [Size]) {
+  require ranks.size == all.size, has_inputs_first(all, ranks)
+  claim is_sound(SpecMap.of(all))
 
-  prove every members: List<Name> { not is_cycle(all, members) } by {
-    has_no_cycle(book, all, members)
+  prove every members: List<Name> { not is_cycle(SpecMap.of(all), members) } by {
+    has_no_cycle(all, ranks, members)
   }
 }
 
-spec fn Book.rank(self, name: Name) -> Int { @positions.get(name) else 0 }
-
-proof fn an_input_comes_first(book: Book, all: SpecMap<Name, Definition>, user: Name, input: Name) {
-  require book.has_exactly(all)
-  claim if names_input(all, user, input) { all.has(input) and book.rank(input) < book.rank(user) }
+spec fn rank_of(all: Map<Name, Definition>, ranks: [Size], name: Name) -> Int {
+  ranks.get(all.position(name) else 0) else 0
 }
 
-proof fn has_no_cycle(book: Book, all: SpecMap<Name, Definition>, members: [Name]) {
-  require book.has_exactly(all)
-  claim not is_cycle(all, members)
+proof fn an_input_comes_first(all: Map<Name, Definition>, ranks: [Size], user: Name, input: Name) {
+  require ranks.size == all.size, has_inputs_first(all, ranks)
+  claim if names_input(SpecMap.of(all), user, input) {
+    all.has(input) and rank_of(all, ranks, input) < rank_of(all, ranks, user)
+  }
+}
 
-  if is_cycle(all, members) {
-    prove every i in 1..members.size { book.rank(members[i]) < book.rank(members[i - 1]) } by {
-      an_input_comes_first(book, all, members[i - 1], members[i])
+proof fn has_no_cycle(all: Map<Name, Definition>, ranks: [Size], members: [Name]) {
+  require ranks.size == all.size, has_inputs_first(all, ranks)
+  claim not is_cycle(SpecMap.of(all), members)
+
+  if is_cycle(SpecMap.of(all), members) {
+    prove every i in 1..members.size {
+      rank_of(all, ranks, members[i]) < rank_of(all, ranks, members[i - 1])
+    } by {
+      an_input_comes_first(all, ranks, members[i - 1], members[i])
     }
 
-    // So the last member is the earliest in the book, and yet the first has to come before it.
-    an_input_comes_first(book, all, members[members.size - 1], members[0])
+    // So the last member has the lowest rank, and yet the first has to come before it.
+    an_input_comes_first(all, ranks, members[members.size - 1], members[0])
   }
 }
 

@@ -25,9 +25,6 @@ pub type Book {
   claim every at, topic in @topics { @positions.get(topic.name) == at }
 
 // Fails if a formula names a topic that isn't defined, or depends on itself.
-//
-// The graph library doesn't claim that its answer is right, so it's checked on every call. A wrong
-// order or a false cycle would be a panic, and never a wrong book or a wrong refusal.
 pub fn Book.of(all: Map<Name, Definition>, limits: Map<Name, Limit> = Map()) -> Book
     fails Rejection {
   claim succeeds == is_sound(SpecMap.of(all))
@@ -41,7 +38,7 @@ pub fn Book.of(all: Map<Name, Definition>, limits: Map<Name, Limit> = Map()) -> 
   // The positions are frozen last, since in a connection's task each edit after that would copy
   // them.
   var topics = List<Frozen<Topic>>(), positions = Map<Name, Size>()
-  for name in dependency_order(all) {
+  for node in dependency_order(all) {
     invariant every topic in topics {
       identical(all.get(topic.name), some(topic.definition))
         and topic.limit == limits.get(topic.name)
@@ -56,6 +53,7 @@ pub fn Book.of(all: Map<Name, Definition>, limits: Map<Name, Limit> = Map()) -> 
     invariant every known, at in positions { at < topics.size and topics[at].name == known }
     invariant every at, topic in topics { positions.get(topic.name) == at }
 
+    name = all.key_at(node)
     if positions.has(name) { panic("the order has each topic once") }
     definition = all[name]
     inputs =
@@ -67,28 +65,46 @@ pub fn Book.of(all: Map<Name, Definition>, limits: Map<Name, Limit> = Map()) -> 
   book = Book { topics, positions: Frozen.of(positions) }
   if book.topics.size != all.size { panic("the order has every topic") }
   proof pigeonhole(book.topics, topic => topic.name, SpecMap.of(all).keys())
-  proof a_book_is_sound(book, SpecMap.of(all))
   book
 }
 
-fn dependency_order(all: Map<Name, Definition>) -> List<Name> fails Rejection {
-  claim if fails { not is_sound(SpecMap.of(all)) }
+// Returns the topics' positions in `all`, with each after those that its formula names. It fails as
+// `Book.of` does, and takes far less memory.
+//
+// The graph library's answer is checked on every call. A wrong order or a false cycle would be a
+// panic, and never a wrong book or a wrong refusal.
+pub fn dependency_order(all: Map<Name, Definition>) -> List<u32> fails Rejection {
+  claim succeeds == is_sound(SpecMap.of(all))
   claim if fails :cycle(members) { is_cycle(SpecMap.of(all), members) }
 
-  var edges = List<(Name, Name)>()
-  for name, definition in all {
+  var needs = graph.Graph()
+  for _, definition in all {
     for input in definition.inputs() {
-      if not all.has(input) { fail Rejection.unknown_topic(input) }
-      edges.push((name, input))
+      needs.add(all.position(input) else fail Rejection.unknown_topic(input))
     }
+
+    needs.end_node()
   }
 
-  match graph.dependency_order(all.keys(), edges) {
-    :sorted(order) => order
-    :cycle(members) => {
-      if not goes_round(all, members) { panic("each member of a cycle names the next") }
-      fail Rejection.cycle(members)
-    }
+  order = needs.reverse_toposort() catch cycle {
+    members: List<Name> = cycle.nodes.map(node => copy all.key_at(node))
+    if not goes_round(all, members) { panic("each member of a cycle names the next") }
+    fail Rejection.cycle(members)
+  }
+
+  var ranks = List<Size>.filled(all.size, 0)
+  for rank, node in order { ranks[node] = rank }
+  if not has_inputs_first(all, ranks) { panic("a topic comes after its inputs") }
+  proof what_is_ranked_is_sound(all, ranks)
+  order
+}
+
+// `ranks` goes by position in `all`.
+fn has_inputs_first(all: Map<Name, Definition>, ranks: [Size]) -> Bool {
+  every user in 0..all.size {
+    all.value_at(user)
+      .inputs()
+      .all(input => { all.position(input) is some(at) and ranks[at] < ranks[user] })
   }
 }
 

@@ -162,7 +162,7 @@ pub fn Catalog.define(edit self, name: Name, definition: Definition) {
     all[name] = definition
     proof books.a_closed_part_is_sound(SpecMap.of(all), wanted)
     proof books.a_closed_part_is_sound(wanted, SpecMap.of(all))
-    _ = Book.of(all)
+    _ = books.dependency_order(all)
   }
 
   @definitions.put(name, definition)
@@ -197,8 +197,8 @@ pub fn Catalog.drop(edit self, name: Name) {
   claim if (old self).is_sound() { @is_sound() }
 
   if not @definitions.has(name) { fail Rejection.unknown_topic(name) }
-  for user, definition in @all() {
-    if definition.inputs().has(name) { fail Rejection.in_use(user) }
+  for row in @definitions.all() {
+    if row.value().inputs().has(name) { fail Rejection.in_use(row.key()) }
   }
 
   @definitions.remove(name)
