@@ -22,7 +22,7 @@ pub fn Audience.new_id(edit self) -> WatcherId {
   @last_id
 }
 
-// Replaces a watcher's list, and returns whether that changes what `watched` returns.
+// Replaces a watcher's list, and returns whether that changes which names `watched` returns.
 pub fn Audience.set_list(edit self, id: WatcherId, names: [Name]) -> Bool {
   var has_changed = false
   for name in names {
@@ -44,5 +44,5 @@ pub fn Audience.set_list(edit self, id: WatcherId, names: [Name]) -> Bool {
   has_changed
 }
 
-// All that anyone is watching.
-pub fn Audience.watched(self) -> Set<Name> { Set.of(@counts.keys()) }
+// All that anyone is watching, each once and in no particular order.
+pub fn Audience.watched(self) -> Frozen<List<Name>> { Frozen.of(@counts.keys()) }

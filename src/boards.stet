@@ -63,7 +63,7 @@ pub fn Board.new(
 
   size = book.topics.size
   Board {
-    plan: Frozen.of(Plan(book, Set())),
+    plan: Frozen.of(Plan(book, Frozen.of([]))),
     now,
     figures: List.filled(size, none),
     levels: book.topics.map(topic => levels.get(topic.name)),
@@ -318,7 +318,7 @@ pub fn Board.trust(edit self, name: Name, amount: Amount) fails Rejection {
 }
 
 // `watched` is all that anyone is watching.
-pub fn Board.watch(edit self, take watched: Set<Name>) {
+pub fn Board.watch(edit self, take watched: Frozen<List<Name>>) {
   claim identical(@plan.watched, old watched) and identical(@plan.book, old @plan.book)
   claim @figures == old @figures and @levels == old @levels and @now == old @now
 

@@ -33,7 +33,7 @@ fn Board.tick(edit self, feed: Str, figures: [(Name, Amount)]) {
 
 fn open_shop(watched: [Name]) -> Board {
   var board = Board(book_of(shop), Clock.monotonic())
-  board.watch(Set.of(watched))
+  board.watch(Frozen.of(copy watched))
   board.tick("metals", [("spot", 90), ("silver", 1)])
   board.tick("forex", [("inr", 80)])
   board
@@ -41,7 +41,7 @@ fn open_shop(watched: [Name]) -> Board {
 
 test "a rate is withdrawn until all of its figures have arrived" {
   var board = Board(book_of(shop), Clock.monotonic())
-  board.watch(Set.of<Name>(["ring"]))
+  board.watch(Frozen.of(["ring"]))
   board.tick("metals", [("spot", 90)])
   expect board.reading("ring") == :withdrawn(:quiet)
   board.tick("forex", [("inr", 80)])
@@ -71,12 +71,12 @@ test "a tick recalculates only the watched formulas that it affects, once each" 
 
 test "a topic that's watched again catches up on the ticks that it missed" {
   var board = open_shop(["ring"])
-  board.watch(Set())
+  board.watch(Frozen.of([]))
   before = board.calculations
   board.tick("metals", [("spot", 100)])
   expect board.calculations == before
 
-  board.watch(Set.of<Name>(["ring"]))
+  board.watch(Frozen.of(["ring"]))
   expect board.reading("ring") == :rate(8800)
 }
 
@@ -235,7 +235,7 @@ test "a level moves while nobody is watching" {
   var board = open_shop([])
   board.amend([guarded])
   for amount in [99, 108, 200] { board.tick("metals", [("spot", Amount(amount))]) }
-  board.watch(Set.of<Name>(["spot"]))
+  board.watch(Frozen.of(["spot"]))
   expect board.reading("spot") == :withdrawn(:suspect) and board.spot_after(118) == :rate(118)
 }
 

@@ -3,9 +3,10 @@ import ./books { Book }
 import ./names { Name }
 
 // `watched` may have names that aren't in the book, since the office can drop a watched topic.
+// It may be as long as the book, so one plan shares it with the next.
 pub type Plan {
   pub readonly book: Frozen<Book>,
-  pub readonly watched: Set<Name>,
+  pub readonly watched: Frozen<List<Name>>,
   pub readonly is_needed: List<Bool>,  // By position in the book.
 }
   claim @is_needed.size == @book.topics.size
@@ -33,17 +34,16 @@ spec fn has_needed_user(book: Book, is_needed: [Bool], at: Int) -> Bool {
   }
 }
 
-pub fn Plan.new(take book: Frozen<Book>, take watched: Set<Name>) -> Plan {
+pub fn Plan.new(take book: Frozen<Book>, take watched: Frozen<List<Name>>) -> Plan {
   claim identical(result.book, book) and identical(result.watched, watched)
   claim if watched.is_empty() {
     every is_needed in result.is_needed { not is_needed }
   }
 
   var is_needed = List.filled(book.topics.size, false)
-  for name in watched {
-    invariant is_needed.size == book.topics.size and every at, topic in book.topics {
-      is_needed[at] == (watched.has(topic.name) and not _rest.has(topic.name))
-    }
+  for i, name in watched {
+    invariant is_needed.size == book.topics.size
+      and every at, topic in book.topics { is_needed[at] == watched[..i].has(topic.name) }
 
     if book.position(name) is some(at) { is_needed[at] = true }
   }

@@ -8,7 +8,7 @@ fn needed_for(watched: [Name]) -> List<Name> {
     all[name] = :derived(Frozen.of(formulas.parse("{expression} ROUND up TO 1")))
   }
 
-  plan = Plan(Frozen.of(Book.of(all)), Set.of(watched))
+  plan = Plan(Frozen.of(Book.of(all)), Frozen.of(copy watched))
   all.keys().filter(name => plan.book.position(name) is some(at) and plan.is_needed[at])
 }
 
