@@ -1888,6 +1888,29 @@ test "a counter is disconnected once the writes to it have been stuck for 15 sec
   })
 }
 
+test "a long LIST is the book of one moment, however it changes while the client is reading" {
+  with_server(() => {
+    // Each topic names the one whose name comes next, so they're listed backward.
+    var lines: List<Text> = ["SET t400 1.00"]
+    for i in reverse 100..400 {
+      lines.push("DEFINE t{i} = {"(".repeat(450)}t{i + 1}{")".repeat(450)} ROUND up TO 1")
+    }
+
+    lines.push("LIMIT t100 0.00 TO 2.00")
+    for line in lines { expect_ok("office", [line]) }
+
+    sign_in_office("reader")
+    main_host().pause(1s)
+    _ = write_bytes("reader", "LIST\nSET later 1\n", 100ms)
+    wait(2s)
+    expect send("office", "DROP later") == "ERR unknown_topic later"  // So the LIST is stuck.
+    expect_ok("office", ["DROP t100", "SET t101 5", "SET a 1", "LIMIT t400 1 TO 2"])
+
+    replies = write_bytes_until("reader", "", 5s, _ => false)
+    expect replies.bytes() == "OK 302\n{lines.join("\n")}\nOK\n"
+  })
+}
+
 test "ticks and withdrawals go on while the disk is stuck" {
   with_shop(() => {
     publish_all()

@@ -1,7 +1,7 @@
 // Reads requests and writes replies. README.md describes the protocol.
 import ./amounts { Amount }
 import ./boards { Suspect }
-import ./books { Book }
+import ./catalog { Listing }
 import ./definitions { Definition, Seconds }
 import ./formulas
 import ./hub { Batch, Status }
@@ -11,6 +11,7 @@ import ./rejection { Rejection }
 import ./watchers { Pace, Push }
 
 const max_watched = 200
+const part_size = 16 << 10
 
 pub type Request =
   | define(name: Name, definition: Definition)
@@ -188,19 +189,23 @@ pub fn suspects_reply(suspects: [Suspect]) -> Text {
 }
 
 // Lists each definition and limit as the request that makes it, in an order in which they can be
-// sent again.
-pub fn listing(book: Book) -> Text {
-  limited = book.topics.filter_map(topic => (topic.name, try topic.limit))
-  var text = "OK {book.topics.size + limited.size}"
-  for topic in book.topics {
-    text.add("\n{request_to_define(topic.name, topic.definition)}")
-  }
-
-  for (name, limit) in limited.sorted_by(pair => pair.0[..]) {
-    text.add("\n{request_to_limit(name, limit)}")
-  }
-
+// sent again. That can be megabytes, so it's given to `send` in parts, and the last is returned.
+pub fn listing(listed: Listing, send: fn(Str)) -> Text {
+  var text = "OK {listed.size()}"
+  listed.each_definition(
+    (name, definition) => add_line(edit text, request_to_define(name, definition), send)
+  )
+  listed.each_limit((name, limit) => add_line(edit text, request_to_limit(name, limit), send))
   text
+}
+
+fn add_line(edit text: Text, line: Str, send: fn(Str)) {
+  if text.size + line.size >= part_size {
+    send(text)
+    text.clear()
+  }
+
+  text.add("\n{line}")
 }
 
 fn request_to_define(name: Name, definition: Definition) -> Text {

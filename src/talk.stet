@@ -89,7 +89,14 @@ fn serve_client(
     // A buffer's ticks all count as old as its first, so it mustn't be topped up for ever.
     if needs_input { read_ahead(edit connection) }
 
-    reply = respond(client, protocol.parse(line), arrived_at, edit watcher, keyring) catch e {
+    reply = respond(
+      client,
+      protocol.parse(line),
+      arrived_at,
+      edit watcher,
+      edit outlet,
+      keyring,
+    ) catch e {
       match e {
         // The client may be speaking another protocol, so its later lines mustn't run as commands.
         Rejection(:unknown_command) => return outlet.send("ERR unknown_command\n")
@@ -135,11 +142,13 @@ fn has_whole_line(connection: listener.Connection) -> Bool {
   connection.buffered().has('\n') or connection.buffered_size() > max_line_size + 1
 }
 
+// Returns the reply, or the end of one that's so long that it has sent the rest.
 fn respond(
   client: Client,
   request: Request,
   arrived_at: MonotonicTime,
   edit watcher: Watcher,
+  edit outlet: Outlet,
   keyring: Keyring,
 ) -> Text {
   // Only the office changes a definition or a limit, or trusts an amount. Only a feed publishes,
@@ -172,7 +181,10 @@ fn respond(
     }
     :drop(name) => save(saved => saved.drop(name))
     :limit(name, limit) => save(saved => saved.set_limit(name, limit))
-    :list => protocol.listing(database.state().book())
+    :list => {
+      listed = database.state().listing()  // The rest of the state isn't held while this is sent.
+      protocol.listing(listed, part => outlet.send(part))
+    }
     :status => protocol.status_reply(hub.status())
     :suspects => protocol.suspects_reply(hub.suspects())
     :trust(name, amount) => {
