@@ -8,11 +8,23 @@ import ./definitions { Definition }
 import ./limits { Limit }
 import ./names { Name }
 import ./rejection { Rejection }
+import ./room
 
 const max_topics = 10_000
 
+type Definitions = store.Table<Name, Definition, store.InMemory, Totals>
+
+// Every row has the key 0, so the index keeps one total for the whole table. It isn't saved.
+data Totals { footprint: store.Index<u8> }
+
+Totals is store.Indexes<Name, Definition> {
+  fn add_keys(edit self, name: Name, definition: Definition) {
+    @footprint.add_amount(0, room.footprint(name, definition))
+  }
+}
+
 pub type Catalog {
-  definitions: store.Table<Name, Definition> = store.Table(),
+  definitions: Definitions = store.Table(),
   limits: store.Table<Name, Limit> = store.Table(),
   levels: store.Table<Name, Amount> = store.Table(),  // The board may have newer ones.
   pub readonly revision: Int = 0,                     // How many changes the office has made.
@@ -97,6 +109,11 @@ fn Catalog.all(self) -> Map<Name, Definition> {
   claim every name: Name { identical(result.get(name), @contents().get(name)) }
 
   @definitions.all().to_map()
+}
+
+// An estimate of the memory that it takes to serve this book, in bytes.
+pub fn Catalog.footprint(self) -> Int {
+  @definitions.sum_by(it => it.footprint, 0) + room.limit_footprint * @limits.size()
 }
 
 pub fn Catalog.book(self) -> Book {
@@ -245,7 +262,7 @@ const mark_interval = 32
 // The definitions and limits at one moment. It's held for as long as a client takes to read them,
 // so it shares the catalog's rows, and doesn't even have a list of all their names.
 pub type Listing {
-  definitions: store.Table<Name, Definition>,
+  definitions: Definitions,
   limits: store.Table<Name, Limit>,
   order: List<u32>,   // Positions in `definitions`, in dependency order.
   marks: List<Name>,  // The names at every `mark_interval`th position, from which to find the rest.

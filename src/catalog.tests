@@ -48,3 +48,26 @@ test "a book that follows the catalog has its topics, even if it misses some rev
     }
   }
 }
+
+test "a footprint goes by the book alone, and only a new topic, formula or limit raises it" (
+  changes: List<Edit>,
+) {
+  var saved = Catalog {}
+  for change in changes {
+    before = saved.footprint()
+    was_defined = change is :set(topic, _) and saved.definitions.has(topic.name)
+    had_limit = change is :limit(topic, _) and saved.limits.has(topic.name)
+    saved.apply(change) catch _ { continue }
+    if was_defined or had_limit or change is :drop(_) | :limit(_, none) {
+      expect saved.footprint() <= before
+    }
+
+    var restored = Catalog {}
+    for topic in saved.book().topics {
+      restored.define(topic.name, topic.definition)
+      restored.set_limit(topic.name, topic.limit)
+    }
+
+    expect restored.footprint() == saved.footprint()
+  }
+}

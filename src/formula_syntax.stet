@@ -23,7 +23,9 @@ pub fn parse(text: Str) -> Formula fails scan.ParseError {
   expression = parser.sum()
   rounding = parser.rounding()
   parser.scanner.expect_end()
-  Formula { text, inputs: parser.inputs, expression, rounding }
+
+  // The copy has no spare capacity, which a large book would keep for every formula.
+  Formula { text, inputs: copy parser.inputs, expression, rounding }
 }
 
 // allow(may-not-terminate): Each level consumes a "(" or a "-", from at most `max_size` bytes.

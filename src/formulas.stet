@@ -28,6 +28,16 @@ type Expression =
   | input(index: Size)  // An index in the formula's `inputs`.
   | operation(Operator, left: Expression, right: Expression)
 
+// The formula's part of its topic's footprint, in bytes (see room.stet).
+pub fn Formula.footprint(self) -> Size {
+  @text.size * 3 / 2 + 88 * operation_count(@expression) + @inputs.sum(name => 72 + name.size)
+}
+
+fn operation_count(expression: Expression) -> Size {
+  :operation(_, left, right) = expression else return 0
+  1 + operation_count(left) + operation_count(right)
+}
+
 // `inputs` has a reading for each of the formula's inputs, in their order.
 pub fn Formula.calculate(self, inputs: [Reading]) -> Reading {
   require inputs.size == @inputs.size

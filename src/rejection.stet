@@ -16,6 +16,7 @@ pub type Rejection =
   | too_many_topics
   | outside_limit(name: Name)
   | not_base(name: Name)
+  | no_room  // The change would leave too little memory to serve the book.
 
 pub fn Rejection.reply(self) -> Text {
   match self {
@@ -33,5 +34,6 @@ pub fn Rejection.reply(self) -> Text {
     :too_many_topics => "ERR too_many_topics"
     :outside_limit(name) => "ERR outside_limit {name}"
     :not_base(name) => "ERR not_base {name}"
+    :no_room => "ERR not_saved"
   }
 }

@@ -15,6 +15,7 @@ import ./outlets { Outlet }
 import ./places { Places }
 import ./protocol { Request }
 import ./rejection { Rejection }
+import ./room { Room }
 import ./watchers { Watcher }
 
 const max_hello_size = 1 << 10
@@ -100,6 +101,10 @@ fn serve_client(
       match e {
         // The client may be speaking another protocol, so its later lines mustn't run as commands.
         Rejection(:unknown_command) => return outlet.send("ERR unknown_command\n")
+        Rejection(:no_room) => {
+          Log.line("can't save a change: it would leave too little memory to serve the book")
+          Rejection.no_room.reply()
+        }
         Rejection(reason) => reason.reply()
         tasks.CancelReason(_) => "ERR not_saved"  // Its turn never came.
         error.Error(failure) => {
@@ -203,7 +208,13 @@ fn respond(
 // the board would miss one that the next undoes, and with it a level that it moves or forgets.
 inline fn save(change: fn(edit Catalog) fails Rejection) -> Text {
   semaphore.with_permit(CatalogLock, () => {
-    database.change(rules.no_caller(), (saved, _) => change(edit saved))
+    room = Room.measure()
+    database.change(rules.no_caller(), (saved, _) => {
+      before = saved.footprint()
+      change(edit saved)
+      if not room.allows(before, saved.footprint()) { fail Rejection.no_room }
+    })
+
     hub.wait_for_catalog()
   })
 

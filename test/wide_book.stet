@@ -108,7 +108,38 @@ fn fit_short_formulas(port: net.Port) {
   counter.expect_batch(["RATE gold.22k 7150.00"])
 }
 
+// Returns how many were accepted. All of the names are equally long, so that can't depend on whose
+// lines come first.
+fn race_to_fill(office_count: Int) -> Int {
+  var accepted = 0
+  harness.with_broker(memory("16M"), port => {
+    var offices = List.filled_by(office_count, _ => Client(port, "office"))
+    each_sends = 1_200 / office_count
+    for number in 0..office_count {
+      for i in 0..each_sends {
+        offices[number].send("SET {"t{number}.{i}".pad_end(64, 'x')} 1\n")
+      }
+    }
+
+    for _ in 0..each_sends {
+      for edit office in offices {
+        match office.line() {
+          "OK" => accepted += 1
+          "ERR not_saved" => {}
+          else => panic("expected OK or ERR not_saved")
+        }
+      }
+    }
+  })
+
+  io.remove_tree("data")
+  accepted
+}
+
 fn main() {
+  alone = race_to_fill(1)
+  if alone == 1_200 or race_to_fill(4) != alone { panic("offices don't share one amount of room") }
+
   overfill("64M", 3_000)
   overfill("96M", 3_000)
   overfill("32M", 1_400)

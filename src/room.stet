@@ -1,0 +1,45 @@
+// How large a book the broker's memory can serve.
+//
+// A book's footprint is an estimate of the bytes that it takes to keep and to serve. It depends
+// only on the definitions and limits, so a book that was accepted still fits after a restart. The
+// numbers here were measured on the built program, and test/any_book.stet checks them.
+import runtime
+import ./definitions { Definition }
+import ./names { Name }
+
+const megabyte = 1 << 20
+
+pub const limit_footprint = 120
+
+// It allows for the topic's level, and for the copies of its name that counters cause by watching.
+pub fn footprint(name: Name, definition: Definition) -> Size {
+  680 + 60 * name.size + match definition {
+    :base(feed, _) => 300 + 2 * feed.size
+    :fixed(_) => 0
+    :derived(formula) => formula.footprint()
+  }
+}
+
+// The largest footprint that this memory limit can serve. The runtime begins to close connections
+// once three quarters of it is in use, and a full crowd of counters takes up to a quarter. In a
+// small limit, the program's own code matters too.
+fn largest_footprint(memory_limit: Int) -> Int {
+  min(memory_limit / 16 * 9, memory_limit / 4 * 3 - 8 * megabyte)
+}
+
+// What the process has room for. With no memory limit, that's any book.
+pub type Room { largest_footprint: Int = Int.max_value() }
+
+pub fn Room.measure() -> Room {
+  memory_limit = runtime.read(:memory_limit) else return Room {}
+  Room { largest_footprint: largest_footprint(memory_limit) }
+}
+
+// Whether a change may take the book from one footprint to another.
+pub fn Room.allows(self, before: Int, after: Int) -> Bool {
+  // A book that fits goes on fitting, and a change that adds nothing is never refused.
+  claim if result and before <= @largest_footprint { after <= @largest_footprint }
+  claim if after <= before { result }
+
+  after <= max(before, @largest_footprint)
+}
