@@ -1,4 +1,5 @@
 // These tests run the real main on a simulated network, disk and clock.
+import runtime
 import tasks
 import server/scenarios {
   checkpoint, close, count_files_containing, run_command, kill, main_host, move_clock, power_loss,
@@ -259,6 +260,42 @@ test "a definition that can't be saved doesn't take effect" {
 
     set_disk_fault(:ok)
     expect send("office", "SET margin 0.04") == "OK"
+  })
+}
+
+test "while memory is short, only a change that needs more of it is refused" {
+  with_server(() => {
+    expect_ok("office", [
+      "SET margin 0.1",
+      "SET spare 1",
+      "BASE spot FROM metals QUIET 30s",
+      "DEFINE cost = spot * (1 + margin) ROUND up TO 1",
+      "LIMIT margin 0 TO 1",
+    ])
+    listed = send("office", "LIST")
+    runtime.simulate_memory_shortage(true)
+    for request in [
+      "SET duty 0.06",
+      "BASE inr FROM forex QUIET 30s",
+      "DEFINE cost = spot ROUND up TO 1",
+      "DEFINE spare = spot ROUND up TO 1",
+      "LIMIT spot 1 TO 2",
+    ] {
+      expect send("office", request) == "ERR not_saved"
+    }
+
+    expect send("office", "DEFINE spot = cost ROUND up TO 1") == "ERR cycle cost spot"
+    expect send("office", "LIST") == listed
+    expect_ok("office", [
+      "SET margin 0.02",
+      "LIMIT margin 0 TO 0.5",
+      "LIMIT margin NONE",
+      "BASE spot FROM metals QUIET 60s",
+      "DROP spare",
+    ])
+
+    runtime.simulate_memory_shortage(false)
+    expect_ok("office", ["SET duty 0.06"])
   })
 }
 

@@ -9,6 +9,9 @@ import ./names { Name }
 
 const megabyte = 1 << 20
 
+// What a tick, a `LIST` or a `DROP` needs for a moment, for each topic in the book.
+const work_per_topic = 256
+
 pub const limit_footprint = 120
 
 // It allows for the topic's level, and for the copies of its name that counters cause by watching.
@@ -28,18 +31,28 @@ fn largest_footprint(memory_limit: Int) -> Int {
 }
 
 // What the process has room for. With no memory limit, that's any book.
-pub type Room { largest_footprint: Int = Int.max_value() }
+//
+// It `is_short` if far more is in use than any footprint accounts for. That happens once many
+// formulas have been dropped or replaced, since what they free may suit only others of their shape.
+pub type Room { largest_footprint: Int = Int.max_value(), is_short: Bool = false }
 
-pub fn Room.measure() -> Room {
+pub fn Room.measure(topic_count: Size) -> Room {
   memory_limit = runtime.read(:memory_limit) else return Room {}
-  Room { largest_footprint: largest_footprint(memory_limit) }
+  in_use = runtime.read(:memory_long_lived) else panic("a runtime with a limit counts its memory")
+  largest = largest_footprint(memory_limit)
+  Room {
+    largest_footprint: largest,
+    is_short: in_use + work_per_topic * topic_count > largest / 16 * 13 + megabyte,
+  }
 }
 
-// Whether a change may take the book from one footprint to another.
-pub fn Room.allows(self, before: Int, after: Int) -> Bool {
+// Whether a change may take the book from one footprint to another. A formula needs fresh memory
+// even if it replaces a larger one.
+pub fn Room.allows(self, before: Int, after: Int, brings_formula: Bool) -> Bool {
   // A book that fits goes on fitting, and a change that adds nothing is never refused.
   claim if result and before <= @largest_footprint { after <= @largest_footprint }
-  claim if after <= before { result }
+  claim if after <= before and not brings_formula { result }
 
-  after <= max(before, @largest_footprint)
+  if after <= before and not brings_formula { return true }
+  after <= @largest_footprint and not @is_short
 }

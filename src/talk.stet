@@ -182,7 +182,7 @@ fn respond(
   match request {
     :define(name, definition) => {
       if definition is :base(feed, _) and not keyring.has_feed(feed) { fail Rejection.unknown_feed }
-      save(saved => saved.define(name, definition))
+      save(saved => saved.define(name, definition), brings_formula: definition is :derived(_))
     }
     :drop(name) => save(saved => saved.drop(name))
     :limit(name, limit) => save(saved => saved.set_limit(name, limit))
@@ -206,13 +206,13 @@ fn respond(
 
 // A change keeps its turn until it's on the board. Otherwise the store could save two together, and
 // the board would miss one that the next undoes, and with it a level that it moves or forgets.
-inline fn save(change: fn(edit Catalog) fails Rejection) -> Text {
+inline fn save(change: fn(edit Catalog) fails Rejection, brings_formula: Bool = false) -> Text {
   semaphore.with_permit(CatalogLock, () => {
-    room = Room.measure()
+    room = Room.measure(hub.status().topics)
     database.change(rules.no_caller(), (saved, _) => {
       before = saved.footprint()
       change(edit saved)
-      if not room.allows(before, saved.footprint()) { fail Rejection.no_room }
+      if not room.allows(before, saved.footprint(), brings_formula) { fail Rejection.no_room }
     })
 
     hub.wait_for_catalog()
