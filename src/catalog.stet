@@ -112,7 +112,7 @@ fn Catalog.all(self) -> Map<Name, Definition> {
 }
 
 // An estimate of the memory that it takes to serve this book, in bytes.
-pub fn Catalog.footprint(self) -> Int {
+pub fn Catalog.footprint(self) -> Size {
   @definitions.sum_by(it => it.footprint, 0) + room.limit_footprint * @limits.size()
 }
 

@@ -17,6 +17,7 @@ import ./catalog { CatalogLock, database }
 import ./hub { Hub }
 import ./level_saver
 import ./places { Places, Share }
+import ./room
 import ./talk
 
 // However late the timer is, the board is brought up to the clock's time before a tick, a
@@ -75,6 +76,7 @@ fn run(limits: listener.Options) {
   keyring = access.keyring_from_env()
   data: Path = options.data?.path() else "data"
   with saved_state.Store = database.open_in(data) {
+    room.check_fits(database.state().footprint())
     with Hub = hub.new(),
         Places = Share(limits.effective_max_connections()),
         CatalogLock = Semaphore(1) {
@@ -83,6 +85,6 @@ fn run(limits: listener.Options) {
   }
 }
 
-// The exit code is 2 for a bad setting, 3 if the data is in use, 4 if it's damaged, and 1 for any
-// other failure.
+// The exit code is 2 for a bad setting, which includes too little memory for the saved book, 3 if
+// the data is in use, 4 if it's damaged, and 1 for any other failure.
 fn main() { run(talk.options) }

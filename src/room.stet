@@ -4,6 +4,7 @@
 // only on the definitions and limits, so a book that was accepted still fits after a restart. The
 // numbers here were measured on the built program, and test/any_book.stet checks them.
 import runtime
+import server/config
 import ./definitions { Definition }
 import ./names { Name }
 
@@ -28,6 +29,28 @@ pub fn footprint(name: Name, definition: Definition) -> Size {
 // small limit, the program's own code matters too.
 fn largest_footprint(memory_limit: Int) -> Int {
   min(memory_limit / 16 * 9, memory_limit / 4 * 3 - 8 * megabyte)
+}
+
+// The least memory limit that can serve a footprint, in megabytes.
+fn megabytes_for(footprint: Size) -> Int {
+  claim footprint <= largest_footprint(result * megabyte)
+  claim footprint > largest_footprint((result - 1) * megabyte)
+
+  max(
+    (16 * footprint).ceil_div(9 * megabyte),
+    (4 * footprint + 32 * megabyte).ceil_div(3 * megabyte),
+  )
+}
+
+// Fails, with the exit code for a bad setting, if a saved book is too large to serve.
+pub fn check_fits(footprint: Size) {
+  memory_limit = runtime.read(:memory_limit) else return
+  if footprint > largest_footprint(memory_limit) {
+    fail config.exit_error(
+      2,
+      "the saved book needs more memory: set STET_MEMORY to at least {megabytes_for(footprint)}M",
+    )
+  }
 }
 
 // What the process has room for. With no memory limit, that's any book.

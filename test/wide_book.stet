@@ -83,10 +83,12 @@ fn start_with_too_little() {
     send_wide_book(edit book, edit office, formula_count)
   })
 
-  if not harness.complaint(memory("32M")).contains("memory") {
-    panic("the broker didn't say why it won't start")
+  advice = "the saved book needs more memory: set STET_MEMORY to at least 187M"
+  for complaint in [harness.complaint(memory("32M")), harness.complaint(memory("186M"))] {
+    if not complaint.contains(advice) { panic("the broker didn't say why it won't start") }
   }
 
+  harness.with_broker(memory("187M"), port => _ = watching(port, "f.7", ["RATE f.7 50.00"]))
   harness.with_broker(memory("256M"), port => {
     var office = Client(port, "office")
     book.expect_listed(edit office)
