@@ -176,6 +176,9 @@ fn respond(
     saved_state.Database.change returned _
   }
 
+  // A definition or a limit gets OK only if there was room for it.
+  claim if succeeds and request is :define(_, _) | :limit(_, _) { Room.allows returned true }
+
   claim after saved_state.Database.change returned _ { hub.wait_for_catalog returned _ }
 
   if not client.may(request) { fail Rejection.forbidden }
