@@ -1,9 +1,7 @@
 # Notes
 
 ## Open questions about the spec
-- Should `TRUST` wait for the disk? It's taken to be one of a level's moves, so it doesn't, and a crash just after its `OK` may undo it.
-- Does rule 17 cover when a line is handled? It's taken not to. A client that stays connected, but leaves so many replies unread that the writes to it stick, has its later lines held up for 15 seconds, and its ticks age meanwhile. Otherwise the broker would have to keep any number of replies, or drop some for a client that's only slow.
-- Is it all right that ticks pause while the store compacts its files? The library syncs those on the broker's own thread: a minute after the start, about three times a day, and when its log has grown by some megabytes. That shows only on a slow disk, but saving levels makes it more frequent.
+None.
 
 ## Rules that must always hold
 1. A batch never mixes results from old and new values of the same input.
@@ -23,6 +21,8 @@
 15. One connection's pace never delays another's batches.
 16. No pace holds back an accepted definition or limit.
 17. What a whole line does never depends on whether its sender reads the reply.
+18. No book that the broker accepts can stop it, or keep a counter from its rates, now or after a restart with the same memory.
+19. However full the book is, the office can list it and drop a topic that no formula names.
 
 ## Other rules
 - A tick's figures for its feed's own base topics are applied, and every other topic is skipped and named in the reply. A skipped figure isn't kept for later. A stale or overtaken figure doesn't count as skipped.
@@ -32,6 +32,7 @@
 - Figures are judged, and levels move, whether or not anyone is watching.
 - From a level of 0, every other figure is a jump.
 - If levels can't be saved, that's logged once, and it's tried again each second.
+- `TRUST` doesn't wait for the disk, so a crash just after its `OK` may undo it.
 - A `JUMP` can be set on any topic, and is kept and listed while it doesn't act.
 - `TRUST` on a base topic with no limit gets `OK`. With no fresh figure, the amount stays the level for a later limit.
 - A formula's step may be finer than a paisa, down to eight places.
@@ -49,7 +50,9 @@
 - A formula can name only topics that are already defined, and so can `WATCH`. A counter keeps watching a dropped topic, and gets its rate again if it's defined again.
 - A formula is withdrawn whenever an input is, even one that's multiplied by zero. It gives the reason of the first such input in its text, even if that's `suspect`.
 - Definitions and limits change one at a time, so counters may get a batch between two changes. The office gets `OK` once a change is saved and on the board. Changes from several office connections take turns, with each other and with the saving of levels, in the order that they came. While that one change waits for its turn or the disk, its connection gets no batch or heartbeat, even if its pace's time is up.
-- A client has 30 seconds to sign in, and can then stay silent for as long as it likes. One is disconnected if the broker's writes to it are stuck for 15 seconds, once it has no more lines waiting. It's sent nothing meanwhile.
+- A client has 30 seconds to sign in, and can then stay silent for as long as it likes. One is disconnected if the broker's writes to it are stuck for 15 seconds, once it has no more lines waiting. It's sent nothing meanwhile, and its later lines are held up for those 15 seconds, while its ticks age.
+- A `LIST` is the book at one moment, however long its client takes to read it.
+- A change that would get another error gets that one, and not `ERR not_saved` for memory.
 - The broker lets in one connection for each 512 KB of its memory limit, if it has the file descriptors. Others get `ERR full`.
 - Signed-in counters, whatever their tokens, share seven eighths of those connections, rounded down. Past that, a counter's otherwise good `HELLO` gets `ERR full` and is closed, and nobody who's signed in is put out. A place is free again once its connection ends. Feeds and the office, even one that watches, may use any free connection.
 - A client that takes over 30 seconds to finish a line is disconnected.

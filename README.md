@@ -48,6 +48,26 @@ It gets the first of these batches at once, and the second a minute after the la
 
 Definitions, limits and [levels](#limits) are saved in the data folder. Figures aren't, so after a restart the rates wait for fresh ones. The connection isn't encrypted, so keep it on a private network or in a tunnel.
 
+**Ticks pause while the saved files are compacted,** so use a fast disk. That happens a minute after the start, about three times a day, and whenever the log of changes has grown by some megabytes. With two seconds for each sync, ticks stopped for 6 and then 12 seconds.
+
+## Memory
+The broker's memory limit is `STET_MEMORY`, such as `64M`, or else the container's or the machine's. **256M is enough for a full book of the largest formulas.** Otherwise it depends on the book:
+
+| Memory | Short formulas, each with a limit | Formulas that name 50 topics |
+|-|-|-|
+| 16M, the least | about 2,500 | about 370 |
+| 32M | a full book | about 1,500 |
+| 64M | a full book | about 3,400 |
+| 96M | a full book | about 5,100 |
+| 192M | a full book | a full book |
+
+The first kind is like `item.7 = gold.22k * 8.7 + 7`, and the second has 900 bytes of text. Long names take more. The figures leave room for as many counters as are let in, each with the longest list.
+
+- A definition or a limit that would leave too little memory to serve the book gets `ERR not_saved`, and the log says why. Nothing changes, and the connection stays open. Drop some topics, or restart with more memory.
+- However full the book is, ticks, `WATCH`, `LIST`, `DROP` and a new amount for a `SET` figure all work, also after a restart with the same memory. So does changing or removing a limit.
+- After thousands of formulas have been dropped or replaced, the memory that they freed may not suit new ones, and the refusal can come sooner. It then applies to every `DEFINE`, even of a smaller formula. A restart wins that memory back.
+- If the saved book is too large for the memory, the broker exits with 2 before it listens, and says how much it needs. The data still opens with more. It has to read the book to find that out, so a container that can't even hold the book may kill it first, with no message.
+
 ## The protocol
 A request is one line of up to 16 KB. Its reply is `OK …` or `ERR word …`.
 
@@ -76,7 +96,7 @@ A request is one line of up to 16 KB. Its reply is `OK …` or `ERR word …`.
 
 The broker allows one connection for each 512 KB of its memory limit, if it has the file descriptors. Counters may hold seven eighths of them, such as 112 of 128, so that there's room for the feeds and the office. Past that, a counter's `HELLO` gets `ERR full`.
 
-src/rejection.stet lists the errors, such as `ERR cycle a c b`. A refused request changes nothing. If the disk fails, a definition or a limit gets `ERR not_saved`, or `ERR maybe_saved`, after which it's safe to send it again. The broker closes the connection after a failed `HELLO`, `ERR unknown_command`, `ERR too_long` and `ERR full`.
+src/rejection.stet lists the errors, such as `ERR cycle a c b`. A refused request changes nothing. If the disk fails, a definition or a limit gets `ERR not_saved`, or `ERR maybe_saved`, after which it's safe to send it again. It also gets `ERR not_saved` if there's too little [memory](#memory). The broker closes the connection after a failed `HELLO`, `ERR unknown_command`, `ERR too_long` and `ERR full`.
 
 Every whole line that reaches the broker is handled, in order, even if its sender has hung up or doesn't read the replies. A line that's cut off isn't, and nor is any after an error that closes the connection. **The network may still lose lines, so only a reply confirms one.** That's likeliest when a client closes just after sending a lot.
 
@@ -143,7 +163,8 @@ Limits:
 Saved definitions and limits, starting from an empty data folder:
 - **No formula depends on itself,** by any chain, or names an undefined topic. That holds on the board too.
 - **A limit never outlives its topic, or excludes its `SET` amount.** A redefinition leaves it as it is.
-- **No other change is refused,** apart from a 10,001st topic, and a `DROP` or `LIMIT` of one that isn't there. Refusals for syntax, an unknown feed or a failing disk are only tested.
+- **No other change is refused,** apart from a 10,001st topic, and a `DROP` or `LIMIT` of one that isn't there. Refusals for syntax, an unknown feed, a failing disk or too little memory are only tested.
+- **A definition or a limit gets `OK` only if the check of memory allowed it.** That check never lets the book's estimated size grow past what the memory limit allows. That the estimate is enough to serve the book is only tested, and so is that it never refuses a `DROP` or a new `SET` amount, and that a book that's too large stops the start.
 - **A change affects just its own topic,** and gets `OK` only once the store has confirmed it.
 - **The board's copy has exactly the definitions and limits that were saved when it was made,** provided that a copy that's made by patching is given the one before it. That the board does so, and gets a new copy after each change and before the next, is only tested. So is that a saved formula reads back the same. A library puts the definitions in order, and its answer is checked on every call, so a wrong one would be a panic.
 
@@ -159,9 +180,9 @@ Access:
 
 The proofs about saving and roles assume that some unproved library code, such as the store's, works as its authors say.
 
-The rest is only tested. That includes reading requests, handling those whose sender has gone, writing batches and when they're sent, the limits on slow connections, that confirmed definitions and limits survive a crash, and that no token is logged or saved. The tests run the whole server on a simulated network, disk and clock, and compare its timers, paces and levels with plain models. test/exact_rates.py sends the built program random ticks, definitions, limits, trusted amounts and watch lists, good and bad, from two feeds, the office and three counters, and checks each reply and batch against Python. slow/largest.stet, which has to be started by hand, runs it with 10,000 of the longest formulas, each with a limit, a tick that's full of skipped topics, 199 paced counters, a feed that outruns it, and 10,000 suspects. test/crowd.stet fills it with counters under a small memory limit, and then signs in a feed and the office. test/hang_ups.stet closes and resets real connections that have lines unread. test/restore.stet and test/full_books.stet load full books, each within a minute.
+The rest is only tested. That includes reading requests, handling those whose sender has gone, writing batches and when they're sent, the limits on slow connections, that confirmed definitions and limits survive a crash, and that no token is logged or saved. The tests run the whole server on a simulated network, disk and clock, and compare its timers, paces and levels with plain models. test/exact_rates.py sends the built program random ticks, definitions, limits, trusted amounts and watch lists, good and bad, from two feeds, the office and three counters, and checks each reply and batch against Python. slow/largest.stet, which has to be started by hand, runs it with 10,000 of the longest formulas, each with a limit, a tick that's full of skipped topics, 199 paced counters, a feed that outruns it, and 10,000 suspects. test/crowd.stet fills it with counters under a small memory limit, and then signs in a feed and the office. test/hang_ups.stet closes and resets real connections that have lines unread. test/restore.stet and test/full_books.stet load full books, each within a minute. test/wide_book.stet and test/any_book.stet fill brokers that have little memory, the second with books of random shapes and a full crowd of counters, and check that they go on serving, also after a crash.
 
 ## How it's built
 - **fractions**, **formulas**, **limits**, **books**, **plans** and **boards** are the core, in that order, and nothing in them waits.
-- **catalog** saves the definitions, limits and levels. **hub** holds the live board and its timers, with **audience** for who is watching. **level_saver** copies the board's levels to the catalog.
+- **catalog** saves the definitions, limits and levels, and **room** says how large a book the memory can serve. **hub** holds the live board and its timers, with **audience** for who is watching. **level_saver** copies the board's levels to the catalog.
 - **talk** handles a connection, with **protocol** for its lines, **outlets** for its writes, **access** for its role, **places** for the counters' share, **arrivals** for its ticks' ages and **watchers** for its batches and their pace.
