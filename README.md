@@ -164,7 +164,7 @@ Saved definitions and limits, starting from an empty data folder:
 - **No formula depends on itself,** by any chain, or names an undefined topic. That holds on the board too.
 - **A limit never outlives its topic, or excludes its `SET` amount.** A redefinition leaves it as it is.
 - **No other change is refused,** apart from a 10,001st topic, and a `DROP` or `LIMIT` of one that isn't there. Refusals for syntax, an unknown feed, a failing disk or too little memory are only tested.
-- **A definition or a limit gets `OK` only if the check of memory allowed it.** That check never lets the book's estimated size grow past what the memory limit allows. That the estimate is enough to serve the book is only tested, and so is that it never refuses a `DROP` or a new `SET` amount, and that a book that's too large stops the start.
+- **A definition or a limit gets `OK` only if the check of memory allowed it.** Given estimates of the book's size before and after, that check never lets it grow past the broker's bound. The estimates and the bound are only tested, and so is everything that [Memory](#memory) promises.
 - **A change affects just its own topic,** and gets `OK` only once the store has confirmed it.
 - **The board's copy has exactly the definitions and limits that were saved when it was made,** provided that a copy that's made by patching is given the one before it. That the board does so, and gets a new copy after each change and before the next, is only tested. So is that a saved formula reads back the same. A library puts the definitions in order, and its answer is checked on every call, so a wrong one would be a panic.
 

@@ -364,7 +364,6 @@ pub fn Board.adopt(edit self, take book: Frozen<Book>) {
   var figures = List<Figure?>.filled(book.topics.size, none)
   var levels = List<Amount?>.filled(book.topics.size, none)
   for was_at, was in @plan.book.topics {
-    invariant figures.size == book.topics.size and levels.size == figures.size
     invariant every at, topic in book.topics {
       if @plan.book.position(topic.name) is some(done) and done < was_at {
         figures[at] == @figure_for(topic, done)

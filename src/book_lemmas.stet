@@ -27,6 +27,7 @@ proof fn has_no_cycle(all: Map<Name, Definition>, ranks: [Size], members: [Name]
   claim not is_cycle(SpecMap.of(all), members)
 
   if is_cycle(SpecMap.of(all), members) {
+    // Each member names the next, which therefore has a lower rank.
     prove every i in 1..members.size {
       rank_of(all, ranks, members[i]) < rank_of(all, ranks, members[i - 1])
     } by {

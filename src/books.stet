@@ -44,12 +44,6 @@ pub fn Book.of(all: Map<Name, Definition>, limits: Map<Name, Limit> = Map()) -> 
         and topic.limit == limits.get(topic.name)
     }
 
-    invariant every at, topic in topics {
-      topic.inputs.size == topic.definition.inputs().size and every i, input in topic.inputs {
-        input < at and topics[input].name == topic.definition.inputs()[i]
-      }
-    }
-
     invariant every known, at in positions { at < topics.size and topics[at].name == known }
     invariant every at, topic in topics { positions.get(topic.name) == at }
 
