@@ -306,6 +306,20 @@ test "the office is told when it isn't known whether a definition was saved" {
   })
 }
 
+test "a formula's 1,000 bytes include its rounding, and a run of spaces counts as one" {
+  with_gold_shop(_ => {
+    expect_ok("office", ["DEFINE z = {"0".repeat(985)}1 ROUND up TO 1"])
+    expect open_counter("bandra", "z") == ["RATE z 1.00"]
+
+    expect send("office", "DEFINE z = {"0".repeat(986)}2 ROUND up TO 1")
+      == "ERR syntax a formula can't have more than 1000 bytes, at column 1001 of the formula"
+    expect open_counter("dadar", "z") == ["RATE z 1.00"]
+
+    expect_ok("office", ["DEFINE z = {"0".repeat(985)}3   ROUND   up   TO   1"])
+    expect receive("bandra") == ["RATE z 3.00"]
+  })
+}
+
 // ## Ticks
 
 // Defines a small shop's rates, and signs in its feeds.
@@ -345,6 +359,26 @@ test "a feed can publish a topic from when it's defined until it's dropped" {
     expect send("metals", "TICK tin=3") == "OK"
     expect_ok("office", ["DROP tin"])
     expect send("metals", "TICK tin=3") == "ERR not_yours tin"
+  })
+}
+
+test "a feed that's renamed in the settings can't publish its topics until they're moved to it" {
+  with_gold_shop(_ => {
+    listed = send("office", "LIST")
+    start(["FEED_TOKENS=bullion:secret-token-of-bullion,forex:secret-token-of-forex"])
+    for connection in ["office", "forex"] { close(connection) }
+    sign_in_office("office")
+    sign_in_feed("bullion")
+    sign_in_feed("forex")
+    expect send("office", "LIST") == listed
+    expect send("bullion", "TICK gold.usd=2650.25") == "ERR not_yours gold.usd"
+    expect_ok("forex", ["TICK usd.inr=83.4125"])
+    expect open_counter("bandra", "gold.22k") == ["WITHDRAWN gold.22k quiet"]
+
+    expect send("office", "BASE gold.usd FROM metals QUIET 3600s") == "ERR unknown_feed"
+    expect_ok("office", ["BASE gold.usd FROM bullion QUIET 3600s"])
+    expect_ok("bullion", ["TICK gold.usd=2650.25"])
+    expect receive("bandra") == ["RATE gold.22k 7148.00"]
   })
 }
 
@@ -895,6 +929,17 @@ test "the office is told of each suspect base topic, watched or not, in byte ord
   })
 }
 
+test "a formula's JUMP is listed, but doesn't act" {
+  with_gold_shop(_ => {
+    _ = open_counter("bandra", "gold.22k")
+    expect_ok("office", ["LIMIT gold.22k 5000 TO 12000 JUMP 1%"])
+    expect send("office", "LIST").ends_with("\nLIMIT gold.22k 5000.00 TO 12000.00 JUMP 1.00%")
+    expect_ok("metals", ["TICK gold.usd=2801"])
+    expect receive("bandra") == ["RATE gold.22k 7555.00"]
+    expect send("office", "SUSPECTS") == "OK 0"
+  })
+}
+
 const gold_22k: Str = "DEFINE gold.22k = gold.24k * 22 / 24 * (1 + margin) ROUND ceiling TO 1"
 
 // Sends a request that gets OK, and expects one batch for it. `gold` and `silver` are each an
@@ -1249,6 +1294,17 @@ test "a paced counter isn't left halfway through the office's changes" {
     expect_no_batch_until("a", began + 36_000)
     expect_ok("metals", ["TICK gold.usd=2651"])
     expect_batch_at("a", began + 61_000, "RATE gold.22k 7312.00")
+  })
+}
+
+test "a definition that's sent again unchanged still ends the wait of a counter that's behind" {
+  with_gold_shop(_ => {
+    expect open_counter("bandra", "gold.22k EVERY 300s") == ["RATE gold.22k 7148.00"]
+    expect_ok("metals", ["TICK gold.usd=2651"])
+    wait(1s)
+    expect receive("bandra") == []
+    expect_ok("office", ["SET margin 0.035"])
+    expect receive("bandra") == ["RATE gold.22k 7150.00"]
   })
 }
 
@@ -2038,6 +2094,15 @@ test "a line that isn't a command closes the connection, and the lines after it 
   })
 }
 
+test "an empty line isn't a command either" {
+  with_gold_shop(_ => {
+    reply = write_bytes("office", "\nSET margin 0.02\n", 1s)
+    expect reply.bytes() == "ERR unknown_command\n" and reply.is_closed()
+    sign_in_office("office-2")
+    expect send("office-2", "LIST").lines().has("SET margin 0.035")
+  })
+}
+
 test "a line that's too long closes the connection" {
   with_server(() => {
     reply = write_bytes("office", "SET margin {"0".repeat(16 << 10)}\n", 1s)
@@ -2102,6 +2167,18 @@ test "a tick's age counts from the end of its line" {
     expect receive("bandra") == ["RATE spot 95.00"]
     wait(1s)
     expect receive("bandra") == ["WITHDRAWN spot quiet"]
+  })
+}
+
+// NOTES.md asks whether the longest should be the exception that it is.
+test "a tick that ends in CR LF ages from its LF, but the longest there can be ages from its CR" {
+  (size, shown) = each(((16 << 10) - 1, "RATE spot 95.00"), (16 << 10, "WITHDRAWN spot quiet"))
+  with_shop(() => {
+    expect write_bytes("metals", "{"TICK spot=95".pad_end(size)}\r", 20s).bytes().is_empty()
+    expect_ok("metals", [""])
+    expect open_counter("bandra", "spot") == ["RATE spot 95.00"]
+    wait(15s)
+    expect open_counter("dadar", "spot") == [shown]
   })
 }
 

@@ -138,9 +138,26 @@ fn race_to_fill(office_count: Int) -> Int {
   accepted
 }
 
+// A mistake gets its own error however full the book is, and a `DROP` makes room.
+fn fill_and_make_room(port: net.Port) {
+  var office = Client(port, "office"), ledger = Ledger(), count = 0
+  while ledger.offer(edit office, "SET {long_name(count)} 1") { count += 1 }
+
+  refused = long_name(count)
+  office.ask("SET {refused} 1", "ERR not_saved")
+  office.ask("DEFINE {refused} = nowhere ROUND up TO 1", "ERR unknown_topic nowhere")
+  office.ask("DROP {long_name(0)}", "OK")
+  office.ask("SET {refused} 1", "OK")
+}
+
+fn long_name(number: Int) -> Text { "t{number}".pad_end(64, 'x') }
+
 fn main() {
   alone = race_to_fill(1)
   if alone == 1_200 or race_to_fill(4) != alone { panic("offices don't share one amount of room") }
+
+  harness.with_broker(memory("16M"), fill_and_make_room)
+  io.remove_tree("data")
 
   overfill("64M", 3_000)
   overfill("96M", 3_000)
