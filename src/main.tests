@@ -414,6 +414,11 @@ fn batches_in(text: Str) -> List<Text> {
   batches
 }
 
+// Sends requests that get OK, and returns the batches that come with the replies.
+fn batches_for(connection: Str, requests: Str) -> List<Text> {
+  batches_in(send(connection, requests))
+}
+
 fn receive(connection: Str) -> List<Text> {
   batches_in(write_bytes(connection, "", 200ms).bytes().utf8_lossy())
 }
@@ -421,7 +426,7 @@ fn receive(connection: Str) -> List<Text> {
 // Signs in a counter, and returns its first batches.
 fn open_counter(connection: Str, topics: Str) -> List<Text> {
   sign_in_counter(connection)
-  batches_in(send(connection, "WATCH {topics}"))
+  batches_for(connection, "WATCH {topics}")
 }
 
 fn publish_all() {
@@ -488,7 +493,7 @@ test "a new watch list replaces the old one, unless it's refused" {
   with_shop(() => {
     publish_all()
     _ = open_counter("bandra", "silver")
-    expect batches_in(send("bandra", "WATCH spot")) == ["RATE spot 90.00"]
+    expect batches_for("bandra", "WATCH spot") == ["RATE spot 90.00"]
     expect send("bandra", "WATCH cost typo") == "ERR unknown_topic typo"
     expect send("bandra", "WATCH cost cost") == "ERR syntax cost is given twice"
     expect send("bandra", "WATCH{" a".repeat(201)}") == "ERR too_many_topics"
@@ -752,7 +757,7 @@ test "through any ticks, lulls and changes of limit or feed, a counter agrees wi
           figure.grow_older(0)
           expect_ok("office", ["BASE {base.name} FROM {feed.name} QUIET {figure.limit}s"])
         }
-        :rewatch => shown = batches_in(send("bandra", "WATCH\nWATCH cost"))
+        :rewatch => shown = batches_for("bandra", "WATCH\nWATCH cost")
         :idle => {}
       }
 
@@ -942,6 +947,18 @@ test "a formula's JUMP is listed, but doesn't act" {
 
 const gold_22k: Str = "DEFINE gold.22k = gold.24k * 22 / 24 * (1 + margin) ROUND ceiling TO 1"
 
+// Sends README.md's six definitions, but with figures that last an hour, unless gold's is shorter.
+fn define_gold_shop(gold_quiet_after: Int = 3600) {
+  expect_ok("office", [
+    "BASE gold.usd FROM metals QUIET {gold_quiet_after}s",
+    "BASE usd.inr FROM forex QUIET 3600s",
+    "SET duty 0.06",
+    "SET margin 0.035",
+    "DEFINE gold.24k = gold.usd * usd.inr / 31.1034768 * (1 + duty) ROUND half_up TO 0.01",
+    gold_22k,
+  ])
+}
+
 // Sends a request that gets OK, and expects one batch for it. `gold` and `silver` are each an
 // amount, or the reason for a withdrawal.
 fn expect_shown(connection: Str, request: Str, gold: Str, silver: Str) {
@@ -959,13 +976,8 @@ fn gold_and_silver(gold: Str, silver: Str) -> Text {
 
 test "a wrong figure, margin or formula never becomes a selling price" {
   with_server(() => {
+    define_gold_shop(gold_quiet_after: 60)
     expect_ok("office", [
-      "BASE gold.usd FROM metals QUIET 60s",
-      "BASE usd.inr FROM forex QUIET 3600s",
-      "SET duty 0.06",
-      "SET margin 0.035",
-      "DEFINE gold.24k = gold.usd * usd.inr / 31.1034768 * (1 + duty) ROUND half_up TO 0.01",
-      gold_22k,
       "BASE silver.usd FROM metals QUIET 60s",
       "LIMIT gold.usd 1500 TO 5000 JUMP 2%",
       "LIMIT margin 0 TO 0.1",
@@ -1083,9 +1095,8 @@ fn the_office_overrides_the_feed() {
 fn the_broker_restarts() {
   wait(5s)
   kill()
-  start([])
-  for connection in ["office", "metals", "forex", "bandra"] { close(connection) }
-  sign_in_office("office")
+  reopen_gold_shop()
+  close("bandra")
   listed = send("office", "LIST")
   expect listed.lines()[0] == "OK 10"
     and listed.lines()[8..] == [
@@ -1094,9 +1105,6 @@ fn the_broker_restarts() {
       "LIMIT margin 0.00 TO 0.10",
     ]
 
-  sign_in_feed("metals")
-  sign_in_feed("forex")
-  expect_ok("forex", ["TICK usd.inr=83.4125"])
   expect open_counter("bandra", "gold.22k silver.usd") == [gold_and_silver("quiet", "quiet")]
   expect_shown("metals", "TICK gold.usd=0", "suspect", "quiet")
   expect_shown("metals", "TICK gold.usd=3100", "8361.00", "quiet")
@@ -1113,14 +1121,7 @@ fn the_broker_restarts() {
 // given the time, in milliseconds, from which its own times count.
 fn with_gold_shop(scenario: fn(Int)) {
   with_server(() => {
-    expect_ok("office", [
-      "BASE gold.usd FROM metals QUIET 3600s",
-      "BASE usd.inr FROM forex QUIET 3600s",
-      "SET duty 0.06",
-      "SET margin 0.035",
-      "DEFINE gold.24k = gold.usd * usd.inr / 31.1034768 * (1 + duty) ROUND half_up TO 0.01",
-      gold_22k,
-    ])
+    define_gold_shop()
     sign_in_feed("metals")
     sign_in_feed("forex")
     sign_in_counter("a")
@@ -1214,7 +1215,7 @@ fn a_refused_watch_changes_nothing(began: Int) {
 fn a_new_watch_replaces_the_pace(began: Int) {
   tick_gold_at(began + 45_000, "2655", "7324.00")
   expect_no_batch_until("a", began + 46_000)
-  expect batches_in(send("a", "WATCH gold.22k EVERY 60s")) == ["RATE gold.22k 7324.00"]
+  expect batches_for("a", "WATCH gold.22k EVERY 60s") == ["RATE gold.22k 7324.00"]
   tick_gold_at(began + 47_000, "2660", "7337.00")
   for second in 51..=101 by 5 { expect hear_until("a", began + 1000 * second) == "ALIVE\n" }
   expect_batch_at("a", began + 106_000, "RATE gold.22k 7337.00")
@@ -1223,7 +1224,7 @@ fn a_new_watch_replaces_the_pace(began: Int) {
 fn the_pace_and_the_list_are_removed(began: Int) {
   tick_gold_at(began + 107_000, "2651", "7312.00")
   expect_no_batch_until("a", began + 108_000)
-  expect batches_in(send("a", "WATCH gold.22k")) == ["RATE gold.22k 7312.00"]
+  expect batches_for("a", "WATCH gold.22k") == ["RATE gold.22k 7312.00"]
   tick_gold_at(began + 109_000, "2650.25", "7310.00")
   expect receive("a") == ["RATE gold.22k 7310.00"]
   expect_no_batch_until("a", began + 110_000)
@@ -1243,7 +1244,7 @@ test "a pace is from 1 to 300 seconds, comes last, and isn't among the 200 topic
 
     expect send("office", "{watch} more EVERY 1s") == "ERR too_many_topics"
     expect send("office", "{watch} more EVERY 0s") == bad_pace
-    expect batches_in(send("office", "{watch} EVERY {each(1, 300)}s"))
+    expect batches_for("office", "{watch} EVERY {each(1, 300)}s")
       == [names.map(name => "RATE {name} 1.00").join(", ")]
   })
 }
@@ -1272,7 +1273,7 @@ test "an accepted limit brings a paced counter the newest set at once, and a ref
   with_gold_shop(_ => {
     expect_ok("metals", ["TICK gold.usd=265.025"])
     began = checkpoint().at
-    expect batches_in(send("a", "WATCH gold.22k EVERY 60s")) == ["RATE gold.22k 715.00"]
+    expect batches_for("a", "WATCH gold.22k EVERY 60s") == ["RATE gold.22k 715.00"]
     expect_ok("metals", ["TICK gold.usd=2650.25"])
     expect send("office", "LIMIT margin 0.05 TO 0.1") == "ERR outside_limit margin"
     expect_no_batch_until("a", began + 3_000)
@@ -1285,7 +1286,7 @@ test "an accepted limit brings a paced counter the newest set at once, and a ref
 
 test "a paced counter isn't left halfway through the office's changes" {
   with_gold_shop(began => {
-    expect batches_in(send("a", "WATCH gold.22k EVERY 30s")) == ["RATE gold.22k 7148.00"]
+    expect batches_for("a", "WATCH gold.22k EVERY 30s") == ["RATE gold.22k 7148.00"]
     expect_no_batch_until("a", began + 31_000)
     expect send("office", "SET duty 0.10\nSET margin 0.02") == "OK\nOK"
     expect receive("a").last() == "RATE gold.22k 7310.00"
@@ -1350,7 +1351,7 @@ fn hold_a_price(seconds: Int) -> Int {
   publish_all()
   sign_in_counter("bandra")
   due = checkpoint().at + 1000 * seconds
-  expect batches_in(send("bandra", "WATCH spot EVERY {seconds}s")) == ["RATE spot 90.00"]
+  expect batches_for("bandra", "WATCH spot EVERY {seconds}s") == ["RATE spot 90.00"]
   expect_ok("metals", ["TICK spot=91"])
   due
 }
@@ -1361,7 +1362,7 @@ test "part of a line doesn't delay a held batch, and is carried out when it ends
     (start, end) = each(("WATCH in", "r"), ("{"WATCH inr".pad_end(16 << 10)}\r", ""))
     _ = write_bytes("bandra", start, 100ms)
     expect_batch_at("bandra", due, "RATE spot 91.00")
-    expect batches_in(send("bandra", end)) == ["RATE inr 80.00"]
+    expect batches_for("bandra", end) == ["RATE inr 80.00"]
   })
 }
 
@@ -1403,12 +1404,11 @@ test "the office may watch at a pace, and its requests are answered while it wai
   with_shop(() => {
     publish_all()
     due = checkpoint().at + 2_000
-    expect batches_in(send("office", "WATCH spot EVERY 2s")) == ["RATE spot 90.00"]
+    expect batches_for("office", "WATCH spot EVERY 2s") == ["RATE spot 90.00"]
     expect_ok("metals", ["TICK spot=91"])
     expect send("office", "TRUST spot 91\nSUSPECTS") == "OK\nOK 0"
     expect_batch_at("office", due, "RATE spot 91.00")
-    expect batches_in(send("office", "SET spot 2\nSET spot 3"))
-      == ["RATE spot 2.00", "RATE spot 3.00"]
+    expect batches_for("office", "SET spot 2\nSET spot 3") == ["RATE spot 2.00", "RATE spot 3.00"]
   })
 }
 
@@ -1484,7 +1484,7 @@ test "through any prices, withdrawals and paces, two counters get a plain model'
           .starts_with(if errand is :refused { "ERR" } else { "OK" })
         :watch(branch, pace) => {
           ending = if pace is some(seconds) { " EVERY {seconds}s" } else { "" }
-          heard[Int(branch)] += batches_in(send(branch.name, "WATCH spot margin{ending}"))
+          heard[Int(branch)] += batches_for(branch.name, "WATCH spot margin{ending}")
           model[Int(branch)].pace = 1000 * (pace else 0)
           model[Int(branch)].show(spot, margin, start)
         }
@@ -1507,7 +1507,7 @@ test "a tick that follows the office's change doesn't get past a pace with it" {
     publish_all()
     sign_in_counter("bandra")
     due = checkpoint().at + 10_000
-    expect batches_in(send("bandra", "WATCH spot EVERY 10s")) == ["RATE spot 90.00"]
+    expect batches_for("bandra", "WATCH spot EVERY 10s") == ["RATE spot 90.00"]
     main_host().pause(1s)
     _ = write_bytes("bandra", "WATCH EVERY\n".repeat(2_000), 100ms)
     wait(2s)
@@ -1668,7 +1668,7 @@ fn ModelLevel.tick(edit self, price: Price) {
   if @level is some(level) and (price - level).abs() > 1 {
     expect send("office", "SUSPECTS") == "OK 1\nspot {spot_figure(price)} jump {spot_figure(level)}"
   } else {
-    expect batches_in(send("office", "WATCH spot\nWATCH")) == ["RATE spot {spot_figure(price)}"]
+    expect batches_for("office", "WATCH spot\nWATCH") == ["RATE spot {spot_figure(price)}"]
     @level = price
     @may_be_unsaved = true
   }
@@ -2019,7 +2019,7 @@ test "ticks and withdrawals go on while the disk is stuck" {
 test "an office that sends many changes at once gets its replies and withdrawals meanwhile" {
   with_shop(() => {
     publish_all()
-    expect batches_in(send("office", "WATCH ring")) == ["RATE ring 7920.00"]
+    expect batches_for("office", "WATCH ring") == ["RATE ring 7920.00"]
     set_disk_fault(:slow(1s))
     changes = List.filled_by(60, i => "SET duty {i}\n").join("")
     heard = write_bytes_until("office", changes, 35s, _ => false).bytes().utf8_lossy()
@@ -2324,7 +2324,7 @@ test "counters get 112 of 128 connections, and a feed and the office can still g
     sign_in_feed("metals")
     sign_in_office("office")
     expect_ok("office", ["BASE gold.usd FROM metals QUIET 60s"])
-    expect batches_in(send("counter-0", "WATCH gold.usd")) == ["WITHDRAWN gold.usd quiet"]
+    expect batches_for("counter-0", "WATCH gold.usd") == ["WITHDRAWN gold.usd quiet"]
     expect_ok("metals", ["TICK gold.usd=2651"])
     expect receive("counter-0") == ["RATE gold.usd 2651.00"]
 
@@ -2340,7 +2340,7 @@ test "feeds and the office, even one that watches, take no counter's place" {
   with_room_for(24, () => {
     sign_in_feed("metals")
     sign_in_office("office")
-    expect batches_in(send("office", "SET margin 1\nWATCH margin")) == ["RATE margin 1.00"]
+    expect batches_for("office", "SET margin 1\nWATCH margin") == ["RATE margin 1.00"]
     expect send("guesser", "HELLO counter a-guess") == "ERR bad_token"
     for number in 0..21 { sign_in_counter("counter-{number}") }
     expect_no_place()
