@@ -46,6 +46,27 @@ fn sign_in_counter(connection: Str) {
 // The connection has the feed's name.
 fn sign_in_feed(name: Str) { expect_ok(name, ["HELLO feed secret-token-of-{name}"]) }
 
+// Has each connection send its requests at the same moment, and returns what each gets back. The
+// test is run again with the broker's tasks in many orders, but with no faults.
+fn race(senders: [(Str, Str)]) -> List<Text> {
+  simulate(only: [], () => tasks.map(senders, ((name, requests)) => send(name, requests)))
+}
+
+// Sends text, and leaves the replies unread. A scene's write reads whatever answers it, so the
+// broker is frozen for a second, and the write gives up before there's any answer.
+fn send_unread(connection: Str, text: Str) {
+  main_host().pause(1s)
+  _ = write_bytes(connection, text, 100ms)
+}
+
+// Gets the broker stuck in a write to this connection, by requests whose replies come to more than
+// the 64 KB that the simulated network holds. It's stuck until the test next reads from the
+// connection, or for 15 seconds, of which about one has passed when this returns.
+fn stall(connection: Str, requests: Str) {
+  send_unread(connection, requests)
+  wait(2s)
+}
+
 // ## Signing in
 
 test "a client that doesn't sign in properly is closed, and its later lines aren't run" {
@@ -230,13 +251,8 @@ test "when two halves of a cycle are defined at once, one is refused" {
   with_server(() => {
     sign_in_office("office-2")
     expect_ok("office", ["SET a 1", "SET b 1"])
-    replies = simulate(
-      only: [],
-      () => tasks.map(
-        [("office", "DEFINE a = b ROUND up TO 1"), ("office-2", "DEFINE b = a ROUND up TO 1")],
-        ((connection, request)) => send(connection, request),
-      ),
-    )
+    replies =
+      race([("office", "DEFINE a = b ROUND up TO 1"), ("office-2", "DEFINE b = a ROUND up TO 1")])
     expect replies.sorted() == ["ERR cycle a b", "OK"]
   })
 }
@@ -432,6 +448,18 @@ fn open_counter(connection: Str, topics: Str) -> List<Text> {
 fn publish_all() {
   expect_ok("metals", ["TICK spot=90 silver=1"])
   expect_ok("forex", ["TICK inr=80"])
+}
+
+// Races a counter's requests against ticks that end at a `spot` of 93 and an `inr` of 83, and two
+// margins that end at 0.3. Returns the batches that came with its replies.
+fn race_the_market(counter: Str, requests: Str) -> List<Text> {
+  replies = race([
+    ("metals", "TICK spot=91\nTICK spot=92\nTICK spot=93"),
+    ("forex", "TICK inr=81\nTICK inr=82\nTICK inr=83"),
+    ("office", "SET margin 0.2\nSET margin 0.3"),
+    (counter, requests),
+  ])
+  batches_in(replies[3])
 }
 
 test "a counter gets its whole set at once, and again with each tick that changes it" {
@@ -880,13 +908,7 @@ test "when a SET and a limit that excludes it are sent at once, one is refused" 
   with_server(() => {
     sign_in_office("office-2")
     expect_ok("office", ["SET a 1"])
-    replies = simulate(
-      only: [],
-      () => tasks.map(
-        [("office", "SET a 3"), ("office-2", "LIMIT a 1 TO 2")],
-        ((connection, request)) => send(connection, request),
-      ),
-    )
+    replies = race([("office", "SET a 3"), ("office-2", "LIMIT a 1 TO 2")])
     expect replies.sorted() == ["ERR outside_limit a", "OK"]
   })
 }
@@ -1508,9 +1530,9 @@ test "a tick that follows the office's change doesn't get past a pace with it" {
     sign_in_counter("bandra")
     due = checkpoint().at + 10_000
     expect batches_for("bandra", "WATCH spot EVERY 10s") == ["RATE spot 90.00"]
-    main_host().pause(1s)
-    _ = write_bytes("bandra", "WATCH EVERY\n".repeat(2_000), 100ms)
-    wait(2s)
+
+    // Each of these is refused, so it leaves the list and the wait alone, and gets 65 bytes back.
+    stall("bandra", "WATCH EVERY\n".repeat(2_000))
     expect_ok("office", ["SET margin 0.2"])
     expect_ok("metals", ["TICK spot=91"])
     expect not hear_until("bandra", due - 1_000).contains("BATCH")
@@ -1525,23 +1547,12 @@ test "however feeds, the office and counters interleave, each counter keeps its 
     _ = open_counter("slow", "margin ring EVERY 20s")
     for counter in ["bandra", "dadar"] { sign_in_counter(counter) }
     _ = send("bandra", "WATCH margin ring EVERY 10s")
-    replies = simulate(
-      only: [],
-      () => tasks.map(
-        [
-          ("metals", "TICK spot=91\nTICK spot=92\nTICK spot=93"),
-          ("forex", "TICK inr=81\nTICK inr=82\nTICK inr=83"),
-          ("office", "SET margin 0.2\nSET margin 0.3"),
-          ("dadar", "WATCH margin ring EVERY 300s\nWATCH margin ring EVERY 1s"),
-        ],
-        ((connection, requests)) => send(connection, requests),
-      ),
-    )
+    racing = race_the_market("dadar", "WATCH margin ring EVERY 300s\nWATCH margin ring EVERY 1s")
 
     // Whichever ticks came before it, the last margin has reached every counter.
     counters = ["unpaced", "slow", "bandra", "dadar"]
     heard = counters.map(counter => receive(counter))
-    for batches in heard[..3] + [batches_in(replies[3]) + heard[3]] {
+    for batches in heard[..3] + [racing + heard[3]] {
       expect batches.last()?.starts_with("RATE margin 0.30") == true
     }
 
@@ -1822,23 +1833,10 @@ test "however feeds, the office and counters interleave, every batch is consiste
     publish_all()
     _ = open_counter("bandra", "spot inr margin cost ring")
     sign_in_counter("dadar")
-    replies = simulate(
-      only: [],
-      () => tasks.map(
-        [
-          ("metals", "TICK spot=91\nTICK spot=92\nTICK spot=93"),
-          ("forex", "TICK inr=81\nTICK inr=82\nTICK inr=83"),
-          ("office", "SET margin 0.2\nSET margin 0.3"),
-          ("dadar", "WATCH anklet\nWATCH spot inr margin cost ring"),
-        ],
-        ((connection, requests)) => write_bytes(connection, "{requests}\n", 1s)
-          .bytes()
-          .utf8_lossy(),
-      ),
-    )
+    racing = race_the_market("dadar", "WATCH anklet\nWATCH spot inr margin cost ring")
 
     wait(1s)
-    for batches in [receive("bandra"), batches_in(replies[3]) + receive("dadar")] {
+    for batches in [receive("bandra"), racing + receive("dadar")] {
       for batch in batches.filter(batch => not batch.contains("anklet")) {
         rates = batch.split(',').filter_map(row => Hundredths.read(try row.words().get(2)))
         [spot, inr, margin, cost, ring] = rates.map(rate => rate.units) else panic("{batch}")
@@ -1857,17 +1855,11 @@ test "a tick's figures arrive together while the office overrides one and anothe
     expect_ok("metals", ["TICK spot=1 silver=1"])
     _ = open_counter("bandra", "spot silver")
     ticks = List.filled_by(4, i => "TICK spot={i + 2} tin=9 silver={i + 2}")
-    _ = simulate(
-      only: [],
-      () => tasks.map(
-        [
-          ("metals", ticks.join("\n")),
-          ("forex", "TICK spot=77 inr=81\nTICK inr=82 silver=88"),
-          ("office", "SET silver 31"),
-        ],
-        ((connection, requests)) => send(connection, requests),
-      ),
-    )
+    _ = race([
+      ("metals", ticks.join("\n")),
+      ("forex", "TICK spot=77 inr=81\nTICK inr=82 silver=88"),
+      ("office", "SET silver 31"),
+    ])
 
     wait(1s)
     batches = receive("bandra")
@@ -1887,18 +1879,12 @@ test "however a feed's connections and the office interleave, a jump is shown on
     expect_ok("metals-2", ["HELLO feed secret-token-of-metals"])
     sign_in_office("office-2")
     _ = open_counter("bandra", "spot cost")
-    _ = simulate(
-      only: [],
-      () => tasks.map(
-        [
-          ("metals", "TICK spot=200\nTICK spot=9000\nTICK spot=200"),
-          ("metals-2", "TICK spot=500\nTICK spot=500"),
-          ("office", "BASE spot FROM metals QUIET 60s\nLIMIT spot 2 TO 999 JUMP 5%"),
-          ("office-2", "TRUST spot 200\nSUSPECTS"),
-        ],
-        ((connection, requests)) => send(connection, requests),
-      ),
-    )
+    _ = race([
+      ("metals", "TICK spot=200\nTICK spot=9000\nTICK spot=200"),
+      ("metals-2", "TICK spot=500\nTICK spot=500"),
+      ("office", "BASE spot FROM metals QUIET 60s\nLIMIT spot 2 TO 999 JUMP 5%"),
+      ("office-2", "TRUST spot 200\nSUSPECTS"),
+    ])
 
     wait(1s)
     expect_ok("metals", ["TICK spot=200"])
@@ -1929,13 +1915,7 @@ test "a change that another office undoes at once still has its effect on the fi
     sign_in_office("office-2")
     expect_ok("office", ["LIMIT spot 1 TO 1000 JUMP 1%"])
     for price in [90, 200] { expect_ok("metals", ["TICK spot={price}"]) }
-    replies = simulate(
-      only: [],
-      () => tasks.map(
-        [("office", change), ("office-2", undoing)],
-        ((connection, request)) => send(connection, request),
-      ),
-    )
+    replies = race([("office", change), ("office-2", undoing)])
 
     expect replies == ["OK", "OK"]
     expect_ok("office", [undoing])
@@ -1993,9 +1973,7 @@ test "a long LIST is the book of one moment, however it changes while the client
     for line in lines { expect_ok("office", [line]) }
 
     sign_in_office("reader")
-    main_host().pause(1s)
-    _ = write_bytes("reader", "LIST\nSET later 1\n", 100ms)
-    wait(2s)
+    stall("reader", "LIST\nSET later 1\n")  // The book is some 280 KB of text.
     expect send("office", "DROP later") == "ERR unknown_topic later"  // So the LIST is stuck.
     expect_ok("office", ["DROP t100", "SET t101 5", "SET a 1", "LIMIT t400 1 TO 2"])
 
@@ -2195,10 +2173,9 @@ test "a shutdown doesn't wait for idle clients or watching counters" {
 
 // ## Senders that don't read
 
-// The broker is frozen meanwhile, so the connection has ended before any of it is read.
+// The connection has ended before the broker reads any of the text.
 fn send_and_hang_up(text: Str) {
-  main_host().pause(1s)
-  _ = write_bytes("hasty", text, 100ms)
+  send_unread("hasty", text)
   close("hasty")
   wait(2s)
 }
@@ -2271,13 +2248,8 @@ test "a client that's disconnected for not reading still has its whole lines car
   with_shop(() => {
     _ = open_slow_counter()  // Its topics make each `LIST` long.
     _ = open_counter("bandra", "margin")
-    main_host().pause(1s)
-    _ = write_bytes(
-      "office",
-      "{"LIST\n".repeat(40)}SET margin 0.2\nSET margin 0.3\nSET margin 4",
-      100ms,
-    )
-    wait(20s)
+    stall("office", "{"LIST\n".repeat(40)}SET margin 0.2\nSET margin 0.3\nSET margin 4")
+    wait(18s)
     expect receive("bandra") == ["RATE margin 0.20", "RATE margin 0.30"]
     expect write_bytes_until("office", "", 1s, _ => false).is_closed()
   })
