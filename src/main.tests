@@ -2,8 +2,17 @@
 import runtime
 import tasks
 import server/scenarios {
-  checkpoint, close, count_files_containing, run_command, kill, main_host, move_clock, power_loss,
+  checkpoint, close, count_files_containing, kill, main_host, move_clock, power_loss, run_command,
   send_sigterm, set_disk_fault, start, wait, write_bytes, write_bytes_until,
+}
+import ./scenes/clients {
+  batches_for, batches_in, expect_batch_at, expect_no_batch_until, expect_ok, hear_until,
+  open_counter, race, receive, send, send_and_hang_up, sign_in_counter, sign_in_feed,
+  sign_in_office, stall, wait_until,
+}
+import ./scenes/shops {
+  Feed, Price, define_gold_shop, gold_22k, open_slow_counter, publish_all, race_the_market,
+  reopen_gold_shop, start_again, with_gold_shop, with_shop,
 }
 
 with scenarios
@@ -15,7 +24,7 @@ const tokens: List<Text> = [
 ]
 
 // Starts the server, and signs in the connection "office".
-fn with_server(scenario: fn()) {
+pub fn with_server(scenario: fn()) {
   scenarios.run(
     main,
     settings: ["--listen", "127.0.0.1:8090", tokens[0], tokens[1], tokens[2]],
@@ -24,47 +33,6 @@ fn with_server(scenario: fn()) {
       scenario()
     },
   )
-}
-
-// Sends a request on the named connection, which stays open, and returns what arrives.
-fn send(connection: Str, request: Str) -> Text {
-  write_bytes(connection, "{request}\n", 10s).bytes().utf8_lossy().trim_end()
-}
-
-fn expect_ok(connection: Str, requests: [Str]) {
-  for request in requests { expect send(connection, request) == "OK" }
-}
-
-fn sign_in_office(connection: Str) {
-  expect_ok(connection, ["HELLO office secret-token-of-office"])
-}
-
-fn sign_in_counter(connection: Str) {
-  expect_ok(connection, ["HELLO counter secret-token-of-counter"])
-}
-
-// The connection has the feed's name.
-fn sign_in_feed(name: Str) { expect_ok(name, ["HELLO feed secret-token-of-{name}"]) }
-
-// Has each connection send its requests at the same moment, and returns what each gets back. The
-// test is run again with the broker's tasks in many orders, but with no faults.
-fn race(senders: [(Str, Str)]) -> List<Text> {
-  simulate(only: [], () => tasks.map(senders, ((name, requests)) => send(name, requests)))
-}
-
-// Sends text, and leaves the replies unread. A scene's write reads whatever answers it, so the
-// broker is frozen for a second, and the write gives up before there's any answer.
-fn send_unread(connection: Str, text: Str) {
-  main_host().pause(1s)
-  _ = write_bytes(connection, text, 100ms)
-}
-
-// Gets the broker stuck in a write to this connection, by requests whose replies come to more than
-// the 64 KB that the simulated network holds. It's stuck until the test next reads from the
-// connection, or for 15 seconds, of which about one has passed when this returns.
-fn stall(connection: Str, requests: Str) {
-  send_unread(connection, requests)
-  wait(2s)
 }
 
 // ## Signing in
@@ -338,24 +306,6 @@ test "a formula's 1,000 bytes include its rounding, and a run of spaces counts a
 
 // ## Ticks
 
-// Defines a small shop's rates, and signs in its feeds.
-fn with_shop(scenario: fn()) {
-  with_server(() => {
-    expect_ok("office", [
-      "BASE spot FROM metals QUIET 30s",
-      "BASE silver FROM metals QUIET 30s",
-      "BASE inr FROM forex QUIET 60s",
-      "SET margin 0.1",
-      "DEFINE cost = spot * inr ROUND half_up TO 0.01",
-      "DEFINE ring = cost * (1 + margin) ROUND ceiling TO 10",
-      "DEFINE anklet = silver * inr ROUND half_up TO 0.01",
-    ])
-    sign_in_feed("metals")
-    sign_in_feed("forex")
-    scenario()
-  })
-}
-
 test "only a figure's own feed publishes it" {
   with_shop(() => {
     sign_in_counter("counter")
@@ -409,58 +359,6 @@ test "a malformed tick is refused" {
 }
 
 // ## Watching
-
-// Returns the batches that have arrived, each as its rows on one line. They all have to be whole.
-fn batches_in(text: Str) -> List<Text> {
-  var batches = List<Text>(), rows: List<Str>? = none
-  for line in text.lines() {
-    if line.starts_with("BATCH ") {
-      expect rows is none
-      rows = []
-    } else if line == "END" {
-      batches.push((rows.take() else panic("no batch has begun")).join(", "))
-    } else if edit rows is some(so_far) {
-      so_far.push(line)
-    } else {
-      expect line is "OK" | "ALIVE"
-    }
-  }
-
-  expect rows is none
-  batches
-}
-
-// Sends requests that get OK, and returns the batches that come with the replies.
-fn batches_for(connection: Str, requests: Str) -> List<Text> {
-  batches_in(send(connection, requests))
-}
-
-fn receive(connection: Str) -> List<Text> {
-  batches_in(write_bytes(connection, "", 200ms).bytes().utf8_lossy())
-}
-
-// Signs in a counter, and returns its first batches.
-fn open_counter(connection: Str, topics: Str) -> List<Text> {
-  sign_in_counter(connection)
-  batches_for(connection, "WATCH {topics}")
-}
-
-fn publish_all() {
-  expect_ok("metals", ["TICK spot=90 silver=1"])
-  expect_ok("forex", ["TICK inr=80"])
-}
-
-// Races a counter's requests against ticks that end at a `spot` of 93 and an `inr` of 83, and two
-// margins that end at 0.3. Returns the batches that came with its replies.
-fn race_the_market(counter: Str, requests: Str) -> List<Text> {
-  replies = race([
-    ("metals", "TICK spot=91\nTICK spot=92\nTICK spot=93"),
-    ("forex", "TICK inr=81\nTICK inr=82\nTICK inr=83"),
-    ("office", "SET margin 0.2\nSET margin 0.3"),
-    (counter, requests),
-  ])
-  batches_in(replies[3])
-}
 
 test "a counter gets its whole set at once, and again with each tick that changes it" {
   with_shop(() => {
@@ -740,9 +638,11 @@ test "when a feed reconnects, the ticks left on its old connection don't undo it
 }
 
 type Base = spot | inr
-type Feed = metals | forex
+
 type Turns = Int where 0 <= it <= 3
+
 type Action = tick(Feed, Base) | redefine(Base, Feed, lasts: Turns) | rewatch | idle
+
 type Actions = List<Action> where it.size <= 20
 
 // `age` is in seconds, and is none while there's no figure.
@@ -801,7 +701,9 @@ test "through any ticks, lulls and changes of limit or feed, a counter agrees wi
 }
 
 type Freeze = Int where 0 <= it <= 6
+
 type Happening = tick | burst | freeze(seconds: Freeze) | idle
+
 type Happenings = List<Happening> where it.size <= 12
 
 // A turn takes a second, and a tick's price is the turn in which it was sent, so a rate shows its
@@ -840,8 +742,6 @@ test "however the broker is held up, a rate lasts no longer after its tick was s
     }
   })
 }
-
-fn wait_until(ms: Int) { wait(1ms * (ms - checkpoint().at)) }
 
 // ## Limits
 
@@ -965,20 +865,6 @@ test "a formula's JUMP is listed, but doesn't act" {
     expect receive("bandra") == ["RATE gold.22k 7555.00"]
     expect send("office", "SUSPECTS") == "OK 0"
   })
-}
-
-const gold_22k: Str = "DEFINE gold.22k = gold.24k * 22 / 24 * (1 + margin) ROUND ceiling TO 1"
-
-// Sends README.md's six definitions, but with figures that last an hour, unless gold's is shorter.
-fn define_gold_shop(gold_quiet_after: Int = 3600) {
-  expect_ok("office", [
-    "BASE gold.usd FROM metals QUIET {gold_quiet_after}s",
-    "BASE usd.inr FROM forex QUIET 3600s",
-    "SET duty 0.06",
-    "SET margin 0.035",
-    "DEFINE gold.24k = gold.usd * usd.inr / 31.1034768 * (1 + duty) ROUND half_up TO 0.01",
-    gold_22k,
-  ])
 }
 
 // Sends a request that gets OK, and expects one batch for it. `gold` and `silver` are each an
@@ -1138,38 +1024,6 @@ fn the_broker_restarts() {
 }
 
 // ## Paces
-
-// Sends README.md's definitions and figures, and signs in the counters "a" and "b". The scenario is
-// given the time, in milliseconds, from which its own times count.
-fn with_gold_shop(scenario: fn(Int)) {
-  with_server(() => {
-    define_gold_shop()
-    sign_in_feed("metals")
-    sign_in_feed("forex")
-    sign_in_counter("a")
-    sign_in_counter("b")
-    expect_ok("metals", ["TICK gold.usd=2650.25"])
-    expect_ok("forex", ["TICK usd.inr=83.4125"])
-    scenario(checkpoint().at)
-  })
-}
-
-// Returns all that the connection is sent until `ms`. The scene then takes 50 ms to settle.
-fn hear_until(connection: Str, ms: Int) -> Text {
-  write_bytes_until(connection, "", 1ms * (ms - checkpoint().at), _ => false).bytes().utf8_lossy()
-}
-
-// Returns at `ms` exactly, and leaves the last moments before it to the connection's next read.
-fn expect_no_batch_until(connection: Str, ms: Int) {
-  expect batches_in(hear_until(connection, ms - 100)) == []
-  wait_until(ms)
-}
-
-// Expects no batch until `ms`, and then this one, to within 50 ms.
-fn expect_batch_at(connection: Str, ms: Int, rows: Str) {
-  expect batches_in(hear_until(connection, ms - 1)) == []
-  expect batches_in(hear_until(connection, ms + 50)) == [rows]
-}
 
 fn both_golds(pure: Str, alloy: Str) -> Text { "RATE gold.24k {pure}, RATE gold.22k {alloy}" }
 
@@ -1453,10 +1307,12 @@ table Errand | request: Str                           | is_change: Bool {
   list       | "LIST"                                 | false
 }
 
-type Price = Int where 1 <= it <= 4
 type ShortPace = Int where 1 <= it <= 5
+
 type Branch = bandra | dadar
+
 type Move = tick(Price) | set_margin(Price) | ask(Errand) | watch(Branch, ShortPace?) | idle
+
 type Moves = List<Move> where it.size <= 20
 
 // Its times are in milliseconds.
@@ -1581,20 +1437,6 @@ test "however feeds, the office and counters interleave, each counter keeps its 
 
 const gold_limit: Str = "LIMIT gold.usd 1500 TO 5000 JUMP 2%"
 
-// Starts the broker once it has stopped, and signs in the office and the feeds again.
-fn start_again() {
-  start([])
-  for connection in ["office", "metals", "forex"] { close(connection) }
-  sign_in_office("office")
-  sign_in_feed("metals")
-  sign_in_feed("forex")
-}
-
-fn reopen_gold_shop() {
-  start_again()
-  expect_ok("forex", ["TICK usd.inr=83.4125"])
-}
-
 fn expect_the_wrong_figure_to_jump(feed: Str) {
   expect_ok(feed, ["TICK gold.usd=3650.25"])
   expect receive("bandra") == ["WITHDRAWN gold.22k suspect"]
@@ -1657,7 +1499,9 @@ test "a level that DROP forgot doesn't come back after a crash" {
 }
 
 type Stop = sigterm | kill | power_loss
+
 type Upset = tick(Price) | trust(Price) | set | define | move(Feed) | drop | restart(Stop)
+
 type Upsets = List<Upset> where it.size <= 10
 
 // Each price is within the limit's 1% of the next, and jumps from any other.
@@ -1925,16 +1769,6 @@ test "a change that another office undoes at once still has its effect on the fi
   })
 }
 
-// Opens the counter "slow" on a list so long that a few unread batches hold up the broker's writes.
-// Each of its topics is a copy of `spot`.
-fn open_slow_counter() -> List<Text> {
-  copies = List.filled_by(100, i => "copy.{i}.{"x".repeat(50)}")
-  _ = send("office", copies.map(name => "DEFINE {name} = spot ROUND up TO 1").join("\n"))
-  wait(1s)
-  _ = open_counter("slow", copies.join(" "))
-  copies
-}
-
 test "a counter that stops reading holds nobody up, and then skips to the newest set" {
   with_shop(() => {
     publish_all()
@@ -2173,13 +2007,6 @@ test "a shutdown doesn't wait for idle clients or watching counters" {
 
 // ## Senders that don't read
 
-// The connection has ended before the broker reads any of the text.
-fn send_and_hang_up(text: Str) {
-  send_unread("hasty", text)
-  close("hasty")
-  wait(2s)
-}
-
 test "whole lines are carried out after their sender has hung up, until one that closes" {
   with_gold_shop(_ => {
     _ = open_counter("bandra", "gold.22k")
@@ -2198,6 +2025,7 @@ test "whole lines are carried out after their sender has hung up, until one that
 }
 
 type Line = change | longest | refused | other | unknown | too_long
+
 type Lines = List<Line> where it.size <= 8
 
 // A change sets `spot` to the amount. The other line is one whose replies are longer.
@@ -2269,7 +2097,7 @@ test "a tick that grew old as it waited is no fresher for its feed having hung u
 // ## Room for the feeds and the office
 
 // Starts a broker that allows this many connections, with nobody signed in.
-fn with_room_for(connections: Int, scenario: fn()) {
+pub fn with_room_for(connections: Int, scenario: fn()) {
   scenarios.run(
     () => {
       run(listener.Options { ..talk.options, max_connections: connections }) catch _ { return 1 }
