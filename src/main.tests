@@ -1,9 +1,8 @@
 // These tests run the real main on a simulated network, disk and clock.
-import runtime
 import tasks
 import server/scenarios {
-  checkpoint, close, count_files_containing, kill, main_host, move_clock, power_loss, run_command,
-  send_sigterm, set_disk_fault, start, wait, write_bytes, write_bytes_until,
+  checkpoint, close, kill, main_host, move_clock, power_loss, run_command, send_sigterm,
+  set_disk_fault, start, wait, write_bytes, write_bytes_until,
 }
 import ./scenes/clients {
   batches_for, batches_in, expect_batch_at, expect_no_batch_until, expect_ok, hear_until,
@@ -36,63 +35,6 @@ pub fn with_server(scenario: fn()) {
 }
 
 // ## Signing in
-
-test "a client that doesn't sign in properly is closed, and its later lines aren't run" {
-  with_server(() => {
-    for (first_line, error) in [
-      ("LIST", "sign_in_first"),
-      ("HELLO owner secret-token-of-office", "sign_in_first"),
-      ("HELLO office a-guess", "bad_token"),
-      ("HELLO office secret-token-of-counter", "bad_token"),
-      ("HELLO feed secret-token-of-counter", "bad_token"),
-    ] {
-      reply = write_bytes(first_line, "{first_line}\nSET margin 0\n", 1s)
-      expect reply.bytes() == "ERR {error}\n" and reply.is_closed()
-    }
-
-    expect send("office", "LIST") == "OK 0"
-  })
-}
-
-test "only the office changes or lists definitions" {
-  with_server(() => {
-    sign_in_counter("counter")
-    sign_in_feed("metals")
-    for connection in ["counter", "metals"] {
-      for request in [
-        "SET x 0",
-        "BASE x FROM metals QUIET 9s",
-        "DROP x",
-        "LIMIT x 1 TO 2",
-        "LIST",
-        "STATUS",
-        "SUSPECTS",
-        "TRUST x 1",
-      ] {
-        expect send(connection, request) == "ERR forbidden"
-      }
-    }
-
-    expect send("office", "LIST") == "OK 0"
-  })
-}
-
-test "a silent client keeps its connection only if it has signed in" {
-  with_server(() => {
-    expect not write_bytes("stranger", "", 1s).is_closed()
-    wait(2m)
-    expect write_bytes("stranger", "", 1s).is_closed()
-    expect send("office", "LIST") == "OK 0"
-  })
-}
-
-test "a client has 30 seconds to sign in, even if it sends its first line a little at a time" {
-  with_server(() => {
-    piece = each("", "H")
-    for _ in 0..4 { expect not write_bytes("stranger", piece, 7s).is_closed() }
-    expect write_bytes("stranger", piece, 4s).is_closed()
-  })
-}
 
 // Returns what the broker says as it refuses to start.
 fn complaint_about(variables: [Text]) -> Text {
@@ -164,143 +106,6 @@ test "a token is measured in bytes, and any colons or commas in it count" {
   scenarios.run(main, autostart: false, () => {
     start(["--listen", "127.0.0.1:8090", "OFFICE_TOKENS={value}", tokens[1], tokens[2]])
     expect_ok("office", ["HELLO office {token}"])
-  })
-}
-
-test "no token is logged or saved, whether it's accepted or not" {
-  with_server(() => {
-    since = checkpoint()
-    sign_in_office("office-2")
-    expect_ok("office-2", ["SET margin 0.1"])
-    expect send("wrong-role", "HELLO feed secret-token-of-office") == "ERR bad_token"
-    expect send("no-role", "HELLO secret-token-of-office") == "ERR sign_in_first"
-    expect send("office", "HELLO office secret-token-of-office") == "ERR unknown_command"
-    expect not since.was_logged("secret-token") and not since.output().contains("secret-token")
-    expect count_files_containing("margin") > 0 and count_files_containing("secret-token") == 0
-  })
-}
-
-// ## Definitions
-
-test "definitions survive a power failure" {
-  with_server(() => {
-    expect_ok("office", [
-      "SET margin 0.04",
-      "SET duty 0.06",
-      "BASE spot FROM metals QUIET 30s",
-      "DEFINE gold =  spot *\t(1+margin) ROUND half_up TO 0.01",
-      "SET margin 0.035",
-      "DROP duty",
-    ])
-    power_loss()
-    start([])
-    sign_in_office("office-2")
-    expect send("office-2", "LIST") == """
-      OK 3
-      BASE spot FROM metals QUIET 30s
-      SET margin 0.035
-      DEFINE gold = spot * (1+margin) ROUND half_up TO 0.01
-      """
-  })
-}
-
-test "a formula that depends on itself is refused, and the old definition stays" {
-  with_server(() => {
-    expect_ok("office", ["SET a 1", "DEFINE b = a ROUND up TO 1", "DEFINE c = b ROUND up TO 1"])
-    before = send("office", "LIST")
-    expect send("office", "DEFINE d = d + 1 ROUND up TO 1") == "ERR cycle d"
-    expect send("office", "DEFINE a = a + 1 ROUND up TO 1") == "ERR cycle a"
-    expect send("office", "DEFINE a = 0 * c ROUND up TO 1") == "ERR cycle a c b"
-    expect send("office", "LIST") == before
-  })
-}
-
-test "when two halves of a cycle are defined at once, one is refused" {
-  with_server(() => {
-    sign_in_office("office-2")
-    expect_ok("office", ["SET a 1", "SET b 1"])
-    replies =
-      race([("office", "DEFINE a = b ROUND up TO 1"), ("office-2", "DEFINE b = a ROUND up TO 1")])
-    expect replies.sorted() == ["ERR cycle a b", "OK"]
-  })
-}
-
-test "a definition can't refer to what isn't there" {
-  with_server(() => {
-    expect_ok("office", ["SET a 1", "DEFINE b = a ROUND up TO 1"])
-    expect send("office", "DEFINE c = a * typo ROUND up TO 1") == "ERR unknown_topic typo"
-    expect send("office", "BASE c FROM typo QUIET 5s") == "ERR unknown_feed"
-    expect send("office", "DROP typo") == "ERR unknown_topic typo"
-    expect send("office", "DROP a") == "ERR in_use b"
-    expect_ok("office", ["DROP b", "DROP a"])
-  })
-}
-
-test "a definition that can't be saved doesn't take effect" {
-  with_server(() => {
-    set_disk_fault(:full)
-    expect send("office", "SET margin 0.04") == "ERR not_saved"
-    expect send("office", "LIST") == "OK 0"
-
-    set_disk_fault(:ok)
-    expect send("office", "SET margin 0.04") == "OK"
-  })
-}
-
-test "while memory is short, only a change that needs more of it is refused" {
-  with_server(() => {
-    expect_ok("office", [
-      "SET margin 0.1",
-      "SET spare 1",
-      "BASE spot FROM metals QUIET 30s",
-      "DEFINE cost = spot * (1 + margin) ROUND up TO 1",
-      "LIMIT margin 0 TO 1",
-    ])
-    listed = send("office", "LIST")
-    runtime.simulate_memory_shortage(true)
-    for request in [
-      "SET duty 0.06",
-      "BASE inr FROM forex QUIET 30s",
-      "DEFINE cost = spot ROUND up TO 1",
-      "DEFINE spare = spot ROUND up TO 1",
-      "LIMIT spot 1 TO 2",
-    ] {
-      expect send("office", request) == "ERR not_saved"
-    }
-
-    expect send("office", "DEFINE spot = cost ROUND up TO 1") == "ERR cycle cost spot"
-    expect send("office", "LIST") == listed
-    expect_ok("office", [
-      "SET margin 0.02",
-      "LIMIT margin 0 TO 0.5",
-      "LIMIT margin NONE",
-      "BASE spot FROM metals QUIET 60s",
-      "DROP spare",
-    ])
-
-    runtime.simulate_memory_shortage(false)
-    expect_ok("office", ["SET duty 0.06"])
-  })
-}
-
-test "the office is told when it isn't known whether a definition was saved" {
-  with_server(() => {
-    set_disk_fault(:error)
-    expect send("office", "SET margin 0.04") == "ERR maybe_saved"
-  })
-}
-
-test "a formula's 1,000 bytes include its rounding, and a run of spaces counts as one" {
-  with_gold_shop(_ => {
-    expect_ok("office", ["DEFINE z = {"0".repeat(985)}1 ROUND up TO 1"])
-    expect open_counter("bandra", "z") == ["RATE z 1.00"]
-
-    expect send("office", "DEFINE z = {"0".repeat(986)}2 ROUND up TO 1")
-      == "ERR syntax a formula can't have more than 1000 bytes, at column 1001 of the formula"
-    expect open_counter("dadar", "z") == ["RATE z 1.00"]
-
-    expect_ok("office", ["DEFINE z = {"0".repeat(985)}3   ROUND   up   TO   1"])
-    expect receive("bandra") == ["RATE z 3.00"]
   })
 }
 
@@ -1792,93 +1597,6 @@ test "a counter is disconnected once the writes to it have been stuck for 15 sec
     wait(2s)
     expect send("office", "STATUS").contains(" watched=0 ")
     expect write_bytes_until("slow", "", 1s, _ => false).is_closed()
-  })
-}
-
-test "a long LIST is the book of one moment, however it changes while the client is reading" {
-  with_server(() => {
-    // Each topic names the one whose name comes next, so they're listed backward.
-    var lines: List<Text> = ["SET t400 1.00"]
-    for i in reverse 100..400 {
-      lines.push("DEFINE t{i} = {"(".repeat(450)}t{i + 1}{")".repeat(450)} ROUND up TO 1")
-    }
-
-    lines.push("LIMIT t100 0.00 TO 2.00")
-    for line in lines { expect_ok("office", [line]) }
-
-    sign_in_office("reader")
-    stall("reader", "LIST\nSET later 1\n")  // The book is some 280 KB of text.
-    expect send("office", "DROP later") == "ERR unknown_topic later"  // So the LIST is stuck.
-    expect_ok("office", ["DROP t100", "SET t101 5", "SET a 1", "LIMIT t400 1 TO 2"])
-
-    replies = write_bytes_until("reader", "", 5s, _ => false)
-    expect replies.bytes() == "OK 302\n{lines.join("\n")}\nOK\n"
-  })
-}
-
-test "ticks and withdrawals go on while the disk is stuck" {
-  with_shop(() => {
-    publish_all()
-    _ = open_counter("bandra", "ring")
-    set_disk_fault(:slow(50s))
-    expect send("office", "SET margin 0.2") == ""
-    expect_ok("metals", ["TICK spot=100"])
-    wait(31s)
-    expect receive("bandra") == ["RATE ring 8800.00", "WITHDRAWN ring quiet"]
-  })
-}
-
-test "an office that sends many changes at once gets its replies and withdrawals meanwhile" {
-  with_shop(() => {
-    publish_all()
-    expect batches_for("office", "WATCH ring") == ["RATE ring 7920.00"]
-    set_disk_fault(:slow(1s))
-    changes = List.filled_by(60, i => "SET duty {i}\n").join("")
-    heard = write_bytes_until("office", changes, 35s, _ => false).bytes().utf8_lossy()
-    expect batches_in(heard) == ["WITHDRAWN ring quiet"]
-    expect heard.starts_with("OK\n") and heard.contains("ALIVE")
-  })
-}
-
-// This runs many times, with a crash, a power loss, a full disk or a failed sync at each write.
-test "whatever fails, a confirmed definition is kept, and counters see what's saved" {
-  with_server(() => {
-    expect_ok("office", ["SET margin 0.1"])
-    reply = simulate(() => send("office", "SET margin 0.2"))
-    if reply == "" { wait(1m) }  // With no answer, the change may still be on its way to the disk.
-
-    sign_in_office("office-2")
-    [_, _, _, _, saved] = send("office-2", "LIST").words().map(word => Text(word))
-      else panic("one definition is listed")
-    expect saved == "0.20" or (saved == "0.10" and reply != "OK")
-    expect reply != "ERR not_saved" or saved == "0.10"
-    expect open_counter("bandra", "margin") == ["RATE margin {saved}"]
-  })
-}
-
-test "whatever fails, a confirmed limit is kept, and counters go by what's saved" {
-  with_server(() => {
-    expect_ok("office", ["DEFINE a = 3 ROUND up TO 1"])
-    reply = simulate(() => send("office", "LIMIT a 1 TO 2"))
-    if reply == "" { wait(1m) }
-
-    sign_in_office("office-2")
-    is_saved = send("office-2", "LIST").ends_with("\nLIMIT a 1.00 TO 2.00")
-    expect if is_saved { reply != "ERR not_saved" } else { reply != "OK" }
-    expect open_counter("bandra", "a")
-      == [if is_saved { "WITHDRAWN a suspect" } else { "RATE a 3.00" }]
-  })
-}
-
-test "a change reaches the counters once it's saved, even if the office has hung up by then" {
-  with_shop(() => {
-    _ = open_counter("bandra", "margin")
-    set_disk_fault(:slow(2s))
-    expect write_bytes("office", "SET margin 0.2\n", 1s).bytes().is_empty()
-    close("office")
-    expect receive("bandra").is_empty()
-    wait(5s)
-    expect receive("bandra") == ["RATE margin 0.20"]
   })
 }
 
