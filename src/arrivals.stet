@@ -23,19 +23,17 @@ pub fn Arrivals.new() -> Arrivals {
   Arrivals { buffered_at: now, unread_at: now }
 }
 
-// Waits until the connection has a whole line, or too much for one, and returns when that arrived.
-pub fn Arrivals.wait_for_line(
+// Fills the connection's buffer until it has enough, and returns when that input arrived.
+pub fn Arrivals.wait_until(
   edit self,
   edit connection: listener.Connection,
-  max_size: Size,
+  has_enough: fn(listener.Connection) -> Bool,
 ) -> MonotonicTime {
   loop {
     looked_at = Clock.monotonic()
     was_empty = Net.peek(connection.socket) is :quiet
     if was_empty { @unread_at = looked_at }
-    if connection.buffered().has('\n') or connection.buffered_size() > max_size {
-      return @buffered_at
-    }
+    if has_enough(connection) { return @buffered_at }
 
     _ = connection.wait_for_more_input_or(never_woken, look_interval, () => false)
     if was_empty {

@@ -8,9 +8,9 @@ import server/listener
 import server/rules
 import server/saved_state
 import ./access { Client, Keyring }
-import ./arrivals { Arrivals }
 import ./catalog { Catalog, CatalogLock, database }
 import ./hub
+import ./inlets { Inlet }
 import ./outlets { Outlet }
 import ./places { Places }
 import ./protocol { Request }
@@ -19,8 +19,6 @@ import ./room { Room }
 import ./watchers { Watcher }
 
 const max_hello_size = 1 << 10
-const max_line_size = 16 << 10
-const read_ahead_size = 64 << 10
 
 pub const options: listener.Options = listener.Options {
   idle_timeout: 30s,  // This is only until the client has signed in.
@@ -52,7 +50,7 @@ pub fn handle_connection(edit connection: listener.Connection, keyring: Keyring)
   place = if client.role is :counter { Places.reserve() } else { none }
   if client.role is :counter and place is none { return outlet.send("ERR full\n") }
 
-  read_ahead(edit connection)
+  inlets.read_ahead(edit connection)
   outlet.send("OK\n")
 
   // A counter only listens, and a feed may publish once a day.
@@ -66,34 +64,18 @@ fn serve_client(
   client: Client,
   keyring: Keyring,
 ) {
-  var watcher = Watcher(), arrivals = Arrivals()
+  var watcher = Watcher(), inlet = Inlet(is_feed: client.role is :feed)
   loop {
     if watcher.next_push(Clock.monotonic()) is some(push) { outlet.send(protocol.push_lines(push)) }
 
     // A client that can't be written to is disconnected, but not before its lines are handled.
-    needs_input = not has_whole_line(connection)
-    if outlet.is_broken and needs_input and Net.peek(connection.socket) is :quiet {
-      fail listener.EndReason.aborted
-    }
+    if outlet.is_broken and inlets.is_drained(connection) { fail listener.EndReason.aborted }
 
-    connection.mark_idle()
-
-    // Only a feed's lines go stale, and it has no pushes to wait for.
-    arrived_at = if client.role is :feed {
-      arrivals.wait_for_line(edit connection, max_line_size)
-    } else {
-      Clock.monotonic()
-    }
-
-    line = read_line_or_news(edit connection, watcher) else continue
-
-    // A buffer's ticks all count as old as its first, so it mustn't be topped up for ever.
-    if needs_input { read_ahead(edit connection) }
-
+    line = inlet.next_line(edit connection, watcher) else continue
     reply = respond(
       client,
-      protocol.parse(line),
-      arrived_at,
+      protocol.parse(line.bytes),
+      line.arrived_at,
       edit watcher,
       edit outlet,
       keyring,
@@ -116,35 +98,6 @@ fn serve_client(
 
     outlet.send("{reply}\n")
   }
-}
-
-// Returns none if the watcher may have something to push before a whole line has arrived.
-fn read_line_or_news(edit connection: listener.Connection, watcher: Watcher) -> List<u8>? {
-  // `read_line_or` has no timer. So while a batch is held back, it's called only if it won't wait.
-  if watcher.due_at() is some(due) and not has_whole_line(connection) {
-    _ = connection.wait_for_more_input_or(
-      hub.changed,
-      due - Clock.monotonic(),
-      () => watcher.has_news(Clock.monotonic()),
-    )
-    return none
-  }
-
-  connection.read_line_or(max_line_size, hub.changed, () => watcher.has_news(Clock.monotonic()))
-}
-
-// A reply to a client that has hung up resets the connection. Linux keeps the socket's unread input
-// after that, but some systems drop it, so it's read first.
-fn read_ahead(edit connection: listener.Connection) {
-  while connection.buffered_size() < read_ahead_size and Net.peek(connection.socket) is :has_input {
-    // The end of the input is met again once the lines before it have been read.
-    connection.fill_buffer() catch _ { return }
-  }
-}
-
-// It's also true if there's too much for one line, allowing for the CR of a CR LF.
-fn has_whole_line(connection: listener.Connection) -> Bool {
-  connection.buffered().has('\n') or connection.buffered_size() > max_line_size + 1
 }
 
 // Returns the reply, or the end of one that's so long that it has sent the rest.
