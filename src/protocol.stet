@@ -31,7 +31,7 @@ pub fn parse(line: [u8]) -> Request {
   words = text.words().list()
   match words {
     ["BASE", name, "FROM", feed, "QUIET", time] =>
-      :define(parse_name(name), :base(feed, parse_seconds(time)))
+      :define(parse_name(name), :base(feed, parse_quiet_time(time)))
     ["SET", name, amount] => :define(parse_name(name), :fixed(parse_amount(amount)))
     ["DEFINE", name, "=", ..] => :define(parse_name(name), parse_formula(words[3..].join(" ")))
     ["DROP", name] => :drop(parse_name(name))
@@ -91,9 +91,7 @@ fn parse_watch(words: [Str]) -> Request {
 }
 
 fn parse_pace(words: [Str]) -> Pace {
-  if words is [word]
-      and word.strip_suffix("s")?.parse_digits(10) is some(count)
-      and Pace.of(count) is some(pace) {
+  if words is [word] and read_seconds(word) is some(count) and Pace.of(count) is some(pace) {
     return pace
   }
 
@@ -112,14 +110,13 @@ fn parse_watch_list(words: [Str]) -> List<Name> {
   list
 }
 
-fn parse_seconds(word: Str) -> Seconds {
-  if word.strip_suffix("s")?.parse_digits(10) is some(count)
-      and Seconds.of(count) is some(seconds) {
-    return seconds
-  }
-
+fn parse_quiet_time(word: Str) -> Seconds {
+  if read_seconds(word) is some(count) and Seconds.of(count) is some(seconds) { return seconds }
   fail Rejection.syntax("expected seconds, such as 30s, up to a year")
 }
+
+// Reads a word such as 30s. The caller judges its range.
+fn read_seconds(word: Str) -> Int? { word.strip_suffix("s")?.parse_digits(10) }
 
 fn parse_formula(text: Str) -> Definition {
   formula = formulas.parse(text) catch e {
