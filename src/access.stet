@@ -84,8 +84,7 @@ pub fn sign_in(keyring: Keyring, socket: net.Conn, line: [u8]) -> Client {
 
 pub fn Client.may(self, request: Request) -> Bool {
   match request {
-    :define(_, _) | :drop(_) | :limit(_, _) | :list | :status => @role is :office
-    :suspects | :trust(_, _) => @role is :office
+    :change(_) | :list | :status | :suspects | :trust(_, _) => @role is :office
     :tick(_) => @role is :feed
     :watch(_, _) => @role is :counter | :office
   }

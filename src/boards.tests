@@ -6,8 +6,8 @@ fn book_of(requests: [Str]) -> Frozen<Book> {
   var definitions = Map<Name, Definition>(), all_limits = Map<Name, Limit>()
   for request in requests {
     match protocol.parse(request) {
-      :define(name, definition) => definitions[name] = definition
-      :limit(name, some(limit)) => all_limits[name] = limit
+      :change(:define(name, definition)) => definitions[name] = definition
+      :change(:limit(name, some(limit))) => all_limits[name] = limit
       else => panic("not a definition or a limit")
     }
   }

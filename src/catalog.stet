@@ -4,6 +4,7 @@ import server/saved_state
 import server/store
 import ./amounts { Amount }
 import ./books { Book }
+import ./changes { Change }
 import ./definitions { Definition }
 import ./limits { Limit }
 import ./names { Name }
@@ -150,6 +151,16 @@ pub fn Catalog.book_from(self, earlier: Book, revision: Int) -> Book {
 spec fn Catalog.matches(self, book: Book) -> Bool {
   book.has_exactly(@contents())
     and every topic in book.topics { topic.limit == @all_limits().get(topic.name) }
+}
+
+// ## The office's changes
+
+pub fn Catalog.apply(edit self, change: Change) {
+  match change {
+    :define(name, definition) => @define(name, definition)
+    :drop(name) => @drop(name)
+    :limit(name, limit) => @set_limit(name, limit)
+  }
 }
 
 // Adds a topic, or replaces its definition. Its limit and its level stay.

@@ -15,19 +15,16 @@ test "a board that hasn't followed a DROP can't bring its level back" {
 type Letter = a | b | c | d
 type Edit = set(Letter, u8) | define(Letter, Letter, Letter) | limit(Letter, u8?) | drop(Letter)
 
-fn Catalog.apply(edit self, change: Edit) {
-  match change {
-    :set(topic, amount) => @define(topic.name, :fixed(Amount(Int(amount))))
+fn Edit.change(self) -> Change {
+  match self {
+    :set(topic, amount) => :define(topic.name, :fixed(Amount(Int(amount))))
     :define(topic, left, right) => {
       formula = formulas.parse("{left.name} + {right.name} ROUND up TO 1")
-      @define(topic.name, :derived(Frozen.of(formula)))
+      :define(topic.name, :derived(Frozen.of(formula)))
     }
-    :limit(topic, high) => @set_limit(topic.name, high.map(most => Limit {
-      low: 0,
-      high: Amount(Int(most)),
-      jump: none,
-    }))
-    :drop(topic) => @drop(topic.name)
+    :limit(topic, high) =>
+      :limit(topic.name, high.map(most => Limit { low: 0, high: Amount(Int(most)), jump: none }))
+    :drop(topic) => :drop(topic.name)
   }
 }
 
@@ -36,11 +33,11 @@ fn topics_by_name(book: Book) -> List<(Name, Definition, Limit?)> {
 }
 
 test "a book that follows the catalog has its topics, even if it misses some revisions" (
-  changes: List<(Edit, Bool)>,
+  steps: List<(Edit, Bool)>,
 ) {
   var saved = Catalog {}, book = saved.book(), revision = 0
-  for (change, is_followed) in changes {
-    saved.apply(change) catch _ { continue }
+  for (step, is_followed) in steps {
+    saved.apply(step.change()) catch _ { continue }
     if is_followed {
       book = saved.book_from(book, revision)
       revision = saved.revision
@@ -50,15 +47,15 @@ test "a book that follows the catalog has its topics, even if it misses some rev
 }
 
 test "a footprint goes by the book alone, and only a new topic, formula or limit raises it" (
-  changes: List<Edit>,
+  steps: List<Edit>,
 ) {
   var saved = Catalog {}
-  for change in changes {
+  for step in steps {
     before = saved.footprint()
-    was_defined = change is :set(topic, _) and saved.definitions.has(topic.name)
-    had_limit = change is :limit(topic, _) and saved.limits.has(topic.name)
-    saved.apply(change) catch _ { continue }
-    if was_defined or had_limit or change is :drop(_) | :limit(_, none) {
+    was_defined = step is :set(topic, _) and saved.definitions.has(topic.name)
+    had_limit = step is :limit(topic, _) and saved.limits.has(topic.name)
+    saved.apply(step.change()) catch _ { continue }
+    if was_defined or had_limit or step is :drop(_) | :limit(_, none) {
       expect saved.footprint() <= before
     }
 

@@ -9,7 +9,7 @@ fn book_with(quiet_after: Str) -> Frozen<Book> {
     "DEFINE cost = spot * inr ROUND half_up TO 0.01",
   ]
   pairs = requests.map(request => {
-    :define(name, definition) = protocol.parse(request) else panic("not a definition")
+    :change(:define(name, definition)) = protocol.parse(request) else panic("not a definition")
     (name, definition)
   })
 

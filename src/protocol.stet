@@ -2,6 +2,7 @@
 import ./amounts { Amount }
 import ./boards { Suspect }
 import ./catalog { Listing }
+import ./changes { Change }
 import ./definitions { Definition, Seconds }
 import ./formulas
 import ./hub { Batch, Status }
@@ -14,9 +15,7 @@ const max_watched = 200
 const part_size = 16 << 10
 
 pub type Request =
-  | define(name: Name, definition: Definition)
-  | drop(name: Name)
-  | limit(name: Name, limit: Limit?)
+  | change(Change)
   | list
   | status
   | suspects
@@ -29,6 +28,21 @@ pub type Request =
 pub fn parse(line: [u8]) -> Request {
   text = line.utf8() else fail Rejection.unknown_command
   words = text.words().list()
+  if parse_change(words) is some(change) { return :change(change) }
+  match words {
+    ["LIST"] => :list
+    ["STATUS"] => :status
+    ["SUSPECTS"] => :suspects
+    ["TRUST", name, amount] => :trust(parse_name(name), parse_amount(amount))
+    ["WATCH", ..] => parse_watch(words[1..])
+    ["TICK", _, ..] => :tick(parse_figures(words[1..]))
+    [command, ..] if usage(command) is some(form) => fail Rejection.syntax("expected {form}")
+    else => fail Rejection.unknown_command
+  }
+}
+
+// Returns none if the words don't have the form of any change.
+fn parse_change(words: [Str]) -> Change? {
   match words {
     ["BASE", name, "FROM", feed, "QUIET", time] =>
       :define(parse_name(name), :base(feed, parse_quiet_time(time)))
@@ -39,14 +53,7 @@ pub fn parse(line: [u8]) -> Request {
     ["LIMIT", name, low, "TO", high] => :limit(parse_name(name), parse_limit(low, high, none))
     ["LIMIT", name, low, "TO", high, "JUMP", jump] =>
       :limit(parse_name(name), parse_limit(low, high, parse_percent(jump)))
-    ["LIST"] => :list
-    ["STATUS"] => :status
-    ["SUSPECTS"] => :suspects
-    ["TRUST", name, amount] => :trust(parse_name(name), parse_amount(amount))
-    ["WATCH", ..] => parse_watch(words[1..])
-    ["TICK", _, ..] => :tick(parse_figures(words[1..]))
-    [command, ..] if usage(command) is some(form) => fail Rejection.syntax("expected {form}")
-    else => fail Rejection.unknown_command
+    else => none
   }
 }
 

@@ -5,6 +5,7 @@
 // numbers here were measured on the built program, and test/any_book.stet checks them.
 import runtime
 import server/config
+import ./changes { Change }
 import ./definitions { Definition }
 import ./names { Name }
 
@@ -71,11 +72,12 @@ pub fn Room.measure(topic_count: Size) -> Room {
 
 // Whether a change may take the book from one footprint to another. A formula needs fresh memory
 // even if it replaces a larger one.
-pub fn Room.allows(self, before: Int, after: Int, brings_formula: Bool) -> Bool {
+pub fn Room.allows(self, change: Change, before: Int, after: Int) -> Bool {
   // A book that fits goes on fitting, and a change that adds nothing is never refused.
   claim if result and before <= @largest_footprint { after <= @largest_footprint }
-  claim if after <= before and not brings_formula { result }
+  claim if after <= before and change is not :define(_, :derived(_)) { result }
 
+  brings_formula = change is :define(_, :derived(_))
   if after <= before and not brings_formula { return true }
   after <= @largest_footprint and not @is_short
 }

@@ -8,7 +8,8 @@ import server/listener
 import server/rules
 import server/saved_state
 import ./access { Client, Keyring }
-import ./catalog { Catalog, CatalogLock, database }
+import ./catalog { CatalogLock, database }
+import ./changes { Change }
 import ./hub
 import ./inlets { Inlet }
 import ./outlets { Outlet }
@@ -125,23 +126,19 @@ fn respond(
 
   // The office gets OK only when the store has confirmed its change, and it has then waited for the
   // board.
-  claim if succeeds and request is :define(_, _) | :drop(_) | :limit(_, _) {
-    saved_state.Database.change returned _
-  }
+  claim if succeeds and request is :change(_) { saved_state.Database.change returned _ }
 
   // A definition or a limit gets OK only if there was room for it.
-  claim if succeeds and request is :define(_, _) | :limit(_, _) { Room.allows returned true }
+  claim if succeeds and request is :change(:define(_, _) | :limit(_, _)) {
+    Room.allows returned true
+  }
 
   claim after saved_state.Database.change returned _ { hub.wait_for_catalog returned _ }
 
   if not client.may(request) { fail Rejection.forbidden }
   match request {
-    :define(name, definition) => {
-      if definition is :base(feed, _) and not keyring.has_feed(feed) { fail Rejection.unknown_feed }
-      save(saved => saved.define(name, definition), brings_formula: definition is :derived(_))
-    }
-    :drop(name) => save(saved => saved.drop(name))
-    :limit(name, limit) => save(saved => saved.set_limit(name, limit))
+    :change(:define(_, :base(feed, _))) if not keyring.has_feed(feed) => fail Rejection.unknown_feed
+    :change(change) => save(change)
     :list => {
       listed = database.state().listing()  // The rest of the state isn't held while this is sent.
       protocol.listing(listed, part => outlet.send(part))
@@ -162,13 +159,13 @@ fn respond(
 
 // A change keeps its turn until it's on the board. Otherwise the store could save two together, and
 // the board would miss one that the next undoes, and with it a level that it moves or forgets.
-inline fn save(change: fn(edit Catalog) fails Rejection, brings_formula: Bool = false) -> Text {
+fn save(change: Change) -> Text {
   semaphore.with_permit(CatalogLock, () => {
     room = Room.measure(hub.status().topics)
     database.change(rules.no_caller(), (saved, _) => {
       before = saved.footprint()
-      change(edit saved)
-      if not room.allows(before, saved.footprint(), brings_formula) { fail Rejection.no_room }
+      saved.apply(change)
+      if not room.allows(change, before, saved.footprint()) { fail Rejection.no_room }
     })
 
     hub.wait_for_catalog()
