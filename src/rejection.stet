@@ -1,4 +1,4 @@
-// Why a request was refused. A refused request changes nothing.
+// Why a request didn't get `OK`. It has then changed nothing, unless it's `maybe_saved`.
 import ./names { Name }
 
 pub type Rejection =
@@ -16,7 +16,8 @@ pub type Rejection =
   | too_many_topics
   | outside_limit(name: Name)
   | not_base(name: Name)
-  | no_room  // The change would leave too little memory to serve the book.
+  | not_saved    // The disk failed, or the change would leave too little memory (room.stet).
+  | maybe_saved  // The store couldn't tell.
 
 pub fn Rejection.reply(self) -> Text {
   match self {
@@ -34,6 +35,7 @@ pub fn Rejection.reply(self) -> Text {
     :too_many_topics => "ERR too_many_topics"
     :outside_limit(name) => "ERR outside_limit {name}"
     :not_base(name) => "ERR not_base {name}"
-    :no_room => "ERR not_saved"
+    :not_saved => "ERR not_saved"
+    :maybe_saved => "ERR maybe_saved"
   }
 }

@@ -54,6 +54,9 @@ pub fn check_fits(footprint: Size) {
   }
 }
 
+// The failure of a change that `Room.allows` refused.
+pub data NoRoom {}
+
 // What the process has room for. With no memory limit, that's any book.
 //
 // It `is_short` if far more is in use than any footprint accounts for. That happens once many

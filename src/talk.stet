@@ -16,7 +16,7 @@ import ./outlets { Outlet }
 import ./places { Places }
 import ./protocol { Request }
 import ./rejection { Rejection }
-import ./room { Room }
+import ./room { NoRoom, Room }
 import ./watchers { Watcher }
 
 const max_hello_size = 1 << 10
@@ -80,21 +80,10 @@ fn serve_client(
       edit watcher,
       edit outlet,
       keyring,
-    ) catch e {
-      match e {
-        // The client may be speaking another protocol, so its later lines mustn't run as commands.
-        Rejection(:unknown_command) => return outlet.send("ERR unknown_command\n")
-        Rejection(:no_room) => {
-          Log.line("can't save a change: it would leave too little memory to serve the book")
-          Rejection.no_room.reply()
-        }
-        Rejection(reason) => reason.reply()
-        tasks.CancelReason(_) => "ERR not_saved"  // Its turn never came.
-        error.Error(failure) => {
-          Log.line("can't save a change: {failure}")
-          if failure.had_no_effect() { "ERR not_saved" } else { "ERR maybe_saved" }
-        }
-      }
+    ) catch reason {
+      // The client may be speaking another protocol, so its later lines mustn't run as commands.
+      if reason is :unknown_command { return outlet.send("{reason.reply()}\n") }
+      reason.reply()
     }
 
     outlet.send("{reply}\n")
@@ -138,7 +127,10 @@ fn respond(
   if not client.may(request) { fail Rejection.forbidden }
   match request {
     :change(:define(_, :base(feed, _))) if not keyring.has_feed(feed) => fail Rejection.unknown_feed
-    :change(change) => save(change)
+    :change(change) => {
+      save(change)
+      "OK"
+    }
     :list => {
       listed = database.state().listing()  // The rest of the state isn't held while this is sent.
       protocol.listing(listed, part => outlet.send(part))
@@ -157,21 +149,37 @@ fn respond(
   }
 }
 
+// Whatever goes wrong is turned into what the office is told.
+fn save(change: Change) fails Rejection {
+  commit(change) catch e {
+    match e {
+      Rejection(reason) => fail reason
+      NoRoom(_) => {
+        Log.line("can't save a change: it would leave too little memory to serve the book")
+        fail Rejection.not_saved
+      }
+      tasks.CancelReason(_) => fail Rejection.not_saved  // Its turn never came.
+      error.Error(failure) => {
+        Log.line("can't save a change: {failure}")
+        fail if failure.had_no_effect() { Rejection.not_saved } else { Rejection.maybe_saved }
+      }
+    }
+  }
+}
+
 // A change keeps its turn until it's on the board. Otherwise the store could save two together, and
 // the board would miss one that the next undoes, and with it a level that it moves or forgets.
-fn save(change: Change) -> Text {
+fn commit(change: Change) {
   semaphore.with_permit(CatalogLock, () => {
     room = Room.measure(hub.status().topics)
     database.change(rules.no_caller(), (saved, _) => {
       before = saved.footprint()
       saved.apply(change)
-      if not room.allows(change, before, saved.footprint()) { fail Rejection.no_room }
+      if not room.allows(change, before, saved.footprint()) { fail NoRoom {} }
     })
 
     hub.wait_for_catalog()
   })
-
-  "OK"
 }
 
 // The listener calls this whenever a connection ends, unless handle_connection returned normally.
