@@ -20,7 +20,7 @@ data Totals { footprint: store.Index<u8> }
 
 Totals is store.Indexes<Name, Definition> {
   fn add_keys(edit self, name: Name, definition: Definition) {
-    @footprint.add_amount(0, room.footprint(name, definition))
+    @footprint.add_amount(0, room.topic_footprint(name, definition))
   }
 }
 
@@ -114,7 +114,7 @@ fn Catalog.all(self) -> Map<Name, Definition> {
 
 // An estimate of the memory that it takes to serve this book, in bytes.
 pub fn Catalog.footprint(self) -> Size {
-  @definitions.sum_by(it => it.footprint, 0) + room.limit_footprint * @limits.size()
+  room.book_footprint(@definitions.sum_by(it => it.footprint, 0), @limits.size())
 }
 
 pub fn Catalog.book(self) -> Book {

@@ -28,10 +28,7 @@ type Expression =
   | input(index: Size)  // An index in the formula's `inputs`.
   | operation(Operator, left: Expression, right: Expression)
 
-// The formula's part of its topic's footprint, in bytes (see room.stet).
-pub fn Formula.footprint(self) -> Size {
-  @text.size * 3 / 2 + 88 * operation_count(@expression) + @inputs.sum(name => 72 + name.size)
-}
+pub fn Formula.operation_count(self) -> Size { operation_count(@expression) }
 
 fn operation_count(expression: Expression) -> Size {
   :operation(_, left, right) = expression else return 0
