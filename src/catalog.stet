@@ -1,4 +1,6 @@
 // All that the broker saves: the back office's definitions and limits, and the topics' levels.
+part catalog_listing
+
 import semaphore { Semaphore }
 import server/saved_state
 import server/store
@@ -117,9 +119,16 @@ pub fn Catalog.footprint(self) -> Size {
   room.book_footprint(@definitions.sum_by(it => it.footprint, 0), @limits.size())
 }
 
+// ## The board's copy
+
+// Whether the book has exactly these definitions and limits.
+spec fn Catalog.matches(self, book: Book) -> Bool {
+  book.has_exactly(@contents())
+    and every topic in book.topics { topic.limit == @all_limits().get(topic.name) }
+}
+
 pub fn Catalog.book(self) -> Book {
-  claim result.has_exactly(@contents())
-  claim every topic in result.topics { topic.limit == @all_limits().get(topic.name) }
+  claim @matches(result)
   claim if @is_sound() { Book.of never failed }  // So the panic below can't happen.
 
   all = @all()
@@ -146,11 +155,6 @@ pub fn Catalog.book_from(self, earlier: Book, revision: Int) -> Book {
   }
 
   @book()
-}
-
-spec fn Catalog.matches(self, book: Book) -> Bool {
-  book.has_exactly(@contents())
-    and every topic in book.topics { topic.limit == @all_limits().get(topic.name) }
 }
 
 // ## The office's changes
@@ -264,45 +268,6 @@ fn check_set_amount(name: Name, definition: Definition, limit: Limit?) {
   if definition is :fixed(amount) and not limits.allows(limit, amount) {
     fail Rejection.outside_limit(name)
   }
-}
-
-// ## Listing
-
-const mark_interval = 32
-
-// The definitions and limits at one moment. It's held for as long as a client takes to read them,
-// so it shares the catalog's rows, and doesn't even have a list of all their names.
-pub type Listing {
-  definitions: Definitions,
-  limits: store.Table<Name, Limit>,
-  order: List<u32>,   // Positions in `definitions`, in dependency order.
-  marks: List<Name>,  // The names at every `mark_interval`th position, from which to find the rest.
-}
-
-pub fn Catalog.listing(self) -> Listing {
-  all = @all()
-  order = books.dependency_order(all) catch _ {
-    panic("definitions are saved only if they make a book")
-  }
-
-  marks = List<Name>.filled_by(all.size.ceil_div(mark_interval), i => all.key_at(i * mark_interval))
-  Listing { definitions: copy @definitions, limits: copy @limits, order, marks }
-}
-
-pub fn Listing.size(self) -> Int { @order.size + @limits.size() }
-
-// Each comes after the topics that it names.
-pub fn Listing.each_definition(self, visit: fn(Name, Definition)) {
-  for at in @order {
-    mark = @marks[at / mark_interval]
-    row = @definitions.all().from(mark).get(at % mark_interval) else panic("it's in the table")
-    visit(row.key(), row.value())
-  }
-}
-
-// They come by name, in byte order.
-pub fn Listing.each_limit(self, visit: fn(Name, Limit)) {
-  for row in @limits.all() { visit(row.key(), row.value()) }
 }
 
 // ## Levels
