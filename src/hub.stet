@@ -17,19 +17,22 @@ pub const changed = tasks.Notify.new()
 
 pub shared port Hub = SharedState<Live>
 
+// It has two counts. The batch number goes up with every kind of change, such as a tick, and tells
+// a watcher to look. The catalog's revision goes up only with the office's definitions and limits,
+// and is what ends a paced watcher's wait, as watchers.stet explains.
 pub type Live {
   board: Board,
-  amended: Frozen<Board>,  // The board as the office's last change left it.
   audience: Audience = Audience(),
-  revision: Int,     // The revision of the catalog that the board follows.
-  version: Int = 0,  // This goes up whenever a watched reading may have changed.
+  batch_number: Int = 0,
+  catalog_revision: Int,             // The one that the board follows.
+  board_at_revision: Frozen<Board>,  // The board as that revision left it, before any later tick.
   beats: Int = 0,
 }
-  // A watcher goes by the version, so it would miss a change that didn't raise it. With the same
-  // book, figures and levels, a topic has the same reading (`history_leaves_no_trace`).
+  // A watcher would miss a change that didn't raise the batch number. With the same book, figures
+  // and levels, a topic has the same reading (`history_leaves_no_trace`).
   claim every method {
-    @version > old @version
-      or (@version == old @version
+    @batch_number > old @batch_number
+      or (@batch_number == old @batch_number
         and identical(@board.plan.book, old @board.plan.book)
         and @board.figures == old @board.figures
         and @board.levels == old @board.levels)
@@ -37,11 +40,13 @@ pub type Live {
 
   // Nothing else can pass for one of the office's changes, which end a paced watcher's wait.
   claim every method {
-    Board.adopt called or (@revision == old @revision and identical(@amended, old @amended))
+    Board.adopt called
+      or (@catalog_revision == old @catalog_revision
+        and identical(@board_at_revision, old @board_at_revision))
   }
 
 fn Live.new(board: Board, revision: Int) -> Live {
-  Live { board, amended: Frozen.of(board), revision }
+  Live { board, board_at_revision: Frozen.of(board), catalog_revision: revision }
 }
 
 fn Live.visit_tables(edit self, edit visitor: Visitor) { @audience.visit_tables(edit visitor) }
@@ -53,7 +58,7 @@ pub fn new() -> SharedState<Live> {
 }
 
 fn Live.announce(edit self, edit tx: Tx) {
-  @version += 1
+  @batch_number += 1
   tx.wake_all(changed)
 }
 
@@ -151,36 +156,42 @@ fn Live.set_list(edit self, id: WatcherId, names: [Name]) {
   if @audience.set_list(id, names) { @board.watch(@audience.watched()) }
 }
 
-pub fn version() -> Int { shared_state.read(Hub, live => live.version) }
+pub fn batch_number() -> Int { shared_state.read(Hub, live => live.batch_number) }
 
 // Only `Live.batch` makes one, so all of its rows come from the board at one moment.
 pub type Batch {
-  pub readonly version: Int,
+  pub readonly number: Int,
   pub readonly rows: List<(Name, Reading)>,
-  pub readonly revision: Int,
-  // The rows as the office's last change left them, unless the reader has seen that change.
-  pub readonly amended_rows: List<(Name, Reading)>?,
+  pub readonly catalog_revision: Int,
+  // The rows as that revision left them, unless the reader has seen it already.
+  pub readonly rows_at_revision: List<(Name, Reading)>?,
 }
 
-pub fn batch(names: [Name], seen_revision: Int) -> Batch {
-  shared_state.read(Hub, live => live.batch(names, seen_revision))
+pub fn batch(names: [Name], seen_catalog_revision: Int) -> Batch {
+  shared_state.read(Hub, live => live.batch(names, seen_catalog_revision))
 }
 
-fn Live.batch(self, names: [Name], seen_revision: Int) -> Batch {
-  claim result.version == @version and result.rows.size == names.size
+fn Live.batch(self, names: [Name], seen_catalog_revision: Int) -> Batch {
+  claim result.number == @batch_number and result.rows.size == names.size
   claim every i, row in result.rows { row.0 == names[i] and row.1 == @board.reading(names[i]) }
-  claim result.revision == @revision and match result.amended_rows {
-    some(rows) => seen_revision != @revision
+  claim result.catalog_revision == @catalog_revision and match result.rows_at_revision {
+    some(rows) => seen_catalog_revision != @catalog_revision
       and rows.size == names.size
-      and every i, row in rows { row.0 == names[i] and row.1 == @amended.reading(names[i]) }
-    none => seen_revision == @revision
+      and every i, row in rows {
+        row.0 == names[i] and row.1 == @board_at_revision.reading(names[i])
+      }
+    none => seen_catalog_revision == @catalog_revision
   }
 
   Batch {
-    version: @version,
+    number: @batch_number,
     rows: rows_of(@board, names),
-    revision: @revision,
-    amended_rows: if seen_revision == @revision { none } else { rows_of(@amended, names) },
+    catalog_revision: @catalog_revision,
+    rows_at_revision: if seen_catalog_revision == @catalog_revision {
+      none
+    } else {
+      rows_of(@board_at_revision, names)
+    },
   }
 }
 
@@ -229,7 +240,7 @@ fn Live.trust(edit self, edit tx: Tx, name: Name, amount: Amount) {
 
 // Returns the board's levels, and the revision of the catalog that they go with.
 pub fn levels() -> (Map<Name, Amount>, Int) {
-  shared_state.read(Hub, live => (live.board.levels_by_name(), live.revision))
+  shared_state.read(Hub, live => (live.board.levels_by_name(), live.catalog_revision))
 }
 
 // ## Definitions
@@ -239,7 +250,7 @@ pub fn levels() -> (Map<Name, Amount>, Int) {
 // so.
 pub fn follow_catalog() {
   loop {
-    followed = shared_state.read(Hub, live => live.revision)
+    followed = shared_state.read(Hub, live => live.catalog_revision)
     news = database.watch(saved => saved.revision != followed) catch e {
       panic("a test that reads only memory can't fail: {e}")
     }
@@ -255,17 +266,22 @@ pub fn follow_catalog() {
 }
 
 fn Live.adopt(edit self, edit tx: Tx, book: Frozen<Book>, revision: Int) {
-  claim @is_up_to_date() and identical(@amended.value, @board) and @revision == revision
+  claim @is_up_to_date()
+    and identical(@board_at_revision.value, @board)
+    and @catalog_revision == revision
 
   @catch_up(edit tx)
   @board.adopt(book)
-  @amended = Frozen.of(@board)
-  @revision = revision
+  @board_at_revision = Frozen.of(@board)
+  @catalog_revision = revision
   @announce(edit tx)
 }
 
 // Waits until the board follows all that has been saved so far, unless the task is canceled.
 pub fn wait_for_catalog() {
   revision = database.state().revision
-  _ = changed.wait_until(forever, () => shared_state.read(Hub, live => live.revision >= revision))
+  _ = changed.wait_until(
+    forever,
+    () => shared_state.read(Hub, live => live.catalog_revision >= revision),
+  )
 }

@@ -45,10 +45,10 @@ test "a figure that arrives after a lull gets its full time" {
 
 test "a new watcher gets no overdue figure, and the others are told that it has gone" {
   var tx = Tx.for_test(), live = overdue(edit tx)
-  before = live.version
+  before = live.batch_number
   live.watch(edit tx, 2, [each("cost", "spot")])
   expect live.batch(["cost", "spot"], 0).rows.all(row => row.1 == :withdrawn(:quiet))
-  expect live.version > before
+  expect live.batch_number > before
 }
 
 test "a longer time doesn't save a figure that's already overdue" {

@@ -11,17 +11,17 @@ const interval = 1s
 
 // This runs until it's canceled. After a failure it tries again, even if nothing more has changed.
 pub fn keep_saving() {
-  var saved_version = 0, is_failing = false
+  var saved_number = 0, is_failing = false
   while tasks.sleep(interval) is :woke {
-    version = hub.version()
-    if version == saved_version { continue }
+    number = hub.batch_number()  // No level moves without raising it.
+    if number == saved_number { continue }
     save() catch e {
       if not is_failing and not tasks.is_canceled() { Log.line("can't save the levels: {e}") }
       is_failing = true
       continue
     }
 
-    saved_version = version
+    saved_number = number
     is_failing = false
   }
 }

@@ -160,7 +160,7 @@ pub fn push_lines(push: Push) -> Text {
 }
 
 fn batch_lines(batch: Batch) -> Text {
-  var text = "BATCH {batch.version}\n"
+  var text = "BATCH {batch.number}\n"
   for (name, reading) in batch.rows {
     text.add(match reading {
       :rate(amount) => "RATE {name} {amounts.format(amount)}\n"

@@ -4,6 +4,17 @@
 // moment, and that's its next batch. So a slow counter holds nobody up, and once it has read
 // what its socket held, it skips to the newest set. One with a pace skips to it in the same way,
 // when its wait ends.
+//
+// Each batch starts a paced watcher's wait. The watcher looks at the board whenever the batch
+// number isn't the one that it has seen, and `is_behind` if it finds rows other than those it
+// `sent`. It then sends them if one of three things has ended the wait (`is_wait_over`):
+// - **The time is up.** Nothing need change at that moment, so a watcher that's behind has its
+//   connection wake it (`due_at`).
+// - **The office has made a change, and the client was behind at that moment.** The newest rows
+//   can't tell that, since a tick may have come between the change and this look. So the hub keeps
+//   its `board_at_revision`, and a watcher that hasn't seen that revision of the catalog is given
+//   its rows from there too, as `rows_at_revision`. It has then seen it, so no change counts twice.
+// - **There's a withdrawal** that the client hasn't had, or it would go on selling at that rate.
 import ./audience { WatcherId }
 import ./hub { Batch }
 import ./names { Name }
@@ -20,8 +31,8 @@ pub type Pace = Int where 1 <= it <= 300
 pub unique type Watcher {
   seat: Seat,
   names: List<Name> = [],
-  seen_version: Int? = none,
-  seen_revision: Int = 0,
+  seen_batch_number: Int? = none,
+  seen_catalog_revision: Int = 0,
   seen_beats: Int = 0,
   sent: List<(Name, Reading)> = [],
   pace: Pace? = none,
@@ -41,7 +52,7 @@ pub fn Watcher.watch(edit self, take names: List<Name>, pace: Pace?) {
     @names == old names
       and @pace == pace
       and @sent.is_empty()
-      and @seen_version is none
+      and @seen_batch_number is none
       and @wait_ends == MonotonicTime.distant_past()
   } else {
     identical(self, old self)
@@ -49,7 +60,7 @@ pub fn Watcher.watch(edit self, take names: List<Name>, pace: Pace?) {
 
   hub.watch(@seat.id, names)
   @names = names
-  @seen_version = none
+  @seen_batch_number = none
   @sent = []
   @pace = pace
   @wait_ends = MonotonicTime.distant_past()
@@ -65,13 +76,16 @@ fn Watcher.is_due(self, now: MonotonicTime) -> Bool { @is_behind and now >= @wai
 
 pub fn Watcher.has_news(self, now: MonotonicTime) -> Bool {
   not @names.is_empty()
-    and (@seen_version != hub.version() or @seen_beats != hub.beats() or @is_due(now))
+    and (@seen_batch_number != hub.batch_number() or @seen_beats != hub.beats() or @is_due(now))
 }
 
 // A heartbeat is sent only when the client already has the board's readings of its topics, apart
 // from prices that its pace holds back. So it never vouches for a rate that has been withdrawn.
 pub fn Watcher.next_push(edit self, now: MonotonicTime) -> Push? {
-  claim before hub.batch(names, revision) { names == old @names and revision == old @seen_revision }
+  claim before hub.batch(names, revision) {
+    names == old @names and revision == old @seen_catalog_revision
+  }
+
   claim before hub.batch(_, _) { not (old self).is_due(now) or hub.Live.catch_up returned _ }
   claim match result {
     some(:batch(batch)) =>
@@ -83,11 +97,11 @@ pub fn Watcher.next_push(edit self, now: MonotonicTime) -> Push? {
 
   // Only the office's change, or a withdrawal that the client hasn't had, brings a batch early. No
   // change counts twice, and no set is sent twice.
-  claim every hub.batch returned latest { @seen_revision == latest.revision }
+  claim every hub.batch returned latest { @seen_catalog_revision == latest.catalog_revision }
   claim if result is some(:batch(batch)) {
     batch.rows != old @sent
       and (now >= old @wait_ends
-        or (batch.amended_rows is some(amended) and amended != old @sent)
+        or (batch.rows_at_revision is some(rows) and rows != old @sent)
         or any at, row in batch.rows { row.1 is :withdrawn(_) and (old @sent).get(at) != row })
   }
 
@@ -114,14 +128,13 @@ pub fn Watcher.next_push(edit self, now: MonotonicTime) -> Push? {
   // figures.
   if @is_due(now) { hub.catch_up() }
 
-  batch = hub.batch(@names, @seen_revision)
+  batch = hub.batch(@names, @seen_catalog_revision)
   has_beat = @seen_beats != hub.beats()
   @seen_beats = hub.beats()
-  @seen_version = batch.version
-  @seen_revision = batch.revision
+  @seen_batch_number = batch.number
+  @seen_catalog_revision = batch.catalog_revision
   @is_behind = batch.rows != @sent
-  if @is_behind
-      and (now >= @wait_ends or is_amended(batch, @sent) or has_new_withdrawal(batch.rows, @sent)) {
+  if @is_behind and @is_wait_over(batch, now) {
     @sent = batch.rows
     @is_behind = false
     if @pace is some(pace) { @wait_ends = Clock.monotonic() + Duration.from_seconds(pace) }
@@ -131,13 +144,12 @@ pub fn Watcher.next_push(edit self, now: MonotonicTime) -> Push? {
   if has_beat { :heartbeat } else { none }
 }
 
-// The office's change ends a wait if the client was behind at that moment. The newest rows can't
-// tell, since a tick may have come between the change and this look at the board.
-fn is_amended(batch: Batch, sent: [(Name, Reading)]) -> Bool {
-  batch.amended_rows is some(rows) and rows != sent
+fn Watcher.is_wait_over(self, batch: Batch, now: MonotonicTime) -> Bool {
+  now >= @wait_ends
+    or (batch.rows_at_revision is some(rows) and rows != @sent)
+    or has_new_withdrawal(batch.rows, @sent)
 }
 
-// A withdrawal never waits for the pace, or the counter would go on selling at that rate.
 fn has_new_withdrawal(rows: [(Name, Reading)], sent: [(Name, Reading)]) -> Bool {
   for at, row in rows {
     if row.1 is :withdrawn(_) and row != sent[at] { return true }
@@ -151,6 +163,6 @@ fn has_new_withdrawal(rows: [(Name, Reading)], sent: [(Name, Reading)]) -> Bool 
 spec fn Watcher.may_go_without(self, batch: Batch, now: MonotonicTime) -> Bool {
   batch.rows == @sent
     or (now < @wait_ends
-      and (batch.amended_rows is none or batch.amended_rows == @sent)
+      and (batch.rows_at_revision is none or batch.rows_at_revision == @sent)
       and every at, row in batch.rows { row.1 is :rate(_) or @sent.get(at) == row })
 }
