@@ -379,7 +379,10 @@ pub fn Board.adopt(edit self, take book: Frozen<Book>) {
     levels[at] = next_level(book.topics[at], figures[at], @levels[was_at])
   }
 
-  @update(Frozen.of(Plan(book, @plan.watched)), figures, levels, is_same_book: false)
+  // No reading can be reused, since its formula or its limit may have changed.
+  plan = Frozen.of(Plan(book, @plan.watched))
+  (readings, count) = recalculate(plan, figures, levels, earlier: none)
+  self = Board { plan, now: @now, figures, levels, readings, calculations: @calculations + count }
 }
 
 fn Board.figure_for(self, topic: Topic, at: Size) -> Figure? {
@@ -390,16 +393,15 @@ fn Board.figure_for(self, topic: Topic, at: Size) -> Figure? {
 
 // ## Recalculating
 
-// Goes through the book in dependency order, and works out each needed formula whose inputs have
-// changed. The old readings stay as they are until all of the new ones are ready.
+// Recalculates the board for other figures, levels or watchers of the same book. The old readings
+// stay as they are until all of the new ones are ready.
 fn Board.update(
   edit self,
   take plan: Frozen<Plan>,
   take figures: List<Figure?>,
   take levels: List<Amount?>,
-  is_same_book: Bool = true,
 ) {
-  proved require if is_same_book { identical(plan.book, @plan.book) }
+  proved require identical(plan.book, @plan.book)
   proved require figures.size == plan.book.topics.size, levels.size == figures.size
   proved require every at, topic in plan.book.topics {
     if figures[at] is some(figure) { is_fresh(figure, topic, @now) }
@@ -412,51 +414,78 @@ fn Board.update(
   claim identical(@plan, old plan) and @figures == old figures and @now == old @now
   claim @levels == old levels
 
-  var readings = List<Reading>(), calculations = @calculations
+  (readings, count) = recalculate(plan, figures, levels, earlier: self)
+  self = Board { plan, now: @now, figures, levels, readings, calculations: @calculations + count }
+}
+
+// Goes through the book in dependency order. Returns its readings, and how many formulas had to be
+// worked out, because they couldn't be taken from an `earlier` board of the same book.
+fn recalculate(
+  plan: Plan,
+  figures: [Figure?],
+  levels: [Amount?],
+  earlier: read Board?,
+) -> (List<Reading>, Size) {
+  proved require figures.size == plan.book.topics.size, levels.size == figures.size
+  proved require if earlier is some(board) { identical(board.plan.book, plan.book) }
+  claim result.0.size == figures.size and are_right_so_far(plan, figures, levels, result.0)
+
+  var readings = List<Reading>(), count: Size = 0
   readings.reserve(figures.size)
   for at, topic in plan.book.topics {
-    invariant every done in 0..at {
-      if plan.is_needed[done] {
-        is_right(plan.book.topics[done], figures[done], levels[done], readings, readings[done])
-      } else {
-        readings[done] is :withdrawn(:not_watched)
-      }
+    invariant readings.size == at and are_right_so_far(plan, figures, levels, readings)
+
+    reading: Reading = if not plan.is_needed[at] {
+      :withdrawn(:not_watched)
+    } else if earlier is some(board) and board.can_reuse(at, readings) {
+      board.readings[at]
+    } else {
+      if topic.definition is :derived(_) { count += 1 }
+      work_out(topic, figures[at], levels[at], readings)
     }
 
-    reading: Reading = match topic.definition {
-      _ if not plan.is_needed[at] => :withdrawn(:not_watched)
-      :base(_, _) => match figures[at] {
-        some(figure) if limits.doubt(topic.limit, figure.amount, levels[at]) is none =>
-          :rate(figure.amount)
-        some(_) => :withdrawn(:suspect)
-        none => :withdrawn(:quiet)
-      }
-      :fixed(amount) => screen(topic, :rate(amount))
-      :derived(_)
-        if is_same_book
-          and @plan.is_needed[at]
-          and topic.inputs.all(input => readings[input] == @readings[input]) => @readings[at]
-      :derived(formula) => {
-        calculations += 1
-        screen(topic, formula.calculate(topic.inputs.map(input => readings[input])))
-      }
-    }
-
-    prove if is_same_book and topic.inputs.all(input => readings[input] == @readings[input]) {
-      readings_at(topic.inputs, readings) == readings_at(topic.inputs, @readings)
-    }
-
-    prove topic.inputs.map(input => readings[input]) == readings_at(topic.inputs, readings)
-    prove if plan.is_needed[at] { is_right(topic, figures[at], levels[at], readings, reading) }
-    spec before = readings
+    proof a_later_reading_changes_no_input(plan.book, readings, reading)
     readings.push(reading)
-    prove every done in 0..=at {
-      readings_at(plan.book.topics[done].inputs, readings)
-        == readings_at(plan.book.topics[done].inputs, before)
-    }
   }
 
-  self = Board { plan, now: @now, figures, levels, readings, calculations }
+  (readings, count)
+}
+
+// Whether this board calculated the formula at `at` from the inputs that it has in `readings`.
+fn Board.can_reuse(self, at: Size, readings: [Reading]) -> Bool {
+  proved require at == readings.size, at < @readings.size
+
+  spec inputs = @plan.book.topics[at].inputs
+  claim if result {
+    readings_at(inputs, readings) == readings_at(inputs, @readings)
+  }
+
+  topic = @plan.book.topics[at]
+  topic.definition is :derived(_)
+    and @plan.is_needed[at]
+    and topic.inputs.all(input => readings[input] == @readings[input])
+}
+
+// `readings` has those of the topics that come before this one.
+fn work_out(topic: Topic, figure: Figure?, level: Amount?, readings: [Reading]) -> Reading {
+  proved require every input in topic.inputs { input < readings.size }
+  claim is_right(topic, figure, level, readings, result)
+
+  prove topic.inputs.map(input => readings[input]) == readings_at(topic.inputs, readings)
+  match topic.definition {
+    :base(_, _) => match figure {
+      some(newest) if limits.doubt(topic.limit, newest.amount, level) is none =>
+        :rate(newest.amount)
+      some(_) => :withdrawn(:suspect)
+      none => :withdrawn(:quiet)
+    }
+
+    // The catalog never saves an amount that's out of range, but a Book doesn't promise that. This
+    // lets the board's proof that no rate is out of range hold for any book.
+    :fixed(amount) => screen(topic, :rate(amount))
+    :derived(formula) =>
+      screen(topic, formula.calculate(topic.inputs.map(input => readings[input])))
+  }
 }
 
 // A good figure becomes its topic's level.
@@ -539,4 +568,29 @@ pub spec fn shown(topic: Topic, reading: Reading) -> Reading {
 
 pub spec fn readings_at(positions: [Size], readings: [Reading]) -> [Reading] {
   positions.map(at => readings.get(at) else :withdrawn(:undefined))
+}
+
+// Whether these are the right readings for the book's first topics.
+spec fn are_right_so_far(
+  plan: Plan,
+  figures: [Figure?],
+  levels: [Amount?],
+  readings: [Reading],
+) -> Bool {
+  every at, reading in readings {
+    if plan.is_needed[at] {
+      is_right(plan.book.topics[at], figures[at], levels[at], readings, reading)
+    } else {
+      reading is :withdrawn(:not_watched)
+    }
+  }
+}
+
+// A topic's inputs all come before it.
+proof fn a_later_reading_changes_no_input(book: Book, readings: [Reading], next: Reading) {
+  require readings.size < book.topics.size
+  claim every at in 0..=readings.size {
+    readings_at(book.topics[at].inputs, readings + [next])
+      == readings_at(book.topics[at].inputs, readings)
+  }
 }

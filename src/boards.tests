@@ -201,6 +201,12 @@ test "the old reasons come before a formula's range, and its first withdrawn inp
   }
 }
 
+test "a SET amount that's outside its range isn't shown, though no catalog would save one" {
+  var board = open_shop(["ring"])
+  board.amend(["LIMIT margin 0.2 TO 1"])
+  for name in ["margin", "ring"] { expect board.reading(name) == :withdrawn(:suspect) }
+}
+
 test "a suspect figure ages like any other" {
   var board = open_shop(["ring"])
   board.amend(["LIMIT spot 50 TO 100"])

@@ -133,14 +133,15 @@ pub fn Watcher.next_push(edit self, now: MonotonicTime) -> Push? {
   @seen_beats = hub.beats()
   @seen_batch_number = batch.number
   @seen_catalog_revision = batch.catalog_revision
-  @is_behind = batch.rows != @sent
-  if @is_behind and @is_wait_over(batch, now) {
+  is_behind = batch.rows != @sent
+  if is_behind and @is_wait_over(batch, now) {
     @sent = batch.rows
     @is_behind = false
     if @pace is some(pace) { @wait_ends = Clock.monotonic() + Duration.from_seconds(pace) }
     return :batch(batch)
   }
 
+  @is_behind = is_behind
   if has_beat { :heartbeat } else { none }
 }
 
