@@ -1,19 +1,4 @@
-import ./definitions { Definition }
-import ./limits { Limit }
-import ./protocol
-
-fn book_of(requests: [Str]) -> Frozen<Book> {
-  var definitions = Map<Name, Definition>(), all_limits = Map<Name, Limit>()
-  for request in requests {
-    match protocol.parse(request) {
-      :change(:define(name, definition)) => definitions[name] = definition
-      :change(:limit(name, some(limit))) => all_limits[name] = limit
-      else => panic("not a definition or a limit")
-    }
-  }
-
-  Frozen.of(Book.of(definitions, all_limits))
-}
+import ./books { book_of }
 
 // `spread` is built on `spot` by two routes, and is zero only if both use the same value of it.
 const shop = [

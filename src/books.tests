@@ -1,4 +1,20 @@
 import ./formulas
+import ./protocol
+
+// Builds a book from the office's requests, for any module's tests. A later one replaces an
+// earlier.
+pub fn book_of(requests: [Str]) -> Frozen<Book> {
+  var definitions = Map<Name, Definition>(), all_limits = Map<Name, Limit>()
+  for request in requests {
+    match protocol.parse(request) {
+      :change(:define(name, definition)) => definitions[name] = definition
+      :change(:limit(name, some(limit))) => all_limits[name] = limit
+      else => panic("not a definition or a limit")
+    }
+  }
+
+  Frozen.of(Book.of(definitions, all_limits))
+}
 
 fn derived(expression: Str) -> Definition {
   :derived(Frozen.of(formulas.parse("{expression} ROUND up TO 1")))

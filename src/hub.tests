@@ -1,26 +1,19 @@
 // No timer runs in these tests, so it's as late as it could be.
-import ./limits { Limit }
-import ./protocol
+import ./books { book_of }
 
-fn book_with(quiet_after: Str) -> Frozen<Book> {
-  requests = [
+// `spot` goes quiet after the given time.
+fn shop(quiet_after: Str) -> Frozen<Book> {
+  book_of([
     "BASE spot FROM metals QUIET {quiet_after}",
     "BASE inr FROM forex QUIET 60s",
     "DEFINE cost = spot * inr ROUND half_up TO 0.01",
-  ]
-  pairs = requests.map(request => {
-    :change(:define(name, definition)) = protocol.parse(request) else panic("not a definition")
-    (name, definition)
-  })
-
-  Frozen.of(
-    Book.of(Map.of_pairs(pairs), Map.of_pairs([("spot", Limit { low: 1, high: 1000, jump: 10 })]))
-  )
+    "LIMIT spot 1 TO 1000 JUMP 10%",
+  ])
 }
 
 // `cost` is watched, and is still on the board although the time for `spot` is up.
 fn overdue(edit tx: Tx) -> Live {
-  var live = Live(Board(book_with("30s"), Clock.monotonic()), 0)
+  var live = Live(Board(shop("30s"), Clock.monotonic()), 0)
   live.watch(edit tx, 1, ["cost"])
   _ = live.publish(edit tx, "metals", Map.of_pairs([("spot", 90)]), Clock.monotonic())
   _ = live.publish(edit tx, "forex", Map.of_pairs([("inr", 80)]), Clock.monotonic())
@@ -53,7 +46,7 @@ test "a new watcher gets no overdue figure, and the others are told that it has 
 
 test "a longer time doesn't save a figure that's already overdue" {
   var tx = Tx.for_test(), live = overdue(edit tx)
-  live.adopt(edit tx, book_with("3600s"), 1)
+  live.adopt(edit tx, shop("3600s"), 1)
   expect live.board.reading("cost") == :withdrawn(:quiet)
 }
 

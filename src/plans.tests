@@ -1,20 +1,27 @@
-import ./definitions { Definition }
-import ./formulas
+import ./books { book_of }
 
-fn needed_for(watched: [Name]) -> List<Name> {
-  var all = Map<Name, Definition>()
-  for name in ["spot", "inr", "silver"] { all[name] = :fixed(1) }
-  for (name, expression) in [("fine", "spot * inr"), ("ring", "fine"), ("anklet", "silver * inr")] {
-    all[name] = :derived(Frozen.of(formulas.parse("{expression} ROUND up TO 1")))
+const shop = [
+  "SET spot 1",
+  "SET inr 1",
+  "SET silver 1",
+  "DEFINE fine = spot * inr ROUND up TO 1",
+  "DEFINE ring = fine ROUND up TO 1",
+  "DEFINE anklet = silver * inr ROUND up TO 1",
+]
+
+fn needed_for(watched: [Name]) -> Set<Name> {
+  plan = Plan(book_of(shop), Frozen.of(copy watched))
+  var needed = Set<Name>()
+  for at, topic in plan.book.topics {
+    if plan.is_needed[at] { needed.add(topic.name) }
   }
 
-  plan = Plan(Frozen.of(Book.of(all)), Frozen.of(copy watched))
-  all.keys().filter(name => plan.book.position(name) is some(at) and plan.is_needed[at])
+  needed
 }
 
 test "just what's watched, and what that's built on, is needed" {
   expect needed_for([]).is_empty()
-  expect needed_for(["ring"]) == ["spot", "inr", "fine", "ring"]
-  expect needed_for(["spot", "anklet"]) == ["spot", "inr", "silver", "anklet"]
+  expect needed_for(["ring"]) == Set.of(["spot", "inr", "fine", "ring"])
+  expect needed_for(["spot", "anklet"]) == Set.of(["spot", "inr", "silver", "anklet"])
   expect needed_for(["dropped"]).is_empty()
 }
