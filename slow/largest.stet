@@ -184,4 +184,4 @@ fn exercise(port: net.Port) {
   })
 }
 
-fn main() { harness.with_broker([], exercise) }
+fn main() { harness.with_new_broker([], exercise) }

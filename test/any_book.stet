@@ -1,7 +1,6 @@
 // Draws books of every shape, and sends each to a broker with little memory until it's refused.
 // Whatever was accepted has to be served, to as many of the costliest clients as are let in, and
 // again after a crash.
-import io
 import net
 import random { Rng }
 import ./harness { Client, memory, shop }
@@ -170,13 +169,12 @@ fn serve(port: net.Port, edit book: Book) {
 fn try_book(size: Setting, shapes: [Shape]) {
   Log.line("trying {size} with {shapes}")
   var book = Book {}
-  harness.with_broker(memory(size), port => {
+  harness.with_new_broker(memory(size), port => {
     book = write_book(port, shapes)
     serve(port, edit book)
   }, is_killed: true)
 
-  harness.with_broker(memory(size), port => serve(port, edit book))
-  io.remove_tree("data")
+  harness.with_saved_data(memory(size), port => serve(port, edit book))
 }
 
 // To try other books, set SEED to a number.

@@ -29,4 +29,4 @@ fn exercise(port: net.Port) {
   late_office.ask("SET margin 0.2", "OK")
 }
 
-fn main() { harness.with_broker(harness.memory("64M"), exercise) }
+fn main() { harness.with_new_broker(harness.memory("64M"), exercise) }

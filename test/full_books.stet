@@ -1,6 +1,5 @@
 // Loads a full book of each kind of definition while a counter watches, and then sends it again, as
 // an office would that had lost its connection. None of them may take minutes.
-import io
 import net
 import ./harness { Client }
 
@@ -30,8 +29,5 @@ fn exercise(port: net.Port, kind: Kind) {
 }
 
 fn main() {
-  for kind in Kind.all {
-    harness.with_broker([], port => exercise(port, kind))
-    io.rename("data", "data.{Int(kind)}")
-  }
+  for kind in Kind.all { harness.with_new_broker([], port => exercise(port, kind)) }
 }

@@ -36,4 +36,4 @@ fn exercise(port: net.Port) {
   }
 }
 
-fn main() { harness.with_broker([], exercise) }
+fn main() { harness.with_new_broker([], exercise) }

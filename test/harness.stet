@@ -1,5 +1,6 @@
 // Starts the built broker for a script, and talks to it.
 import exec
+import io
 import net
 import settings
 import server/listener
@@ -93,14 +94,17 @@ const tokens: List<exec.EnvVar> = [
   exec.EnvVar { name: "COUNTER_TOKENS", value: "shops:secret-token-of-counter" },
 ]
 
+const data_folder: Path = "script-data"
+
 fn broker_port() -> net.Port { settings.port("PORT") else panic("PORT isn't set") }
 
 fn broker_command() -> exec.Command {
   program = Env.get("PROGRAM") else panic("PROGRAM isn't set")
-  exec.any_program(program, ["--listen", "127.0.0.1:{broker_port()}"])
+  exec.any_program(program, ["--listen", "127.0.0.1:{broker_port()}", "--data", "{data_folder}"])
 }
 
-// Returns what the broker says as it exits with 2, which has to be before it listens.
+// Starts the broker on the last one's data, and returns what it says as it exits with 2, which has
+// to be before it listens.
 pub fn complaint(variables: [exec.EnvVar]) -> Text {
   ended = exec.run(broker_command(), exec.Start { settings: tokens + variables }, timeout: 30s)
   if ended.status is not :exited(2) or not ended.unchecked_output.is_empty() {
@@ -110,8 +114,19 @@ pub fn complaint(variables: [exec.EnvVar]) -> Text {
   ended.error.utf8_lossy()
 }
 
-// Gives `exercise` the broker's port. `variables` are set for the broker along with its tokens.
-pub fn with_broker<E>(
+// Starts a broker with no data, and gives `exercise` its port. `variables` are set for the broker
+// along with its tokens.
+pub fn with_new_broker<E>(
+  variables: [exec.EnvVar],
+  exercise: fn(net.Port) fails E,
+  is_killed: Bool = false,
+) {
+  io.remove_tree(data_folder)
+  with_saved_data(variables, exercise, is_killed)
+}
+
+// The same, but on the data that the last broker left.
+pub fn with_saved_data<E>(
   variables: [exec.EnvVar],
   exercise: fn(net.Port) fails E,
   is_killed: Bool = false,

@@ -1,5 +1,4 @@
 // Restores a full book from what `LIST` gave, which has to take seconds and not minutes.
-import io
 import net
 import ./harness { Client, item_count, shop }
 
@@ -32,12 +31,11 @@ fn check_book(port: net.Port, listed: [Text]) {
 
 fn main() {
   var listed = List<Text>()
-  harness.with_broker([], port => listed = write_book(port))
-  io.rename("data", "lost")
-  harness.with_broker([], port => {
+  harness.with_new_broker([], port => listed = write_book(port))
+  harness.with_new_broker([], port => {
     var office = Client(port, "office")
     office.load(listed)
   }, is_killed: true)
 
-  harness.with_broker([], port => check_book(port, listed))
+  harness.with_saved_data([], port => check_book(port, listed))
 }

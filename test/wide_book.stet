@@ -1,6 +1,5 @@
 // Sends brokers with little memory a book that's too large for it. Each has to refuse the rest in
 // time to go on selling, also after a crash.
-import io
 import net
 import ./harness { Client, memory, shop }
 import ./ledger { Ledger }
@@ -66,18 +65,17 @@ fn sell_after_crash(port: net.Port, edit book: Ledger) {
 
 fn overfill(size: Setting, at_least: Int, replaces: Bool = false) {
   var book = Ledger()
-  harness.with_broker(
+  harness.with_new_broker(
     memory(size),
     port => sell_before_crash(port, edit book, at_least, replaces),
     is_killed: true,
   )
-  harness.with_broker(memory(size), port => sell_after_crash(port, edit book))
-  io.remove_tree("data")
+  harness.with_saved_data(memory(size), port => sell_after_crash(port, edit book))
 }
 
 fn start_with_too_little() {
   var book = Ledger()
-  harness.with_broker(memory("256M"), port => {
+  harness.with_new_broker(memory("256M"), port => {
     var office = Client(port, "office")
     _ = open_shop(port, edit book, edit office)
     send_wide_book(edit book, edit office, formula_count)
@@ -88,14 +86,12 @@ fn start_with_too_little() {
     if not complaint.contains(advice) { panic("the broker didn't say why it won't start") }
   }
 
-  harness.with_broker(memory("187M"), port => _ = watching(port, "f.7", ["RATE f.7 50.00"]))
-  harness.with_broker(memory("256M"), port => {
+  harness.with_saved_data(memory("187M"), port => _ = watching(port, "f.7", ["RATE f.7 50.00"]))
+  harness.with_saved_data(memory("256M"), port => {
     var office = Client(port, "office")
     book.expect_listed(edit office)
     _ = watching(port, "f.9943", ["RATE f.9943 50.00"])
   })
-
-  io.remove_tree("data")
 }
 
 fn fit_short_formulas(port: net.Port) {
@@ -114,7 +110,7 @@ fn fit_short_formulas(port: net.Port) {
 // lines come first.
 fn race_to_fill(office_count: Int) -> Int {
   var accepted = 0
-  harness.with_broker(memory("16M"), port => {
+  harness.with_new_broker(memory("16M"), port => {
     var offices = List.filled_by(office_count, _ => Client(port, "office"))
     each_sends = 1_200 / office_count
     for number in 0..office_count {
@@ -134,7 +130,6 @@ fn race_to_fill(office_count: Int) -> Int {
     }
   })
 
-  io.remove_tree("data")
   accepted
 }
 
@@ -156,13 +151,12 @@ fn main() {
   alone = race_to_fill(1)
   if alone == 1_200 or race_to_fill(4) != alone { panic("offices don't share one amount of room") }
 
-  harness.with_broker(memory("16M"), fill_and_make_room)
-  io.remove_tree("data")
+  harness.with_new_broker(memory("16M"), fill_and_make_room)
 
   overfill("64M", 3_000)
   overfill("96M", 3_000)
   overfill("32M", 1_400)
   overfill("64M", 2_000, replaces: true)
   start_with_too_little()
-  harness.with_broker(memory("32M"), fit_short_formulas)
+  harness.with_new_broker(memory("32M"), fit_short_formulas)
 }
