@@ -46,9 +46,7 @@ fn limit_topics(edit office: Client) {
 // A jump withdraws the whole chain, and TRUST brings it back.
 fn jump_and_trust(edit office: Client, edit feed: Client, edit client: Client) {
   feed.ask("TICK t0=70000", "OK")
-  _ = client.line()
-  for number in watch_list(0) { client.expect_line("WITHDRAWN {topic(number)} suspect") }
-  client.expect_line("END")
+  client.expect_batch(watch_list(0).map(number => "WITHDRAWN {topic(number)} suspect"))
   office.ask("TRUST t0 70000", "OK")
   expect_batch(edit client, 0, 70000)
 }
@@ -66,12 +64,9 @@ fn make_all_suspect(edit office: Client, edit feed: Client) {
 }
 
 fn expect_batch(edit client: Client, counter: Int, rupees: Int) {
-  if not client.line().starts_with("BATCH ") { panic("expected a batch") }
-  for number in watch_list(counter) {
-    client.expect_line("RATE {topic(number)} {rupees + number / 100}.{(number % 100).zero_pad(2)}")
-  }
-
-  client.expect_line("END")
+  client.expect_batch(watch_list(counter).map(number => {
+    "RATE {topic(number)} {rupees + number / 100}.{(number % 100).zero_pad(2)}"
+  }))
 }
 
 // The first counter keeps no pace, and gets each tick. The others get just the last.
@@ -163,9 +158,8 @@ fn exercise(port: net.Port) {
 
   timed("pacing", () => keep_a_pace(edit feed, edit counters, 7000 + tick_count))
   timed("listing", () => {
-    office.ask("LIST", "OK {2 * topic_count}")
-    for _ in 0..topic_count { _ = office.line() }
-    for name in names_in_order() { office.expect_line("LIMIT {name} {widest}") }
+    limits = office.list(2 * topic_count)[topic_count..]
+    if limits != names_in_order().map(name => "LIMIT {name} {widest}") { panic("wrong limits") }
   })
 
   timed("trusting", () => jump_and_trust(edit office, edit feed, edit counters[0]))

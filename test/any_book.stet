@@ -58,11 +58,12 @@ fn Shape.request(self, name: Str) -> Text {
   }
 }
 
-// `topics` and `bases` have only the drawn topics, which no formula names.
-type Book { ledger: Ledger = Ledger(), topics: List<Text> = [], bases: Set<Text> = Set() }
+// What a broker has accepted of a drawn book. `topics` and `bases` have only the drawn
+// topics, which no formula names.
+type Accepted { ledger: Ledger = Ledger(), topics: List<Text> = [], bases: Set<Text> = Set() }
 
 // Returns how many topics it defined.
-fn Book.begin(edit self, edit office: Client) -> Int {
+fn Accepted.begin(edit self, edit office: Client) -> Int {
   var lines = shop + ["BASE spot FROM market QUIET 3600s"]
   for (size, count) in [(3, 50), (17, 50), (64, 200)] {
     for i in 0..count {
@@ -74,7 +75,7 @@ fn Book.begin(edit self, edit office: Client) -> Int {
   lines.size
 }
 
-fn Book.fill(edit self, edit office: Client, shape: Shape, most: Int) {
+fn Accepted.fill(edit self, edit office: Client, shape: Shape, most: Int) {
   while @topics.size < most {
     name = "t{@topics.size}".pad_end(shape.name_size, 'x')
     if not @ledger.offer(edit office, shape.request(name)) { return }
@@ -86,36 +87,36 @@ fn Book.fill(edit self, edit office: Client, shape: Shape, most: Int) {
 }
 
 // This frees memory all over the place, and hardly a whole page of it.
-fn Book.thin_out(edit self, edit office: Client) {
+fn Accepted.thin_out(edit self, edit office: Client) {
   for at, name in @topics {
     if at % 8 != 0 and not @bases.has(name) { @ledger.make(edit office, "SET {name} 1") }
   }
 }
 
-fn write_book(port: net.Port, shapes: [Shape]) -> Book {
-  var office = Client(port, "office"), book = Book {}
-  most = max_topics - book.begin(edit office)
+fn write_book(port: net.Port, shapes: [Shape]) -> Accepted {
+  var office = Client(port, "office"), accepted = Accepted {}
+  most = max_topics - accepted.begin(edit office)
   for shape in shapes {
-    book.thin_out(edit office)
-    book.fill(edit office, shape, most)
+    accepted.thin_out(edit office)
+    accepted.fill(edit office, shape, most)
   }
 
-  if book.topics.size < 100 { panic("only {book.topics.size} topics were accepted") }
-  book
+  if accepted.topics.size < 100 { panic("only {accepted.topics.size} topics were accepted") }
+  accepted
 }
 
 // ## Serving them
 
 // Half of the counters watch the longest names, and the rest as many topics as they can between
 // them. None reads its batches.
-fn let_crowd_in(port: net.Port, book: Book, edit feed: Client) -> List<Client> {
+fn let_crowd_in(port: net.Port, accepted: Accepted, edit feed: Client) -> List<Client> {
   var crowd = List<Client>()
   while Client.unless_full(port, "counter") is some(counter) { crowd.push(counter) }
   for number in 0..crowd.size {
     var list = List.filled_by(200, i => input(i, 64))
     if number % 2 == 0 {
-      for i in 1..min(200, book.topics.size) {
-        list[i] = book.topics[(100 * number + i) % book.topics.size]
+      for i in 1..min(200, accepted.topics.size) {
+        list[i] = accepted.topics[(100 * number + i) % accepted.topics.size]
       }
     }
 
@@ -130,8 +131,8 @@ fn let_crowd_in(port: net.Port, book: Book, edit feed: Client) -> List<Client> {
 }
 
 // Gives each base topic a level, and then a figure that's suspect if it has a limit.
-fn publish_all(book: Book, edit feed: Client) {
-  names = book.bases.keys()
+fn publish_all(accepted: Accepted, edit feed: Client) {
+  names = accepted.bases.keys()
   for amount in ["80000000000.12345678", "-80000000000.12345678"] {
     for part in names.chunks(150) {
       feed.ask("TICK {part.map(name => "{name}={amount}").join(" ")}", "OK")
@@ -139,24 +140,23 @@ fn publish_all(book: Book, edit feed: Client) {
   }
 }
 
-fn serve(port: net.Port, edit book: Book) {
+fn serve(port: net.Port, edit accepted: Accepted) {
   var office = Client(port, "office"), feed = Client(port, "feed")
   var counter = Client(port, "counter"), idlers = List.filled_by(2, _ => Client(port, "office"))
-  var crowd = let_crowd_in(port, book, edit feed)
-  publish_all(book, edit feed)
-  for edit idler in idlers { idler.ask("LIST", "OK {book.ledger.size()}") }
+  var crowd = let_crowd_in(port, accepted, edit feed)
+  publish_all(accepted, edit feed)
 
-  office.send("SUSPECTS\n")
-  for _ in 0..(office.line().trim_prefix("OK ").to_int() else panic("no count")) {
-    _ = office.line()
-  }
+  // These leave the rest of their lists unread, so that the broker has to hold them.
+  for edit idler in idlers { idler.ask("LIST", "OK {accepted.ledger.size()}") }
 
-  dropped = book.topics.pop() else panic("there are topics")
-  book.bases.swap_remove(dropped)
-  book.ledger.make(edit office, "DROP {dropped}")
-  book.ledger.make(edit office, "SET margin 0.02")
+  _ = office.ask_for_lines("SUSPECTS")
+
+  dropped = accepted.topics.pop() else panic("there are topics")
+  accepted.bases.swap_remove(dropped)
+  accepted.ledger.make(edit office, "DROP {dropped}")
+  accepted.ledger.make(edit office, "SET margin 0.02")
   office.ask("DEFINE gold.24k = gold.22k ROUND up TO 1", "ERR cycle gold.22k gold.24k")
-  book.ledger.expect_listed(edit office)
+  accepted.ledger.expect_listed(edit office)
 
   feed.ask("TICK gold.usd=2650.25 usd.inr=83.4125", "OK")
   counter.ask("WATCH gold.22k", "OK")
@@ -168,13 +168,13 @@ fn serve(port: net.Port, edit book: Book) {
 
 fn try_book(size: Setting, shapes: [Shape]) {
   Log.line("trying {size} with {shapes}")
-  var book = Book {}
+  var accepted = Accepted {}
   harness.with_new_broker(memory(size), port => {
-    book = write_book(port, shapes)
-    serve(port, edit book)
+    accepted = write_book(port, shapes)
+    serve(port, edit accepted)
   }, is_killed: true)
 
-  harness.with_saved_data(memory(size), port => serve(port, edit book))
+  harness.with_saved_data(memory(size), port => serve(port, edit accepted))
 }
 
 // To try other books, set SEED to a number.

@@ -15,7 +15,10 @@ pub const shop: List<Text> = [
   "DEFINE gold.22k = gold.24k * 22 / 24 * (1 + margin) ROUND ceiling TO 1",
 ]
 
-pub const item_count = 9_994
+const item_count = 9_994
+
+// How many lines `LIST` gives for the shop with its `limited_items`.
+pub const full_list_size = shop.size + 2 * item_count
 
 // The lines that fill the rest of the shop's book with short formulas, each with a limit.
 pub fn limited_items() -> List<Text> {
@@ -67,8 +70,26 @@ pub fn Client.ask(edit self, request: Str, reply: Str) {
   @expect_line(reply)
 }
 
+// Sends a request whose reply is `OK n`, and returns the n lines that follow.
+pub fn Client.ask_for_lines(edit self, request: Str) -> List<Text> {
+  @send("{request}\n")
+  reply = @line()
+  count = reply.strip_prefix("OK ")?.parse_digits(10) else panic("{request} got {reply}")
+  List.filled_by(count, _ => @line())
+}
+
+// Returns what `LIST` gives, which has to be this many lines.
+pub fn Client.list(edit self, count: Int) -> List<Text> {
+  lines = @ask_for_lines("LIST")
+  if lines.size != count {
+    panic("expected {count} lines from LIST, but got {lines.size}")
+  }
+
+  lines
+}
+
 // The next batch has to have just these rows.
-pub fn Client.expect_batch(edit self, rows: [Str]) {
+pub fn Client.expect_batch(edit self, rows: [Text]) {
   if not @line().starts_with("BATCH ") { panic("expected a batch") }
   for row in rows { @expect_line(row) }
   @expect_line("END")

@@ -20,12 +20,25 @@ pub fn Ledger.offer(edit self, edit office: Client, request: Str) -> Bool {
       @lines.swap_remove(name)
       @lines.swap_remove("LIMIT {name}")
     }
-    "LIMIT" => @lines["LIMIT {name}"] = request
-    "SET" if request.ends_with(" 1") => @lines[name] = "{request}.00"
+    "LIMIT" => @lines["LIMIT {name}"] = with_listed_amounts(request)
+    "SET" => @lines[name] = with_listed_amounts(request)
     else => @lines[name] = request
   }
 
   true
+}
+
+// Writes each amount or percentage as README.md says it's shown, with at least two places.
+fn with_listed_amounts(request: Str) -> Text {
+  request.words()
+    .map(word => {
+      if not word.trim_prefix("-")[0].is_digit() { return Text(word) }
+      (whole, places) = word.trim_suffix("%").cut('.')
+      var digits = Text(places else "")
+      while digits.ends_with("0") { _ = digits.pop() }
+      "{whole}.{digits.pad_end(2, '0')}{if word.ends_with("%") { "%" } else { "" }}"
+    })
+    .join(" ")
 }
 
 pub fn Ledger.make(edit self, edit office: Client, request: Str) {
@@ -33,7 +46,6 @@ pub fn Ledger.make(edit self, edit office: Client, request: Str) {
 }
 
 pub fn Ledger.expect_listed(self, edit office: Client) {
-  office.ask("LIST", "OK {@lines.size}")
-  listed = List.filled_by(@lines.size, _ => office.line())
+  listed = office.list(@lines.size)
   if listed.sorted() != @lines.values().sorted() { panic("LIST isn't what was accepted") }
 }

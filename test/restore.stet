@@ -1,32 +1,24 @@
 // Restores a full book from what `LIST` gave, which has to take seconds and not minutes.
 import net
-import ./harness { Client, item_count, shop }
-
-fn list(edit office: Client) -> List<Text> {
-  count = shop.size + 2 * item_count
-  office.ask("LIST", "OK {count}")
-  List.filled_by(count, _ => office.line())
-}
+import ./harness { Client, full_list_size, shop }
 
 fn write_book(port: net.Port) -> List<Text> {
   var office = Client(port, "office")
   office.load(shop + harness.limited_items())
-  list(edit office)
+  office.list(full_list_size)
 }
 
 fn check_book(port: net.Port, listed: [Text]) {
   var office = Client(port, "office"), feed = Client(port, "feed")
   began = Clock.monotonic()
   for _ in 0..50 {
-    if list(edit office) != listed { panic("the restored book is different") }
+    if office.list(full_list_size) != listed { panic("the restored book is different") }
   }
 
   if Clock.monotonic() - began > 20s { panic("listing is slow, which holds up the ticks") }
   feed.ask("TICK gold.usd=2650.25 usd.inr=83.4125", "OK")
   office.ask("WATCH item.7 item.9993", "OK")
-  _ = office.line()
-  office.expect_line("RATE item.7 62195.00")
-  office.expect_line("RATE item.9993 74320.00")
+  office.expect_batch(["RATE item.7 62195.00", "RATE item.9993 74320.00"])
 }
 
 fn main() {

@@ -13,72 +13,72 @@ fn publish_first_figures(port: net.Port) -> Client {
 }
 
 // Returns a counter that's watching gold.22k.
-fn open_shop(port: net.Port, edit book: Ledger, edit office: Client) -> Client {
-  for line in shop { book.make(edit office, line) }
+fn open_shop(port: net.Port, edit ledger: Ledger, edit office: Client) -> Client {
+  for line in shop { ledger.make(edit office, line) }
   _ = publish_first_figures(port)
   watching(port, "gold.22k", ["RATE gold.22k 7148.00"])
 }
 
-fn watching(port: net.Port, topics: Str, rows: [Str]) -> Client {
+fn watching(port: net.Port, topics: Str, rows: [Text]) -> Client {
   var counter = Client(port, "counter")
   counter.ask("WATCH {topics}", "OK")
   counter.expect_batch(rows)
   counter
 }
 
-fn send_wide_book(edit book: Ledger, edit office: Client, at_least: Int) {
+fn send_wide_book(edit ledger: Ledger, edit office: Client, at_least: Int) {
   inputs = List.filled_by(50, i => "input.topic.{i.zero_pad(3)}")
-  for input in inputs { book.make(edit office, "SET {input} 1") }
+  for input in inputs { ledger.make(edit office, "SET {input} 1") }
   for i in 0..formula_count {
-    if not book.offer(edit office, "DEFINE f.{i} = {inputs.join(" + ")} ROUND up TO 1") {
+    if not ledger.offer(edit office, "DEFINE f.{i} = {inputs.join(" + ")} ROUND up TO 1") {
       if i < at_least { panic("only {i} formulas were accepted") }
       return
     }
   }
 }
 
-fn sell_before_crash(port: net.Port, edit book: Ledger, at_least: Int, replaces: Bool) {
+fn sell_before_crash(port: net.Port, edit ledger: Ledger, at_least: Int, replaces: Bool) {
   var office = Client(port, "office"), feed = Client(port, "feed")
-  var counter = open_shop(port, edit book, edit office)
+  var counter = open_shop(port, edit ledger, edit office)
   if replaces {
-    for i in 0..formula_count { book.make(edit office, "SET f.{i} 1") }
+    for i in 0..formula_count { ledger.make(edit office, "SET f.{i} 1") }
   }
 
-  send_wide_book(edit book, edit office, at_least)
-  book.expect_listed(edit office)
-  book.make(edit office, "DROP f.0")
+  send_wide_book(edit ledger, edit office, at_least)
+  ledger.expect_listed(edit office)
+  ledger.make(edit office, "DROP f.0")
   feed.ask("TICK gold.usd=2651", "OK")
   counter.expect_batch(["RATE gold.22k 7150.00"])
-  book.make(edit office, "SET margin 0.02")
+  ledger.make(edit office, "SET margin 0.02")
   counter.expect_batch(["RATE gold.22k 7047.00"])
   _ = watching(port, "gold.24k f.7", ["RATE gold.24k 7535.95", "RATE f.7 50.00"])
 }
 
-fn sell_after_crash(port: net.Port, edit book: Ledger) {
+fn sell_after_crash(port: net.Port, edit ledger: Ledger) {
   var office = Client(port, "office"), feed = publish_first_figures(port)
   var counter = watching(port, "gold.22k f.7", ["RATE gold.22k 7045.00", "RATE f.7 50.00"])
-  book.expect_listed(edit office)
-  book.make(edit office, "DROP f.1")
+  ledger.expect_listed(edit office)
+  ledger.make(edit office, "DROP f.1")
   feed.ask("TICK gold.usd=2651", "OK")
   counter.expect_batch(["RATE gold.22k 7047.00", "RATE f.7 50.00"])
 }
 
 fn overfill(size: Setting, at_least: Int, replaces: Bool = false) {
-  var book = Ledger()
+  var ledger = Ledger()
   harness.with_new_broker(
     memory(size),
-    port => sell_before_crash(port, edit book, at_least, replaces),
+    port => sell_before_crash(port, edit ledger, at_least, replaces),
     is_killed: true,
   )
-  harness.with_saved_data(memory(size), port => sell_after_crash(port, edit book))
+  harness.with_saved_data(memory(size), port => sell_after_crash(port, edit ledger))
 }
 
 fn start_with_too_little() {
-  var book = Ledger()
+  var ledger = Ledger()
   harness.with_new_broker(memory("256M"), port => {
     var office = Client(port, "office")
-    _ = open_shop(port, edit book, edit office)
-    send_wide_book(edit book, edit office, formula_count)
+    _ = open_shop(port, edit ledger, edit office)
+    send_wide_book(edit ledger, edit office, formula_count)
   })
 
   advice = "the saved book needs more memory: set STET_MEMORY to at least 187M"
@@ -89,17 +89,16 @@ fn start_with_too_little() {
   harness.with_saved_data(memory("187M"), port => _ = watching(port, "f.7", ["RATE f.7 50.00"]))
   harness.with_saved_data(memory("256M"), port => {
     var office = Client(port, "office")
-    book.expect_listed(edit office)
+    ledger.expect_listed(edit office)
     _ = watching(port, "f.9943", ["RATE f.9943 50.00"])
   })
 }
 
 fn fit_short_formulas(port: net.Port) {
-  var book = Ledger(), office = Client(port, "office"), feed = Client(port, "feed")
-  var counter = open_shop(port, edit book, edit office)
+  var ledger = Ledger(), office = Client(port, "office"), feed = Client(port, "feed")
+  var counter = open_shop(port, edit ledger, edit office)
   office.load(harness.limited_items())
-  office.ask("LIST", "OK 19994")
-  for _ in 0..19_994 { _ = office.line() }
+  _ = office.list(harness.full_list_size)
   _ = watching(port, "item.7", ["RATE item.7 62195.00"])
   office.ask("DROP item.0", "OK")
   feed.ask("TICK gold.usd=2651", "OK")
