@@ -37,23 +37,27 @@ Definitions:
 - Definitions and limits change one at a time, so counters may get a batch between two changes. Changes from several office connections take turns, with each other and with the saving of levels, in the order that they came.
 - The office gets `OK` once a change is saved and on the board. While the change waits for its turn or the disk, its connection gets no batch or heartbeat, even if its pace's time is up.
 - A change that would get another error gets that one, and not `ERR not_saved` for memory.
-- A `LIST` is the book at one moment, however long its client takes to read it.
+- A `LIST` is the book at one moment, however long its client takes to read it. Sending a full book's to an empty broker takes seconds.
 
 Limits and levels:
 - A topic with no limit has no bounds beyond those of an amount.
-- A `JUMP` can be set on any topic, and is kept and listed while it doesn't act.
+- A `JUMP` is an amount above 0 and up to 100, and is a percentage of the level's absolute value. It can be set on any topic, and is kept and listed, but a level acts and moves only while its topic is a base topic.
+- A tick with a suspect figure gets its usual reply. The figure ages like any other, so in the end the reason is `quiet`. A formula that has no rate keeps its own reason, whatever its range.
+- Every good figure moves the level, even before the topic has a limit. A suspect, skipped, stale or overtaken one never does. With no level, as in data from before levels were saved, only the range applies.
 - Figures are judged, and levels move, whether or not anyone is watching. From a level of 0, every other figure is a jump.
-- `TRUST` on a base topic with no limit gets `OK`. With no fresh figure, the amount stays the level for a later limit.
-- If levels can't be saved, that's logged once, and it's tried again each second.
+- `TRUST` never supplies a figure or changes its age. It judges a fresh figure again, even one that was good, and one that passes becomes the level. With no fresh figure, the amount stays the level.
+- `TRUST` gets `ERR not_base` for any other kind of topic, and `ERR outside_limit` for an amount outside the range. On a base topic with no limit, it gets `OK`.
+- Levels are saved in the background, so neither a tick nor `TRUST` waits for the disk. If that fails, it's logged once, and tried again each second. A clean stop saves the newest, and if it can't, the broker doesn't exit with 0.
 
 Batches and paces:
 - A tick brings a counter a batch only if one of its readings changed. One whose connection has filled up skips to the newest set, and two feeds' ticks that arrive together may share a batch.
-- To a pace, a new reason for a withdrawal counts as a withdrawal, and a definition or a limit that's sent again unchanged counts as a change.
-- A misplaced or malformed `EVERY` is `ERR syntax`, even in a list that also has too many topics.
+- A batch's number belongs to the board. It goes up with each tick, withdrawal, `TRUST`, and change of definition or limit, and starts again only at a restart.
+- Each batch starts a pace's wait again. `ALIVE` doesn't, a refused request ends no wait, and no reply is delayed. A new reason for a withdrawal counts as a withdrawal, and a definition or a limit that's sent again unchanged counts as a change.
+- A pace is in whole seconds, and its two words don't count among the 200 topics. A misplaced or malformed `EVERY` is `ERR syntax`, even in a list that also has too many topics. A `WATCH` without one has no pace.
 
 Connections and tokens:
 - A client has 30 seconds to sign in, and 30 to finish any line, or it's disconnected. Between lines it can stay silent for as long as it likes.
-- An empty line is `ERR unknown_command`.
+- An empty line is `ERR unknown_command`. A line that's cut off isn't carried out.
 - A client is disconnected if the broker's writes to it are stuck for 15 seconds, once it has no more lines waiting. It's sent nothing meanwhile, and its later lines are held up for those 15 seconds, while its ticks age.
 - The counters' share is rounded down, and is one share whatever their tokens. Nobody who's signed in is put out to make room. Feeds and the office, even one that watches, may use any free connection, and get `ERR full` if there's none.
 - Tokens go by role, and any counter may watch any topic, including margins.

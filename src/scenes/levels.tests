@@ -182,7 +182,7 @@ test "a feed that never pauses has its level saved within five seconds" {
 
 test "ticks go on while levels can't be saved, and the newest is saved once they can" {
   with_shop(() => {
-    wait(70s)  // The store's first compaction blocks the whole broker, as NOTES.md says.
+    wait(70s)  // The store's first compaction blocks the whole broker, as README.md warns.
     _ = open_counter("bandra", "spot")
     set_disk_fault(each(:full, :error, :slow(50s)))
     for price in 90..95 {
