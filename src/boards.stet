@@ -471,7 +471,6 @@ fn work_out(topic: Topic, figure: Figure?, level: Amount?, readings: [Reading]) 
   proved require every input in topic.inputs { input < readings.size }
   claim is_right(topic, figure, level, readings, result)
 
-  prove topic.inputs.map(input => readings[input]) == readings_at(topic.inputs, readings)
   match topic.definition {
     :base(_, _) => match figure {
       some(newest) if limits.doubt(topic.limit, newest.amount, level) is none =>
