@@ -16,13 +16,7 @@ pub type Inlet { is_feed: Bool, arrivals: Arrivals }
 pub fn Inlet.new(is_feed: Bool) -> Inlet { Inlet { is_feed, arrivals: Arrivals() } }
 
 // Returns none if the watcher may have something to push before a whole line has arrived.
-//
-// This and the next two are inline, or the runtime grows the task's frames again for each line.
-pub inline fn Inlet.next_line(
-  edit self,
-  edit connection: listener.Connection,
-  watcher: Watcher,
-) -> Line? {
+pub fn Inlet.next_line(edit self, edit connection: listener.Connection, watcher: Watcher) -> Line? {
   needs_input = not has_whole_line(connection)
   connection.mark_idle()
   arrived_at = @time_of_next_line(edit connection)
@@ -35,15 +29,12 @@ pub inline fn Inlet.next_line(
 
 // A feed's line is waited for here. Unlike `has_whole_line`, this leaves no room for a CR, so the
 // longest line is dated by its CR and not its LF. That can only make it older (see NOTES.md).
-inline fn Inlet.time_of_next_line(
-  edit self,
-  edit connection: listener.Connection,
-) -> MonotonicTime {
+fn Inlet.time_of_next_line(edit self, edit connection: listener.Connection) -> MonotonicTime {
   if not @is_feed { return Clock.monotonic() }
   @arrivals.wait_until(edit connection, filled => has_line_or_over(filled, max_line_size))
 }
 
-inline fn read_line_or_news(edit connection: listener.Connection, watcher: Watcher) -> List<u8>? {
+fn read_line_or_news(edit connection: listener.Connection, watcher: Watcher) -> List<u8>? {
   // `read_line_or` has no timer. So while a batch is held back, it's called only if it won't wait.
   if watcher.due_at() is some(due) and not has_whole_line(connection) {
     _ = connection.wait_for_more_input_or(
